@@ -13,11 +13,13 @@ fn send(connection: Str, line: Str) -> Text {
 
 fn receive(connection: Str) -> Text { write_bytes(connection, "", 200ms).bytes().utf8_lossy() }
 
-test "a visitor is welcomed, and can look at the animals" with scenarios {
+test "a visitor is welcomed, and can look at the animals and events" with scenarios {
   with_server(() => {
     expect receive("ann").starts_with("Welcome to Picking Teams at the Zoo!")
     expect send("ann", "animals")
       .contains("  lion           7         7         2  hyena, tiger, zebra\n")
+    expect send("ann", "events")
+      .contains("  polo       Water Polo             2  strength + swimming             -12\n")
   })
 }
 

@@ -18,11 +18,12 @@ pub fn handle_connection(edit connection: listener.Connection) {
   connection.send(screens.welcome)
   loop {
     connection.mark_idle()  // A shutdown doesn't wait for a connection that is between requests.
-    if connection.read_line(max_line_size) == "animals" {
-      connection.send(screens.animals(Animal.all, Animal.all))
-    } else {
-      connection.send("That isn't a command.\n")
-    }
+    line = connection.read_line(max_line_size).utf8_lossy()
+    connection.send(match line {
+      "animals" => screens.animal_table(Animal.all, Animal.all)
+      "events" => screens.all_events()
+      else => "That isn't a command.\n"
+    })
   }
 }
 
