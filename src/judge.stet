@@ -1,0 +1,41 @@
+// Turns the captains' lineups into points.
+import ./lineup { Lineup, Slot, Squad, members }
+import ./program { program_size }
+
+// Returns what one mark earns against one rival's. A captain who entered nobody has no mark.
+fn points_against(mine: Int?, theirs: Int?) -> Int {
+  claim 0 <= result <= 2
+
+  my_mark = mine else return 0
+  their_mark = theirs else return 2
+  if my_mark > their_mark { 2 } else if my_mark == their_mark { 1 } else { 0 }
+}
+
+// Two captains share exactly two points in an event that either of them entered.
+pub proof fn points_are_shared(one: Int?, other: Int?) {
+  claim points_against(one, other) + points_against(other, one)
+    == if one is none and other is none { 0 } else { 2 }
+}
+
+pub fn mark(lineup: Lineup, slot: Slot) -> Int? { lineup.events[slot].mark(lineup.entrants(slot)) }
+
+// Returns what `squad` of `lineup`'s team would earn in one event.
+pub fn squad_points(lineup: Lineup, slot: Slot, squad: Squad, rivals: [Lineup]) -> Int {
+  mine = lineup.events[slot].mark(members(lineup.team, squad))
+  rivals.sum(rival => points_against(mine, mark(rival, slot)))
+}
+
+pub fn event_points(lineup: Lineup, slot: Slot, rivals: [Lineup]) -> Int {
+  squad_points(lineup, slot, lineup.squads[slot], rivals)
+}
+
+pub fn total_points(lineup: Lineup, rivals: [Lineup]) -> Int {
+  var total = 0
+  for slot in 0..program_size { total += event_points(lineup, slot, rivals) }
+  total
+}
+
+// Returns every lineup but the one at `seat`.
+pub fn rivals_of(lineups: [Lineup], seat: Int) -> List<Lineup> {
+  lineups[..seat] + lineups[seat + 1..]
+}
