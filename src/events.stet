@@ -1,4 +1,5 @@
 // The events that a sports day can have, and the mark that a group of animals earns in each.
+import ./draft { team_size }
 import ./zoo { Ability, Animal }
 
 // The last three are the opposites of the first three, so that a poor animal can be a good pick.
@@ -37,10 +38,18 @@ pub table Event | title: Str         | places: Places | skills: List<Skill>     
 }
 
 // Returns what one animal adds to its group's mark.
-pub fn Event.rating(self, animal: Animal) -> Int { @skills.sum(skill => skill.of(animal)) }
+pub fn Event.rating(self, animal: Animal) -> Int {
+  claim never panics
+  claim 1 <= result <= 27
+
+  @skills.sum(skill => skill.of(animal))
+}
 
 // Returns the mark that `group` earns, which may be negative, or none if nobody is in it.
 pub fn Event.mark(self, group: [Animal]) -> Int? {
+  require group.size <= team_size
+  claim never panics
+
   if group.is_empty() { return none }
   group.sum(animal => @rating(animal)) + @per_feud * count_feuds(group)
 }

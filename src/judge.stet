@@ -1,6 +1,9 @@
 // Turns the captains' lineups into points.
+import ./draft { team_size }
+import ./events { Event }
 import ./lineup { Lineup, Slot, Squad, members }
 import ./program { program_size }
+import ./zoo { Animal }
 
 // Returns what one mark earns against one rival's. A captain who entered nobody has no mark.
 fn points_against(mine: Int?, theirs: Int?) -> Int {
@@ -19,17 +22,29 @@ pub proof fn points_are_shared(one: Int?, other: Int?) {
 
 pub fn mark(lineup: Lineup, slot: Slot) -> Int? { lineup.events[slot].mark(lineup.entrants(slot)) }
 
-// Returns what `squad` of `lineup`'s team would earn in one event.
-pub fn squad_points(lineup: Lineup, slot: Slot, squad: Squad, rivals: [Lineup]) -> Int {
-  mine = lineup.events[slot].mark(members(lineup.team, squad))
+// Returns what `squad` of `team` would earn in the event at `slot`.
+pub fn squad_points(
+  team: [Animal],
+  squad: Squad,
+  event: Event,
+  slot: Slot,
+  rivals: [Lineup],
+) -> Int {
+  require team.size == team_size
+  claim never panics
+  claim 0 <= result <= 2 * rivals.size
+
+  mine = event.mark(members(team, squad))
   rivals.sum(rival => points_against(mine, mark(rival, slot)))
 }
 
 pub fn event_points(lineup: Lineup, slot: Slot, rivals: [Lineup]) -> Int {
-  squad_points(lineup, slot, lineup.squads[slot], rivals)
+  squad_points(lineup.team, lineup.squads[slot], lineup.events[slot], slot, rivals)
 }
 
 pub fn total_points(lineup: Lineup, rivals: [Lineup]) -> Int {
+  claim result == range_list(0, program_size).sum(slot => event_points(lineup, slot, rivals))
+
   var total = 0
   for slot in 0..program_size { total += event_points(lineup, slot, rivals) }
   total

@@ -1,6 +1,3 @@
-import ./events { Event }
-import ./zoo { Animal }
-
 const day: List<Event> = [:dawdle, :egg, :polo, :relay, :sprint, :tug]
 
 fn points_by_event(lineups: [Lineup], seat: Int) -> List<Int> {

@@ -40,6 +40,13 @@ pub fn Lineup.new(take team: List<Animal>, take events: List<Event>) -> Lineup {
   Lineup { team, events, squads: List.filled(program_size, Squad(0)) }
 }
 
+// Returns another lineup for the same team and program.
+pub fn Lineup.with_squads(self, take squads: List<Squad>) -> Lineup {
+  proved require squads.size == program_size and is_legal(squads, @events)
+
+  Lineup { ..self, squads }
+}
+
 // Returns the animals that `squad` stands for, in the order of the team.
 pub fn members(team: [Animal], squad: Squad) -> List<Animal> {
   require team.size == team_size

@@ -1,0 +1,156 @@
+// Finds the lineup that would have earned the most against what the rivals really fielded.
+//
+// An event's points depend only on who enters it. So this goes through the program one event at a
+// time, and keeps the best plan so far for each of the 64 subsets of the team.
+import ./events { Event }
+import ./judge
+import ./lineup { Lineup, Slot, Squad, is_legal, squad_size, whole_team }
+import ./program { program_size }
+
+const squad_count = Int(whole_team) + 1
+
+// The squads for the first few events. `changes` counts how they differ from the submitted ones.
+data Plan { squads: List<Squad>, points: Int, changes: Int }
+
+// Of the best lineups, this returns one that's closest to `submitted`, so that the advice is short.
+// It's legal, as every Lineup is.
+pub fn best_lineup(submitted: Lineup, rivals: [Lineup]) -> Lineup {
+  claim result.team == submitted.team and result.events == submitted.events
+  claim judge.total_points(result, rivals) >= judge.total_points(submitted, rivals)
+  claim every other: Lineup {
+    if other.team == submitted.team and other.events == submitted.events {
+      judge.total_points(result, rivals) >= judge.total_points(other, rivals)
+    }
+  }
+
+  // What each squad would earn in each event.
+  worth = List.filled_by(program_size, slot => List.filled_by(squad_count, squad => {
+    judge.squad_points(submitted.team, u8(squad), submitted.events[slot], slot, rivals)
+  }))
+
+  best = submitted.with_squads(best_squads(submitted, worth))
+  proof value_is_total(best, rivals, worth)
+  prove every other: Lineup {
+    if other.team == submitted.team and other.events == submitted.events {
+      judge.total_points(best, rivals) >= judge.total_points(other, rivals)
+    }
+  } by {
+    value_is_total(other, rivals, worth)
+    prove fits(other.squads, program_size, whole_team, submitted.events)
+  }
+
+  best
+}
+
+fn best_squads(submitted: Lineup, worth: [List<Int>]) -> List<Squad> {
+  require worth.size == program_size, worth.all(row => row.size == squad_count)
+  claim fits(result, program_size, whole_team, submitted.events)
+  claim every other: List<Squad> {
+    if fits(other, program_size, whole_team, submitted.events) {
+      value(other, worth) <= value(result, worth)
+    }
+  }
+
+  var plans = List.filled(squad_count, Plan { squads: [], points: 0, changes: 0 })
+  for slot in 0..program_size {
+    invariant are_best(plans, slot, submitted.events, worth)
+
+    plans = List.filled_by(squad_count, free => extend(plans, u8(free), slot, submitted, worth))
+  }
+
+  plans[whole_team].squads
+}
+
+// Returns the best plan for the animals in `free` up to and including `slot`, given the best plans
+// for the events before it.
+fn extend(plans: [Plan], free: Squad, slot: Slot, submitted: Lineup, worth: [List<Int>]) -> Plan {
+  require worth.size == program_size, worth[slot].size == squad_count
+  proved require are_best(plans, slot, submitted.events, worth)
+  claim is_best(result, slot + 1, free, submitted.events, worth)
+
+  places = submitted.events[slot].places
+  var best: Squad = 0, points = plans[free].points + worth[slot][0]
+  var changes = plans[free].changes + squad_size(submitted.squads[slot])
+  for candidate in 1..squad_count {
+    invariant can_enter(best, free, places)
+    invariant points == plans[free & ~best].points + worth[slot][best]
+    invariant every tried: Squad {
+      if tried < candidate and can_enter(tried, free, places) {
+        plans[free & ~tried].points + worth[slot][tried] <= points
+      }
+    }
+
+    squad: Squad = u8(candidate)
+    if not can_enter(squad, free, places) { continue }
+    rest = plans[free & ~squad]
+    new_points = rest.points + worth[slot][squad]
+    new_changes = rest.changes + squad_size(squad ^ submitted.squads[slot])
+    if new_points > points or (new_points == points and new_changes < changes) {
+      best = squad
+      points = new_points
+      changes = new_changes
+    }
+  }
+
+  proof adding_fits(plans[free & ~best].squads, best, free, submitted.events)
+  prove every other: List<Squad> {
+    if fits(other, slot + 1, free, submitted.events) { value(other, worth) <= points }
+  } by {
+    removing_fits(other, slot, free, submitted.events)
+  }
+
+  Plan { squads: plans[free & ~best].squads + [best], points, changes }
+}
+
+fn can_enter(squad: Squad, free: Squad, places: Int) -> Bool {
+  (squad & ~free) == 0 and squad_size(squad) <= places
+}
+
+// True if `squads` are legal for the first `count` events, and use only the animals in `free`.
+spec fn fits(squads: [Squad], count: Int, free: Squad, events: [Event]) -> Bool {
+  squads.size == count
+    and is_legal(squads, events)
+    and every squad in squads { (squad & ~free) == 0 }
+}
+
+spec fn value(squads: [Squad], worth: [List<Int>]) -> Int {
+  last = squads.last() else return 0
+  value(squads[..squads.size - 1], worth) + (worth.get(squads.size - 1)?.get(last) else 0)
+}
+
+spec fn is_best(plan: Plan, count: Int, free: Squad, events: [Event], worth: [List<Int>]) -> Bool {
+  fits(plan.squads, count, free, events)
+    and plan.points == value(plan.squads, worth)
+    and every other: List<Squad> {
+      if fits(other, count, free, events) { value(other, worth) <= plan.points }
+    }
+}
+
+spec fn are_best(plans: [Plan], count: Int, events: [Event], worth: [List<Int>]) -> Bool {
+  plans.size == squad_count
+    and every free: Squad { is_best(plans[free], count, free, events, worth) }
+}
+
+proof fn adding_fits(squads: [Squad], added: Squad, free: Squad, events: [Event]) {
+  require squads.size < events.size, can_enter(added, free, events[squads.size].places)
+  require fits(squads, squads.size, free & ~added, events)
+  claim fits(squads + [added], squads.size + 1, free, events)
+}
+
+proof fn removing_fits(squads: [Squad], slot: Slot, free: Squad, events: [Event]) {
+  claim if fits(squads, slot + 1, free, events) {
+    can_enter(squads[slot], free, events[slot].places)
+      and fits(squads[..slot], slot, free & ~squads[slot], events)
+  }
+}
+
+proof fn value_is_total(lineup: Lineup, rivals: [Lineup], worth: [List<Int>]) {
+  require worth.size == program_size, worth.all(row => row.size == squad_count)
+  require every slot in 0..program_size {
+    worth[slot][lineup.squads[slot]] == judge.event_points(lineup, slot, rivals)
+  }
+
+  claim value(lineup.squads, worth) == judge.total_points(lineup, rivals) by {
+    unfold value(lineup.squads, worth) 7
+  }
+}
