@@ -1,9 +1,50 @@
 // The tables and longer texts that players read. Each is whole lines, of at most 80 columns.
 import unicode
+import ./draft { min_captains }
 import ./events { Event }
 import ./zoo { Animal }
 
-pub const welcome = "Welcome to Picking Teams at the Zoo! Type `help` for the commands.\n"
+pub const welcome = """
+  Welcome to Picking Teams at the Zoo!
+  Type `join GAME NAME` to play, as in `join safari Ann`, or `rules` or `help`.
+
+  """
+
+pub const help = """
+  Finding a game:
+    games                   list the games that are waiting for captains
+    join GAME NAME          join a game, or open a new one, as captain NAME
+  At any time:
+    animals                 the animals and their feuds
+    events                  every event that a sports day can have
+    rules, help, leave, quit
+
+  """
+
+pub const rules = """
+  It's sports day at the zoo, with 6 events out of the 14 in `events`. Each
+  captain has been told 3 of them, and nobody has been told the same 3.
+
+  Take turns picking animals until everyone has 6. The order reverses after each
+  round. Watch the others: why would anyone want the sloth?
+
+  Then the whole program is revealed, and you secretly enter your animals, each
+  in at most one event. Your mark in an event is what your entrants add up to,
+  and it changes for each pair of them that feuds. You get 2 points for each
+  rival whose mark you beat or who entered nobody, and 1 for each tie. If you
+  enter nobody, you get nothing. The captain with the most points wins.
+
+  """
+
+pub fn roll_call(captains: [Text]) -> Text {
+  next = if captains.size < min_captains {
+    "Waiting for someone else to join."
+  } else {
+    "Anyone can type `start` when everyone is here."
+  }
+
+  "Captains: {captains.join(", ")}\n{next}\n"
+}
 
 // Lists the animals in `shown`, each with those of its feuds that are in `in_play`.
 pub fn animal_table(shown: [Animal], in_play: [Animal]) -> Text {

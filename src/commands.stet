@@ -1,0 +1,57 @@
+// Reads what a player typed.
+
+const max_name_size = 16
+
+// A command that wasn't carried out, and what to tell the player.
+pub data Refusal { message: Text }
+
+pub fn refusal(take message: Text) -> Refusal { Refusal { message } }
+
+pub type Command =
+  | help
+  | rules
+  | animals
+  | events
+  | games
+  | join(room: Text, name: Text)
+  | leave
+  | quit
+
+// Returns none for a blank line. Case doesn't matter, and commas count as spaces.
+pub fn parse(line: [u8]) -> Command? fails Refusal {
+  // Words are repeated back and shown to others, so they mustn't hold a terminal's control codes.
+  if not line.all(byte => byte is ' '..='~' | '\t') {
+    fail refusal("Please type only plain letters, digits and punctuation.")
+  }
+
+  typed = line.utf8_lossy().replace(",", " ")
+  lowered = typed.lower_ascii()
+  match lowered.words().list() {
+    [] => none
+    ["help"] => :help
+    ["rules"] => :rules
+    ["animals"] => :animals
+    ["events"] => :events
+    ["games"] => :games
+    ["join", room, _] => :join(parse_name(room), parse_name(typed.words().list()[2]))
+    ["join", ..] => fail refusal("Type `join GAME NAME`, as in `join safari Ann`.")
+    ["leave"] => :leave
+    ["quit"] => :quit
+    else => fail refusal("That isn't a command. Type `help` for the list.")
+  }
+}
+
+fn parse_name(word: Str) -> Text fails Refusal {
+  if word.size > max_name_size or not word.bytes.all(byte => byte.is_letter() or byte.is_digit()) {
+    fail refusal("A name is up to {max_name_size} letters and digits.")
+  }
+
+  word
+}
+
+expect parse(" \t") is none
+expect parse("JOIN Safari, McKay") == :join("safari", "McKay")
+expect parse("join safari") fails Refusal { .. }
+expect parse("join safari Ann:") fails Refusal { .. }
+expect parse("join safari {"a".repeat(17)}") fails Refusal { .. }
+expect parse("join safari Ann\rBob") fails Refusal { .. }
