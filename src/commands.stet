@@ -1,4 +1,5 @@
 // Reads what a player typed.
+import ./zoo { Animal }
 
 const max_name_size = 16
 
@@ -14,8 +15,13 @@ pub type Command =
   | events
   | games
   | join(room: Text, name: Text)
+  | start
   | leave
   | quit
+  | play(Move)
+
+// The commands that only make sense once a game has started.
+pub type Move = status | teams | pick(Animal)
 
 // Returns none for a blank line. Case doesn't matter, and commas count as spaces.
 pub fn parse(line: [u8]) -> Command? fails Refusal {
@@ -35,8 +41,13 @@ pub fn parse(line: [u8]) -> Command? fails Refusal {
     ["games"] => :games
     ["join", room, _] => :join(parse_name(room), parse_name(typed.words().list()[2]))
     ["join", ..] => fail refusal("Type `join GAME NAME`, as in `join safari Ann`.")
+    ["start"] => :start
     ["leave"] => :leave
     ["quit"] => :quit
+    ["status"] => :play(:status)
+    ["teams"] => :play(:teams)
+    ["pick", animal] => :play(:pick(parse_animal(animal)))
+    ["pick", ..] => fail refusal("Type `pick` and one animal, as in `pick otter`.")
     else => fail refusal("That isn't a command. Type `help` for the list.")
   }
 }
@@ -49,6 +60,29 @@ fn parse_name(word: Str) -> Text fails Refusal {
   word
 }
 
+fn parse_animal(word: Str) -> Animal fails Refusal {
+  Animal.all[find_by_prefix(word, Animal.all.map(animal => animal.name), "animal")]
+}
+
+// Returns the position of the only name that begins with `word`.
+fn find_by_prefix(word: Str, names: [Str], kind: Str) -> Int fails Refusal {
+  at = names.find_where(name => name.starts_with(word))
+    else fail refusal("There's no {kind} called {word}.")
+  matches = names.filter(name => name.starts_with(word))
+  if matches.size > 1 { fail refusal("Which {kind}: {matches.join(", ")}?") }
+  at
+}
+
+test "an animal's name can be shortened" {
+  animal = each(Animal.all)
+  expect parse("pick {animal.name}") == :play(:pick(animal))
+  if animal is not (:bear | :beaver) {
+    expect parse("pick {animal.name[..3]}") == :play(:pick(animal))
+  }
+}
+
+expect parse("pick bea") fails Refusal { message: "Which animal: bear, beaver?" }
+expect parse("pick yeti") fails Refusal { message: "There's no animal called yeti." }
 expect parse(" \t") is none
 expect parse("JOIN Safari, McKay") == :join("safari", "McKay")
 expect parse("join safari") fails Refusal { .. }

@@ -1,9 +1,12 @@
 // The state that all connections share: who is connected, which game each is in, and what they have
 // yet to be sent. A change runs on a draft, so a panic leaves the state as it was.
+import random
 import shared_state { SharedState, Table, Tx, Visitor }
 import tasks
-import ./commands { Command, Refusal, refusal }
-import ./draft { max_captains }
+import ./commands { Command, Move, Refusal, refusal }
+import ./draft { CaptainCount, Draft, Seat, max_captains }
+import ./game { Game }
+import ./program { Program }
 import ./screens
 import ./zoo { Animal }
 
@@ -19,11 +22,11 @@ pub type ClientId = Int
 pub data Outbox { text: Text = "", is_last: Bool = false }
 
 data Client { outbox: Outbox = Outbox {}, room: Text? = none }
-data Captain { name: Text, client: ClientId }
+data Captain { name: Text, client: ClientId? }
 
 // A room lasts only while one of its captains is connected, so the listener's limit on connections
-// also limits the rooms.
-data Room { captains: List<Captain> = [] }
+// also limits the rooms. Once there's a game, the captains are in the order of their seats.
+data Room { captains: List<Captain> = [], game: Game? = none }
 
 pub type Lobby {
   clients: Table<ClientId, Client> = Table(),
@@ -76,10 +79,12 @@ fn Lobby.run(edit self, edit tx: Tx, id: ClientId, command: Command) fails Refus
   match command {
     :help => @tell(edit tx, id, screens.help)
     :rules => @tell(edit tx, id, screens.rules)
-    :animals => @tell(edit tx, id, screens.animal_table(Animal.all, Animal.all))
+    :animals => @tell(edit tx, id, @animals_for(id))
     :events => @tell(edit tx, id, screens.all_events())
     :games => @tell(edit tx, id, @open_games())
     :join(room, name) => @join(edit tx, id, room, name)
+    :start => @start(edit tx, id)
+    :play(move) => @play(edit tx, id, move)
     :leave => {
       if not @is_in_room(id) { fail refusal(not_in_a_game) }
       @leave(edit tx, id)
@@ -94,8 +99,16 @@ fn Lobby.run(edit self, edit tx: Tx, id: ClientId, command: Command) fails Refus
 
 const not_in_a_game = "You aren't in a game. Type `join GAME NAME`, as in `join safari Ann`."
 
+fn Lobby.animals_for(self, id: ClientId) -> Text {
+  if @clients.at(id).room is some(name) and @rooms.at(name).game is some(game) {
+    return game.animals()
+  }
+
+  screens.animal_table(Animal.all, Animal.all)
+}
+
 fn Lobby.open_games(self) -> Text {
-  open = @rooms.keys_where((_, room) => room.captains.size < max_captains)
+  open = @rooms.keys_where((_, room) => room.game is none and room.captains.size < max_captains)
   if open.is_empty() {
     return "No game is waiting for captains. `join GAME NAME` opens one.\n"
   }
@@ -115,6 +128,7 @@ fn Lobby.join(edit self, edit tx: Tx, id: ClientId, room_name: Str, name: Str) f
   }
 
   if @rooms.get(room_name) is some(room) {
+    if room.game is not none { fail refusal("That game has already started.") }
     if room.captains.size == max_captains { fail refusal("That game is full.") }
     if room.captains.any(captain => captain.name.equals_no_case_ascii(name)) {
       fail refusal("That game already has a captain called {name}.")
@@ -126,24 +140,80 @@ fn Lobby.join(edit self, edit tx: Tx, id: ClientId, room_name: Str, name: Str) f
   @tell_room(edit tx, room_name, "{name} joins {room_name}.\n{@rooms.at(room_name).roll_call()}")
 }
 
+fn Lobby.start(edit self, edit tx: Tx, id: ClientId) fails Refusal {
+  room_name = @room_of(id)
+  edit room = @rooms.at_to_edit(room_name)
+  if room.game is not none { fail refusal("The game has already started.") }
+  count = CaptainCount.of(room.captains.size) else fail refusal("It takes two captains to start.")
+
+  // The program has a generator of its own, so that nothing public is a clue to it.
+  var public = new_generator(), secret = new_generator()
+  public.shuffle(edit room.captains)
+  room.game = Game(room.names(), Draft(count, edit public), Program(count, edit secret))
+  @deliver_mail(edit tx, room_name)
+}
+
+fn new_generator() -> random.Rng { random.new(Random.below(Int.max_value())) }
+
+fn Lobby.play(edit self, edit tx: Tx, id: ClientId, move: Move) fails Refusal {
+  room_name = @room_of(id)
+  edit room = @rooms.at_to_edit(room_name)
+  seat = room.seat_of(id)
+  edit game = room.game else fail refusal("The game hasn't started.\n{room.roll_call().trim_end()}")
+  game.play(seat, move)
+  @deliver_mail(edit tx, room_name)
+}
+
 fn Lobby.leave(edit self, edit tx: Tx, id: ClientId) {
   room_name = @clients.at_to_edit(id).room.take() else panic("the client is in a room")
   edit room = @rooms.at_to_edit(room_name)
-  captain = room.captains.remove(room.seat_of(id))
-  if room.captains.is_empty() { return @rooms.remove(room_name) }
-  @tell_room(edit tx, room_name, "{captain.name} leaves.\n{room.roll_call()}")
+  seat = room.seat_of(id)
+  room.captains[seat].client = none
+  if room.clients().is_empty() { return @rooms.remove(room_name) }
+
+  if edit room.game is some(game) {
+    game.leave(seat)
+    @deliver_mail(edit tx, room_name)
+  } else {
+    captain = room.captains.remove(seat)
+    @tell_room(edit tx, room_name, "{captain.name} leaves.\n{room.roll_call()}")
+  }
 }
+
+// Moves what the game has told its captains to their outboxes, and closes the room if it's over.
+fn Lobby.deliver_mail(edit self, edit tx: Tx, room_name: Str) {
+  for seat, captain in copy @rooms.at(room_name).captains {
+    mail = @game_in(room_name).take_mail(seat)
+    if captain.client is some(id) and mail != "" { @tell(edit tx, id, mail) }
+  }
+
+  if @game_in(room_name).is_over() {
+    @tell_room(edit tx, room_name, "Type `join {room_name} NAME` to play again, or `quit`.\n")
+    for id in @rooms.at(room_name).clients() { @clients.at_to_edit(id).room = none }
+    @rooms.remove(room_name)
+  }
+}
+
+fn Lobby.game_in(edit self, room_name: Str) -> edit Game {
+  @rooms.at_to_edit(room_name).game else panic("the game has started")
+}
+
+fn Lobby.room_of(self, id: ClientId) -> Text fails Refusal {
+  @clients.at(id).room else fail refusal(not_in_a_game)
+}
+
+fn Room.clients(self) -> List<ClientId> { @captains.filter_map(captain => captain.client) }
 
 fn Room.names(self) -> List<Text> { @captains.map(captain => captain.name) }
 
 fn Room.roll_call(self) -> Text { screens.roll_call(@names()) }
 
-fn Room.seat_of(self, id: ClientId) -> Int {
+fn Room.seat_of(self, id: ClientId) -> Seat {
   @captains.find_where(captain => captain.client == id) else panic("a client's room lists it")
 }
 
 fn Lobby.tell_room(edit self, edit tx: Tx, room_name: Str, text: Str) {
-  for captain in copy @rooms.at(room_name).captains { @tell(edit tx, captain.client, text) }
+  for id in @rooms.at(room_name).clients() { @tell(edit tx, id, text) }
 }
 
 fn Lobby.tell(edit self, edit tx: Tx, id: ClientId, text: Str) {

@@ -50,6 +50,63 @@ test "of six players who join at once, four get in" with scenarios {
   })
 }
 
+// Starts a game for two. Returns their connections in the order of their seats, and the animals.
+fn start_game(room: Str = "safari") -> (Text, Text, List<Text>) {
+  (ann, bob) = ("{room}Ann", "{room}Bob")
+  _ = send(ann, "join {room} {ann}")
+  _ = send(bob, "join {room} {bob}")
+  ann_is_first = send(ann, "start").contains("Your turn")
+  _ = receive(bob)
+  animals = send(ann, "animals").lines()[1..].map(row => row.words().list()[0].text())
+  if ann_is_first { (ann, bob, animals) } else { (bob, ann, animals) }
+}
+
+test "a game needs two captains to start, and then takes no more" with scenarios {
+  with_server(() => {
+    expect send("cat", "start").contains("You aren't in a game.")
+    _ = send("cat", "join other Cat")
+    expect send("cat", "start") == "It takes two captains to start.\n"
+    expect send("cat", "pick lion").starts_with("The game hasn't started.\n")
+    _ = send("cat", "leave")
+
+    (first, _, animals) = start_game()
+    expect animals.size == 16
+    expect send(first, "start") == "The game has already started.\n"
+    expect send("cat", "join safari Cat") == "That game has already started.\n"
+    expect send("cat", "games").starts_with("No game is waiting")
+  })
+}
+
+test "captains pick in turn, and see each other's picks" with scenarios {
+  with_server(() => {
+    (first, second, animals) = start_game()
+    expect send(second, "pick {animals[0]}") == "It's {first}'s turn.\n"
+    expect send(first, "pick {animals[0]}").ends_with("Waiting for {second} to pick.\n")
+    expect receive(second).starts_with("{first} picks the {animals[0]} (speed ")
+    expect send(second, "pick {animals[0]}").starts_with("The {animals[0]} isn't available.")
+    expect send(second, "pick {animals[1]}").contains("Your turn, round 2 of 6")
+  })
+}
+
+test "two captains who ask for one animal at once don't both get it" with scenarios {
+  with_server(() => {
+    (first, second, animals) = start_game()
+    _ = simulate(only: [], () => tasks.map([first, second], who => send(who, "pick {animals[0]}")))
+    expect send(second, "teams").contains("{second}'s team: nobody\n")
+    expect send(second, "teams").count("  {animals[0]} ") == 1
+  })
+}
+
+test "nobody waits for a captain who has left" with scenarios {
+  with_server(() => {
+    (first, second, _) = start_game()
+    _ = send(first, "leave")
+    news = receive(second)
+    expect news.starts_with("{first} has left the game.\n{first} is given the ")
+    expect news.contains("Your turn, round 1 of 6")
+  })
+}
+
 test "a line that makes no sense is refused, and the connection stays open" with scenarios {
   with_server(() => {
     _ = receive("ann")

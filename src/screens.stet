@@ -2,6 +2,7 @@
 import unicode
 import ./draft { min_captains }
 import ./events { Event }
+import ./program { Program }
 import ./zoo { Animal }
 
 pub const welcome = """
@@ -14,10 +15,16 @@ pub const help = """
   Finding a game:
     games                   list the games that are waiting for captains
     join GAME NAME          join a game, or open a new one, as captain NAME
+    start                   begin, once 2 to 4 captains have joined
+  In the draft:
+    pick ANIMAL             take an animal, on your turn
   At any time:
-    animals                 the animals and their feuds
+    status                  where your game stands, and what you know
+    teams                   every captain's animals
+    animals                 the animals that are available, and their feuds
     events                  every event that a sports day can have
     rules, help, leave, quit
+  The first few letters of an animal are enough.
 
   """
 
@@ -44,6 +51,37 @@ pub fn roll_call(captains: [Text]) -> Text {
   }
 
   "Captains: {captains.join(", ")}\n{next}\n"
+}
+
+pub fn draft_opening(captains: [Text]) -> Text {
+  "\n== The draft ==\nThe order, which reverses after each round:\n  {captains.join(", ")}\n"
+}
+
+pub fn revealed_program(captains: [Text], day: Program) -> Text {
+  var text = "\n== The program ==\n{event_table(day.events)}"
+  for seat, known in day.known {
+    text.add("{captains[seat]} knew: {known.map(event => event.name).join(", ")}\n")
+  }
+
+  text
+}
+
+pub fn teams(captains: [Text], picks: [List<Animal>]) -> Text {
+  var text = ""
+  for seat, team in picks {
+    text.add("{captains[seat]}'s team:")
+    text.add(if team.is_empty() { " nobody\n" } else { "\n{animal_table(team, team)}" })
+  }
+
+  text
+}
+
+pub fn with_abilities(animal: Animal) -> Text {
+  "{animal.name} (speed {animal.speed}, strength {animal.strength}, swimming {animal.swimming})"
+}
+
+pub fn labeled(label: Str, listed: [Animal]) -> Text {
+  "{label} {if listed.is_empty() { "nobody" } else { names(listed) }}\n"
 }
 
 // Lists the animals in `shown`, each with those of its feuds that are in `in_play`.
