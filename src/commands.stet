@@ -1,4 +1,5 @@
 // Reads what a player typed.
+import ./events { Event }
 import ./zoo { Animal }
 
 const max_name_size = 16
@@ -21,7 +22,7 @@ pub type Command =
   | play(Move)
 
 // The commands that only make sense once a game has started.
-pub type Move = status | teams | pick(Animal)
+pub type Move = status | teams | pick(Animal) | enter(event: Event, animals: List<Animal>) | submit
 
 // Returns none for a blank line. Case doesn't matter, and commas count as spaces.
 pub fn parse(line: [u8]) -> Command? fails Refusal {
@@ -32,7 +33,8 @@ pub fn parse(line: [u8]) -> Command? fails Refusal {
 
   typed = line.utf8_lossy().replace(",", " ")
   lowered = typed.lower_ascii()
-  match lowered.words().list() {
+  words = lowered.words().list()
+  match words {
     [] => none
     ["help"] => :help
     ["rules"] => :rules
@@ -48,6 +50,11 @@ pub fn parse(line: [u8]) -> Command? fails Refusal {
     ["teams"] => :play(:teams)
     ["pick", animal] => :play(:pick(parse_animal(animal)))
     ["pick", ..] => fail refusal("Type `pick` and one animal, as in `pick otter`.")
+    ["enter", event, _, ..] => :play(:enter(parse_event(event), parse_animals(words[2..])))
+    ["enter", ..] => fail refusal("Type `enter EVENT ANIMAL...`, as in `enter tug bear rhino`.")
+    ["clear", event] => :play(:enter(parse_event(event), []))
+    ["clear", ..] => fail refusal("Type `clear EVENT`, as in `clear tug`.")
+    ["submit"] => :play(:submit)
     else => fail refusal("That isn't a command. Type `help` for the list.")
   }
 }
@@ -62,6 +69,17 @@ fn parse_name(word: Str) -> Text fails Refusal {
 
 fn parse_animal(word: Str) -> Animal fails Refusal {
   Animal.all[find_by_prefix(word, Animal.all.map(animal => animal.name), "animal")]
+}
+
+// An animal that's named twice counts once, where it first appears.
+fn parse_animals(words: [Str]) -> List<Animal> fails Refusal {
+  var animals = List<Animal>()
+  for word in words { animals.push_unique(parse_animal(word)) }
+  animals
+}
+
+fn parse_event(word: Str) -> Event fails Refusal {
+  Event.all[find_by_prefix(word, Event.all.map(event => event.name), "event")]
 }
 
 // Returns the position of the only name that begins with `word`.
@@ -79,6 +97,11 @@ test "an animal's name can be shortened" {
   if animal is not (:bear | :beaver) {
     expect parse("pick {animal.name[..3]}") == :play(:pick(animal))
   }
+}
+
+test "an event's name can be shortened" {
+  event = each(Event.all)
+  expect parse("enter {event.name[..3]} lion, hare") == :play(:enter(event, [:lion, :hare]))
 }
 
 expect parse("pick bea") fails Refusal { message: "Which animal: bear, beaver?" }

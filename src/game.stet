@@ -1,15 +1,25 @@
 // One game, from the first pick to the results. It decides who is told what, and uses no ports.
+import ./coach
 import ./commands { Move, Refusal, refusal }
 import ./draft { Draft, Seat, team_size }
+import ./events { Event }
+import ./judge
+import ./lineup { Lineup }
 import ./program { Program }
 import ./screens
 import ./zoo { Animal }
 
-type Stage = drafting | over
+type Stage = drafting | lining_up | over
 
-data Captain { name: Text, has_left: Bool = false, unsent: Text = "" }
+data Captain { name: Text, has_left: Bool = false, has_submitted: Bool = false, unsent: Text = "" }
 
-pub type Game { captains: List<Captain>, draft: Draft, program: Program, stage: Stage = :drafting }
+pub type Game {
+  captains: List<Captain>,
+  draft: Draft,
+  program: Program,
+  stage: Stage = :drafting,
+  lineups: List<Lineup> = [],  // for each seat, once the draft is over
+}
 
 // `names` is in the order of the seats.
 pub fn Game.new(names: [Text], take draft: Draft, take program: Program) -> Game {
@@ -35,21 +45,31 @@ pub fn Game.play(edit self, seat: Seat, move: Move) fails Refusal {
     :status => @tell(seat, @status(seat))
     :teams => @tell(seat, screens.teams(@names(), @draft.teams))
     :pick(animal) => @pick(seat, animal)
+    :enter(event, animals) => @enter(seat, event, animals)
+    :submit => @submit(seat)
   }
 }
 
-// The others don't have to wait for a captain who has left, whose turns time out at once.
+// The others don't have to wait for a captain who has left, whose turns time out at once, and whose
+// lineup counts as it stands.
 pub fn Game.leave(edit self, seat: Seat) {
   @captains[seat].has_left = true
   @tell_all("{@captains[seat].name} has left the game.\n")
-  if @draft.picker() == seat { @continue_draft() }
+  match @stage {
+    :drafting => if @draft.picker() == seat { @continue_draft() }
+    :lining_up => @judge_if_ready()
+    :over => {}
+  }
 }
 
 pub fn Game.animals(self) -> Text { screens.animal_table(@draft.available, @draft.pool) }
 
 fn Game.status(self, seat: Seat) -> Text {
-  picker = @draft.picker() else panic("a game that's over has no captains")
-  @briefing(seat) + @draft_prompt(seat, picker)
+  if @draft.picker() is some(picker) { return @briefing(seat) + @draft_prompt(seat, picker) }
+  screens.revealed_program(@names(), @program)
+    + screens.ratings(@lineups[seat])
+    + screens.lineup_table(@lineups[seat])
+    + @lineup_prompt(seat)
 }
 
 // The draft
@@ -99,9 +119,70 @@ fn Game.draft_prompt(self, seat: Seat, picker: Seat) -> Text {
   "Your turn, round {@draft.teams[seat].size + 1} of {team_size}. Type `pick ANIMAL`.\n"
 }
 
+// The lineups
+
 fn Game.reveal_program(edit self) {
+  @stage = :lining_up
+  @lineups = @draft.teams.map(team => Lineup(team, @program.events))
+  @tell_all("\n== The teams ==\n{screens.teams(@names(), @draft.teams)}")
   @tell_all(screens.revealed_program(@names(), @program))
+  for seat in 0..@captains.size {
+    @tell(seat, screens.ratings(@lineups[seat]) + @lineup_prompt(seat))
+  }
+
+  @judge_if_ready()
+}
+
+fn Game.lineup_prompt(self, seat: Seat) -> Text {
+  if @captains[seat].has_submitted { return "Waiting for {@awaited().join(", ")}.\n" }
+  "Type `enter EVENT ANIMAL...` for each event that you want, and then `submit`.\n"
+}
+
+fn Game.enter(edit self, seat: Seat, event: Event, animals: [Animal]) fails Refusal {
+  @check_lineup_is_open(seat)
+  @lineups[seat].enter(event, animals) catch reason {
+    fail refusal(match reason {
+      :not_on_program => "{event.title} isn't on the program."
+      :not_on_team(animal) => "The {animal.name} isn't on your team."
+      :too_many => "{event.title} has only {event.places.with_noun("place", "places")}."
+    })
+  }
+
+  @tell(seat, screens.lineup_table(@lineups[seat]))
+}
+
+fn Game.submit(edit self, seat: Seat) fails Refusal {
+  @check_lineup_is_open(seat)
+  @captains[seat].has_submitted = true
+  @tell_all("{@captains[seat].name} has submitted a lineup.\n")
+  if not @awaited().is_empty() { @tell(seat, @lineup_prompt(seat)) }
+  @judge_if_ready()
+}
+
+// This comes before any other check, since "isn't on the program" would give a secret away.
+fn Game.check_lineup_is_open(self, seat: Seat) fails Refusal {
+  if @stage is not :lining_up { fail refusal("Lineups are chosen after the draft.") }
+  if @captains[seat].has_submitted { fail refusal("You've already submitted your lineup.") }
+}
+
+// Returns the names of the captains who are still choosing their lineups.
+fn Game.awaited(self) -> List<Text> {
+  @captains
+    .filter(captain => not (captain.has_submitted or captain.has_left))
+    .map(captain => captain.name)
+}
+
+fn Game.judge_if_ready(edit self) {
+  if @awaited().is_empty() { @judge_contests() }
+}
+
+fn Game.judge_contests(edit self) {
   @stage = :over
+  @tell_all(screens.results(@names(), @lineups))
+  for seat in 0..@captains.size {
+    rivals = judge.rivals_of(@lineups, seat)
+    @tell(seat, screens.advice(@lineups[seat], coach.best_lineup(@lineups[seat], rivals), rivals))
+  }
 }
 
 // Mail

@@ -97,6 +97,25 @@ test "two captains who ask for one animal at once don't both get it" with scenar
   })
 }
 
+test "captains who submit at once get the results once, and can then play again" with scenarios {
+  with_server(() => {
+    (first, second, animals) = start_game()
+    for turn in 0..12 {
+      _ = send(if turn % 4 is 0 | 3 { first } else { second }, "pick {animals[turn]}")
+    }
+
+    expect receive(second).contains("== The program ==")
+
+    replies = simulate(only: [], () => tasks.map([first, second], who => send(who, "submit")))
+    for at, who in [first, second] {
+      news = replies[at] + receive(who)
+      expect news.count("== The results ==") == 1 and news.count("== Your best lineup ==") == 1
+    }
+
+    expect send(first, "join safari Ann").starts_with("Ann joins safari.\nCaptains: Ann\n")
+  })
+}
+
 test "nobody waits for a captain who has left" with scenarios {
   with_server(() => {
     (first, second, _) = start_game()

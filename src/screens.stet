@@ -2,6 +2,8 @@
 import unicode
 import ./draft { min_captains }
 import ./events { Event }
+import ./judge
+import ./lineup { Lineup, Slot }
 import ./program { Program }
 import ./zoo { Animal }
 
@@ -18,13 +20,17 @@ pub const help = """
     start                   begin, once 2 to 4 captains have joined
   In the draft:
     pick ANIMAL             take an animal, on your turn
+  After the draft:
+    enter EVENT ANIMAL...   choose an event's entrants, in secret
+    clear EVENT             take everyone out of an event
+    submit                  hand in your lineup, for good
   At any time:
     status                  where your game stands, and what you know
     teams                   every captain's animals
     animals                 the animals that are available, and their feuds
     events                  every event that a sports day can have
     rules, help, leave, quit
-  The first few letters of an animal are enough.
+  The first few letters of an animal or an event are enough.
 
   """
 
@@ -74,6 +80,102 @@ pub fn teams(captains: [Text], picks: [List<Animal>]) -> Text {
   }
 
   text
+}
+
+// Shows what each of a captain's animals would add in each event.
+pub fn ratings(own: Lineup) -> Text {
+  var rows = [["animal".text()] + own.events.map(event => event.name.text())].list()
+  for animal in own.team {
+    rows.push([animal.name.text()] + own.events.map(event => "{event.rating(animal)}"))
+  }
+
+  "What each of your animals would add:\n"
+    + indented_table(rows, [:left, :right, :right, :right, :right, :right, :right])
+}
+
+pub fn lineup_table(own: Lineup) -> Text {
+  var rows: List<List<Text>> = [["event", "filled", "entrants", "mark"]]
+  for slot, event in own.events {
+    filled = "{own.entrants(slot).size} of {event.places}"
+    rows.push([event.name, filled, entrants(own, slot), mark(own, slot)])
+  }
+
+  "Your lineup:\n{indented_table(rows, [:left, :left, :left, :right])}"
+    + labeled("On the bench:", own.bench())
+}
+
+pub fn results(captains: [Text], lineups: [Lineup]) -> Text {
+  var rows: List<List<Text>> = [["event", "captain", "entrants", "mark", "points"]]
+  for slot, event in lineups[0].events {
+    points = List.filled_by(lineups.size, seat => {
+      judge.event_points(lineups[seat], slot, judge.rivals_of(lineups, seat))
+    })
+
+    for place, seat in ranking(points) {
+      (title, entered) = (if place == 0 { event.name } else { "" }, lineups[seat])
+      rows.push([
+        title,
+        captains[seat],
+        entrants(entered, slot),
+        mark(entered, slot),
+        "{points[seat]}",
+      ])
+    }
+  }
+
+  totals = List.filled_by(lineups.size, seat => {
+    judge.total_points(lineups[seat], judge.rivals_of(lineups, seat))
+  })
+
+  "\n== The results ==\n{indented_table(rows, [:left, :left, :left, :right, :right])}"
+    + standings(captains, totals)
+}
+
+fn standings(captains: [Text], totals: [Int]) -> Text {
+  order = ranking(totals)
+  winners = order.filter(seat => totals[seat] == totals[order[0]]).map(seat => captains[seat])
+  verdict = if winners is [winner] { "{winner} wins!" } else { "A tie: {winners.join(", ")}." }
+  rows: List<List<Text>> = order.map(seat => [captains[seat], "{totals[seat]}"])
+  "\nFinal points:\n{indented_table(rows, [:left, :right])}{verdict}\n"
+}
+
+// Returns the seats, with the most points first.
+fn ranking(points: [Int]) -> List<Int> {
+  List.filled_by(points.size, seat => seat).sorted_by(seat => -points[seat])
+}
+
+pub fn advice(submitted: Lineup, best: Lineup, rivals: [Lineup]) -> Text {
+  (earned, possible) = (judge.total_points(submitted, rivals), judge.total_points(best, rivals))
+  var rows: List<List<Text>> = [["event", "entrants", "mark", "points", "you got"]]
+  for slot, event in best.events {
+    rows.push([
+      event.name,
+      entrants(best, slot),
+      mark(best, slot),
+      "{judge.event_points(best, slot, rivals)}",
+      "{judge.event_points(submitted, slot, rivals)}",
+    ])
+  }
+
+  verdict = if possible == earned {
+    "You found it! No lineup would have earned more than your {earned}."
+  } else {
+    "Against what the others fielded, this would have earned {possible}, to your {earned}."
+  }
+
+  "\n== Your best lineup ==\n{verdict}\n"
+    + indented_table(rows, [:left, :left, :right, :right, :right])
+}
+
+fn entrants(entered: Lineup, slot: Slot) -> Text {
+  group = entered.entrants(slot)
+  if group.is_empty() { return "-" }
+  feuds = events.count_feuds(group)
+  if feuds == 0 { names(group) } else { "{names(group)} ({feuds.with_noun("feud", "feuds")})" }
+}
+
+fn mark(entered: Lineup, slot: Slot) -> Text {
+  judge.mark(entered, slot).map(number => "{number}") else "-"
 }
 
 pub fn with_abilities(animal: Animal) -> Text {
