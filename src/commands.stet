@@ -22,7 +22,14 @@ pub type Command =
   | play(Move)
 
 // The commands that only make sense once a game has started.
-pub type Move = status | teams | pick(Animal) | enter(event: Event, animals: List<Animal>) | submit
+pub type Move =
+  | status
+  | teams
+  | pick(Animal)
+  | show_wishes
+  | wish(List<Animal>)
+  | enter(event: Event, animals: List<Animal>)
+  | submit
 
 // Returns none for a blank line. Case doesn't matter, and commas count as spaces.
 pub fn parse(line: [u8]) -> Command? fails Refusal {
@@ -50,6 +57,9 @@ pub fn parse(line: [u8]) -> Command? fails Refusal {
     ["teams"] => :play(:teams)
     ["pick", animal] => :play(:pick(parse_animal(animal)))
     ["pick", ..] => fail refusal("Type `pick` and one animal, as in `pick otter`.")
+    ["wish"] => :play(:show_wishes)
+    ["wish", "none"] => :play(:wish([]))
+    ["wish", ..] => :play(:wish(parse_animals(words[1..])))
     ["enter", event, _, ..] => :play(:enter(parse_event(event), parse_animals(words[2..])))
     ["enter", ..] => fail refusal("Type `enter EVENT ANIMAL...`, as in `enter tug bear rhino`.")
     ["clear", event] => :play(:enter(parse_event(event), []))
@@ -104,6 +114,7 @@ test "an event's name can be shortened" {
   expect parse("enter {event.name[..3]} lion, hare") == :play(:enter(event, [:lion, :hare]))
 }
 
+expect parse("wish otter lion ott") == :play(:wish([:otter, :lion]))
 expect parse("pick bea") fails Refusal { message: "Which animal: bear, beaver?" }
 expect parse("pick yeti") fails Refusal { message: "There's no animal called yeti." }
 expect parse(" \t") is none

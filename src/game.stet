@@ -9,6 +9,13 @@ import ./program { Program }
 import ./screens
 import ./zoo { Animal }
 
+const warning_time = 10s
+
+pub type TimeLimit = Duration where it >= 1s
+
+// How long a captain has for each pick, and for their lineup.
+pub data Pace { pick_time: TimeLimit, lineup_time: TimeLimit }
+
 type Stage = drafting | lining_up | over
 
 data Captain { name: Text, has_left: Bool = false, has_submitted: Bool = false, unsent: Text = "" }
@@ -17,20 +24,36 @@ pub type Game {
   captains: List<Captain>,
   draft: Draft,
   program: Program,
+  pace: Pace,
+  deadline: MonotonicTime,  // for this pick, or for the lineups
+  needs_warning: Bool = false,
   stage: Stage = :drafting,
   lineups: List<Lineup> = [],  // for each seat, once the draft is over
 }
 
 // `names` is in the order of the seats.
-pub fn Game.new(names: [Text], take draft: Draft, take program: Program) -> Game {
+pub fn Game.new(
+  names: [Text],
+  take draft: Draft,
+  take program: Program,
+  pace: Pace,
+  now: MonotonicTime,
+) -> Game {
   require names.size == draft.captain_count, program.known.size == draft.captain_count
 
-  var game = Game { captains: names.map(name => Captain { name }), draft, program }
+  var game = Game {
+    captains: names.map(name => Captain { name }),
+    draft,
+    program,
+    pace,
+    deadline: now,
+  }
+
   game.tell_all(screens.draft_opening(names))
 
   // The first captain is briefed when their turn begins.
   for seat in 1..names.size { game.tell(seat, game.briefing(seat)) }
-  game.continue_draft()
+  game.continue_draft(now)
   game
 }
 
@@ -40,41 +63,82 @@ pub fn Game.is_over(self) -> Bool { @stage is :over }
 pub fn Game.take_mail(edit self, seat: Seat) -> Text { replace(edit @captains[seat].unsent, "") }
 
 // A move that's refused changes nothing.
-pub fn Game.play(edit self, seat: Seat, move: Move) fails Refusal {
+pub fn Game.play(edit self, seat: Seat, move: Move, now: MonotonicTime) fails Refusal {
   match move {
-    :status => @tell(seat, @status(seat))
+    :status => @tell(seat, @status(seat, now))
     :teams => @tell(seat, screens.teams(@names(), @draft.teams))
-    :pick(animal) => @pick(seat, animal)
+    :pick(animal) => @pick(seat, animal, now)
+    :show_wishes => @tell(seat, @wishes(seat))
+    :wish(animals) => @wish(seat, animals)
     :enter(event, animals) => @enter(seat, event, animals)
-    :submit => @submit(seat)
+    :submit => @submit(seat, now)
   }
 }
 
 // The others don't have to wait for a captain who has left, whose turns time out at once, and whose
 // lineup counts as it stands.
-pub fn Game.leave(edit self, seat: Seat) {
+pub fn Game.leave(edit self, seat: Seat, now: MonotonicTime) {
   @captains[seat].has_left = true
   @tell_all("{@captains[seat].name} has left the game.\n")
   match @stage {
-    :drafting => if @draft.picker() == seat { @continue_draft() }
+    :drafting => if @draft.picker() == seat { @continue_draft(now) }
     :lining_up => @judge_if_ready()
     :over => {}
   }
 }
 
+// True if `tick` has something to do.
+pub fn Game.is_due(self, now: MonotonicTime) -> Bool {
+  now >= if @needs_warning { @deadline - warning_time } else { @deadline }
+}
+
+// Warns the captains whose time is nearly up, or goes on without those whose time is up.
+pub fn Game.tick(edit self, now: MonotonicTime) {
+  if @is_over() or not @is_due(now) { return }
+  @needs_warning = false
+  late = @awaited_seats()
+  if now < @deadline {
+    for seat in late { @tell(seat, "Hurry! You have {@time_left(now)}.\n") }
+    return
+  }
+
+  for seat in late { @tell_all("{@captains[seat].name} ran out of time.\n") }
+  picker = @draft.picker() else return @judge_contests()
+  @pick_for(picker)
+  @continue_draft(now)
+}
+
+fn Game.start_clock(edit self, allowed: Duration, now: MonotonicTime) {
+  @deadline = now + allowed
+  @needs_warning = allowed > warning_time
+}
+
+fn Game.time_left(self, now: MonotonicTime) -> Text { screens.seconds(max(@deadline - now, 0s)) }
+
+// Returns the captains who still have to pick or to submit.
+fn Game.awaited_seats(self) -> List<Seat> {
+  if @draft.picker() is some(picker) { return [picker] }
+  var seats = List<Seat>()
+  for seat, captain in @captains {
+    if not (captain.has_submitted or captain.has_left) { seats.push(seat) }
+  }
+
+  seats
+}
+
 pub fn Game.animals(self) -> Text { screens.animal_table(@draft.available, @draft.pool) }
 
-fn Game.status(self, seat: Seat) -> Text {
-  if @draft.picker() is some(picker) { return @briefing(seat) + @draft_prompt(seat, picker) }
+fn Game.status(self, seat: Seat, now: MonotonicTime) -> Text {
+  if @draft.picker() is some(picker) { return @briefing(seat) + @draft_prompt(seat, picker, now) }
   screens.revealed_program(@names(), @program)
     + screens.ratings(@lineups[seat])
     + screens.lineup_table(@lineups[seat])
-    + @lineup_prompt(seat)
+    + @lineup_prompt(seat, now)
 }
 
 // The draft
 
-fn Game.pick(edit self, seat: Seat, animal: Animal) fails Refusal {
+fn Game.pick(edit self, seat: Seat, animal: Animal, now: MonotonicTime) fails Refusal {
   picker = @draft.picker() else fail refusal("The draft is over.")
   @draft.pick(seat, animal) catch reason {
     fail refusal(match reason {
@@ -84,22 +148,37 @@ fn Game.pick(edit self, seat: Seat, animal: Animal) fails Refusal {
   }
 
   @tell_all("{@captains[seat].name} picks the {screens.with_abilities(animal)}.\n")
-  @continue_draft()
+  @continue_draft(now)
+}
+
+fn Game.wish(edit self, seat: Seat, animals: [Animal]) fails Refusal {
+  if @stage is not :drafting { fail refusal("The draft is over.") }
+  @draft.set_wishes(seat, copy animals)
+  @tell(seat, @wishes(seat))
+  missing = animals.filter(animal => not @draft.available.has(animal))
+  if not missing.is_empty() { @tell(seat, screens.labeled("Not available:", missing)) }
+}
+
+fn Game.wishes(self, seat: Seat) -> Text {
+  open = @draft.wishes_of(seat).filter(animal => @draft.available.has(animal))
+  screens.labeled("Your wish list:", open)
 }
 
 // Begins the next turn that has someone to take it, or else ends the draft.
-fn Game.continue_draft(edit self) {
+fn Game.continue_draft(edit self, now: MonotonicTime) {
   while @draft.picker() is some(picker) {
     if not @captains[picker].has_left {
+      // The first pick gets longer, since there's a lot to read.
+      @start_clock(if @draft.turn == 0 { @pace.pick_time * 2 } else { @pace.pick_time }, now)
       @tell(picker, @briefing(picker))
-      for seat in 0..@captains.size { @tell(seat, @draft_prompt(seat, picker)) }
+      for seat in 0..@captains.size { @tell(seat, @draft_prompt(seat, picker, now)) }
       return
     }
 
     @pick_for(picker)
   }
 
-  @reveal_program()
+  @reveal_program(now)
 }
 
 // The others aren't told whether the animal was on the wish list.
@@ -112,30 +191,37 @@ fn Game.briefing(self, seat: Seat) -> Text {
   "\nAvailable:\n{@animals()}"
     + "The events that you know are on the program:\n{screens.event_table(@program.known[seat])}"
     + screens.labeled("Your team:", @draft.teams[seat])
+    + @wishes(seat)
 }
 
-fn Game.draft_prompt(self, seat: Seat, picker: Seat) -> Text {
+fn Game.draft_prompt(self, seat: Seat, picker: Seat, now: MonotonicTime) -> Text {
   if seat != picker { return "Waiting for {@captains[picker].name} to pick.\n" }
-  "Your turn, round {@draft.teams[seat].size + 1} of {team_size}. Type `pick ANIMAL`.\n"
+  round = @draft.teams[seat].size + 1
+  "Your turn, round {round} of {team_size}. You have {@time_left(now)} to `pick ANIMAL`.\n"
 }
 
 // The lineups
 
-fn Game.reveal_program(edit self) {
+fn Game.reveal_program(edit self, now: MonotonicTime) {
+  @start_clock(@pace.lineup_time, now)
   @stage = :lining_up
   @lineups = @draft.teams.map(team => Lineup(team, @program.events))
   @tell_all("\n== The teams ==\n{screens.teams(@names(), @draft.teams)}")
   @tell_all(screens.revealed_program(@names(), @program))
   for seat in 0..@captains.size {
-    @tell(seat, screens.ratings(@lineups[seat]) + @lineup_prompt(seat))
+    @tell(seat, screens.ratings(@lineups[seat]) + @lineup_prompt(seat, now))
   }
 
   @judge_if_ready()
 }
 
-fn Game.lineup_prompt(self, seat: Seat) -> Text {
-  if @captains[seat].has_submitted { return "Waiting for {@awaited().join(", ")}.\n" }
+fn Game.lineup_prompt(self, seat: Seat, now: MonotonicTime) -> Text {
+  if @captains[seat].has_submitted {
+    return "Waiting for {@awaited_seats().map(other => @captains[other].name).join(", ")}.\n"
+  }
+
   "Type `enter EVENT ANIMAL...` for each event that you want, and then `submit`.\n"
+    + "You have {@time_left(now)}, and after that your lineup counts as it stands.\n"
 }
 
 fn Game.enter(edit self, seat: Seat, event: Event, animals: [Animal]) fails Refusal {
@@ -151,11 +237,11 @@ fn Game.enter(edit self, seat: Seat, event: Event, animals: [Animal]) fails Refu
   @tell(seat, screens.lineup_table(@lineups[seat]))
 }
 
-fn Game.submit(edit self, seat: Seat) fails Refusal {
+fn Game.submit(edit self, seat: Seat, now: MonotonicTime) fails Refusal {
   @check_lineup_is_open(seat)
   @captains[seat].has_submitted = true
   @tell_all("{@captains[seat].name} has submitted a lineup.\n")
-  if not @awaited().is_empty() { @tell(seat, @lineup_prompt(seat)) }
+  if not @awaited_seats().is_empty() { @tell(seat, @lineup_prompt(seat, now)) }
   @judge_if_ready()
 }
 
@@ -165,15 +251,8 @@ fn Game.check_lineup_is_open(self, seat: Seat) fails Refusal {
   if @captains[seat].has_submitted { fail refusal("You've already submitted your lineup.") }
 }
 
-// Returns the names of the captains who are still choosing their lineups.
-fn Game.awaited(self) -> List<Text> {
-  @captains
-    .filter(captain => not (captain.has_submitted or captain.has_left))
-    .map(captain => captain.name)
-}
-
 fn Game.judge_if_ready(edit self) {
-  if @awaited().is_empty() { @judge_contests() }
+  if @awaited_seats().is_empty() { @judge_contests() }
 }
 
 fn Game.judge_contests(edit self) {

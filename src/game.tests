@@ -1,10 +1,12 @@
 import random
 import ./commands
 
+const pace = Pace { pick_time: 60s, lineup_time: 4m }
+
 // Ann knows of dawdle, sand and tug, and Bob knows of canal, freestyle and pillows.
 fn new_game() -> Game {
   var rng = random.new(1)
-  Game(["Ann", "Bob"], Draft(2, edit rng), Program(2, edit rng))
+  Game(["Ann", "Bob"], Draft(2, edit rng), Program(2, edit rng), pace, Clock.monotonic())
 }
 
 // Plays a line as the lobby would, and returns what that captain is told in reply.
@@ -12,7 +14,7 @@ fn Game.say(edit self, seat: Seat, line: Str) -> Text {
   _ = @take_mail(seat)
   {
     :play(move) = commands.parse(line) else panic("that isn't a move")
-    @play(seat, move)
+    @play(seat, move, Clock.monotonic())
   } catch refused {
     return refused.message
   }
@@ -104,6 +106,40 @@ test "the lineup of a captain who leaves counts as it stands" {
   _ = game.say(0, "enter tug bear")
   _ = game.say(1, "enter canal hippo")
   _ = game.say(1, "submit")
-  game.leave(0)
+  game.leave(0, Clock.monotonic())
   expect game.take_mail(1).contains("Final points:\n  Ann  2\n  Bob  2\nA tie: Ann, Bob.\n")
+}
+
+test "a captain is warned once, and then gets their own highest wish that's left" {
+  var game = new_game()
+  now = Clock.monotonic()
+  _ = game.say(0, "wish camel hippo")
+  expect game.say(1, "wish zebra hare hyena bear")
+    == "Your wish list: hare, hyena, bear\nNot available: zebra\n"
+  _ = game.say(0, "pick hare")
+  _ = game.take_mail(1)
+
+  game.tick(now + 49s)
+  expect game.take_mail(1) == ""
+  game.tick(now + 50s)
+  game.tick(now + 59s)
+  expect game.take_mail(1) == "Hurry! You have 10 seconds.\n"
+  expect game.take_mail(0) == ""
+
+  game.tick(now + 60s)
+  expect game.take_mail(0).starts_with("Bob ran out of time.\nBob is given the hyena (")
+  expect game.take_mail(1).ends_with("round 2 of 6. You have 60 seconds to `pick ANIMAL`.\n")
+  expect game.draft.teams == [[:hare], [:hyena]]
+}
+
+test "when the time for lineups is up, each counts as it stands" {
+  var game = drafted_game()
+  _ = game.say(0, "enter tug bear")
+  _ = game.say(1, "submit")
+  game.tick(Clock.monotonic() + 239s)
+  expect not game.is_over()
+  game.tick(Clock.monotonic() + 240s)
+  news = game.take_mail(1)
+  expect news.starts_with("Ann ran out of time.\n\n== The results ==")
+  expect news.contains("Ann wins!")
 }

@@ -5,7 +5,7 @@ import shared_state { SharedState, Table, Tx, Visitor }
 import tasks
 import ./commands { Command, Move, Refusal, refusal }
 import ./draft { CaptainCount, Draft, Seat, max_captains }
-import ./game { Game }
+import ./game { Game, Pace }
 import ./program { Program }
 import ./screens
 import ./zoo { Animal }
@@ -29,6 +29,7 @@ data Captain { name: Text, client: ClientId? }
 data Room { captains: List<Captain> = [], game: Game? = none }
 
 pub type Lobby {
+  pace: Pace,
   clients: Table<ClientId, Client> = Table(),
   rooms: Table<Text, Room> = Table(),
   next_id: ClientId = 0,
@@ -39,7 +40,9 @@ fn Lobby.visit_tables(edit self, edit visitor: Visitor) {
   @rooms.visit(edit visitor)
 }
 
-pub fn new() -> SharedState<Lobby> { shared_state.new(Lobby {}, Lobby.visit_tables) }
+pub fn new(pace: Pace) -> SharedState<Lobby> {
+  shared_state.new(Lobby { pace }, Lobby.visit_tables)
+}
 
 pub fn Lobby.connect(edit self, edit tx: Tx) -> ClientId {
   id = @next_id
@@ -149,7 +152,8 @@ fn Lobby.start(edit self, edit tx: Tx, id: ClientId) fails Refusal {
   // The program has a generator of its own, so that nothing public is a clue to it.
   var public = new_generator(), secret = new_generator()
   public.shuffle(edit room.captains)
-  room.game = Game(room.names(), Draft(count, edit public), Program(count, edit secret))
+  (draft, day) = (Draft(count, edit public), Program(count, edit secret))
+  room.game = Game(room.names(), draft, day, @pace, Clock.monotonic())
   @deliver_mail(edit tx, room_name)
 }
 
@@ -160,7 +164,7 @@ fn Lobby.play(edit self, edit tx: Tx, id: ClientId, move: Move) fails Refusal {
   edit room = @rooms.at_to_edit(room_name)
   seat = room.seat_of(id)
   edit game = room.game else fail refusal("The game hasn't started.\n{room.roll_call().trim_end()}")
-  game.play(seat, move)
+  game.play(seat, move, Clock.monotonic())
   @deliver_mail(edit tx, room_name)
 }
 
@@ -172,12 +176,24 @@ fn Lobby.leave(edit self, edit tx: Tx, id: ClientId) {
   if room.clients().is_empty() { return @rooms.remove(room_name) }
 
   if edit room.game is some(game) {
-    game.leave(seat)
+    game.leave(seat, Clock.monotonic())
     @deliver_mail(edit tx, room_name)
   } else {
     captain = room.captains.remove(seat)
     @tell_room(edit tx, room_name, "{captain.name} leaves.\n{room.roll_call()}")
   }
+}
+
+// Returns the rooms that need a `tick`.
+pub fn Lobby.due_rooms(self, now: MonotonicTime) -> List<Text> {
+  @rooms.keys_where((_, room) => room.game is some(game) and game.is_due(now))
+}
+
+// The room may have moved on or closed since `due_rooms` listed it.
+pub fn Lobby.tick(edit self, edit tx: Tx, room_name: Str) {
+  if @rooms.get(room_name)?.game is none { return }
+  @game_in(room_name).tick(Clock.monotonic())
+  @deliver_mail(edit tx, room_name)
 }
 
 // Moves what the game has told its captains to their outboxes, and closes the room if it's over.

@@ -116,6 +116,24 @@ test "captains who submit at once get the results once, and can then play again"
   })
 }
 
+test "a game in which nobody says a word is played out by the clock" with scenarios {
+  with_server(() => {
+    (first, second, animals) = start_game()
+    _ = send(first, "wish {animals[15]} {animals[0]}")
+    _ = send(second, "wish {animals[15]} {animals[7]}")
+    wait(110s)
+    expect not receive(second).contains("ran out of time")
+    wait(72s)
+    news = receive(second)
+    expect news.contains("{first} is given the {animals[15]} (")
+    expect news.contains("{second} is given the {animals[7]} (")
+
+    wait(7m)
+    wait(8m)
+    expect receive(second).contains("A tie: {first}, {second}.")
+  })
+}
+
 test "nobody waits for a captain who has left" with scenarios {
   with_server(() => {
     (first, second, _) = start_game()

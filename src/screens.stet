@@ -1,5 +1,6 @@
 // The tables and longer texts that players read. Each is whole lines, of at most 80 columns.
 import unicode
+import unicode/wrapping
 import ./draft { min_captains }
 import ./events { Event }
 import ./judge
@@ -20,6 +21,8 @@ pub const help = """
     start                   begin, once 2 to 4 captains have joined
   In the draft:
     pick ANIMAL             take an animal, on your turn
+    wish ANIMAL...          set your secret wish list, with your favorite first
+    wish, wish none         show it, or empty it
   After the draft:
     enter EVENT ANIMAL...   choose an event's entrants, in secret
     clear EVENT             take everyone out of an event
@@ -39,7 +42,9 @@ pub const rules = """
   captain has been told 3 of them, and nobody has been told the same 3.
 
   Take turns picking animals until everyone has 6. The order reverses after each
-  round. Watch the others: why would anyone want the sloth?
+  round. Watch the others: why would anyone want the sloth? If you run out of
+  time, you get the highest available animal on your wish list, or failing that
+  the best all-rounder.
 
   Then the whole program is revealed, and you secretly enter your animals, each
   in at most one event. Your mark in an event is what your entrants add up to,
@@ -183,7 +188,13 @@ pub fn with_abilities(animal: Animal) -> Text {
 }
 
 pub fn labeled(label: Str, listed: [Animal]) -> Text {
-  "{label} {if listed.is_empty() { "nobody" } else { names(listed) }}\n"
+  line = "{label} {if listed.is_empty() { "nobody" } else { names(listed) }}"
+  wrapping.at_spaces(line, 80.0, part => F64(part.size)).join("\n") + "\n"
+}
+
+// Rounds up to whole seconds.
+pub fn seconds(duration: Duration) -> Text {
+  duration.ms().ceil_div(1000).with_noun("second", "seconds")
 }
 
 // Lists the animals in `shown`, each with those of its feuds that are in `in_play`.
