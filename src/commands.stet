@@ -17,6 +17,7 @@ pub type Command =
   | games
   | join(room: Text, name: Text)
   | start
+  | resume(room: Text, code: Text)
   | leave
   | quit
   | play(Move)
@@ -51,6 +52,8 @@ pub fn parse(line: [u8]) -> Command? fails Refusal {
     ["join", room, _] => :join(parse_name(room), parse_name(typed.words().list()[2]))
     ["join", ..] => fail refusal("Type `join GAME NAME`, as in `join safari Ann`.")
     ["start"] => :start
+    ["resume", room, code] => :resume(room, code)
+    ["resume", ..] => fail refusal("Type `resume GAME CODE`, as you were told when the game began.")
     ["leave"] => :leave
     ["quit"] => :quit
     ["status"] => :play(:status)

@@ -128,7 +128,7 @@ fn Game.awaited_seats(self) -> List<Seat> {
 
 pub fn Game.animals(self) -> Text { screens.animal_table(@draft.available, @draft.pool) }
 
-fn Game.status(self, seat: Seat, now: MonotonicTime) -> Text {
+pub fn Game.status(self, seat: Seat, now: MonotonicTime) -> Text {
   if @draft.picker() is some(picker) { return @briefing(seat) + @draft_prompt(seat, picker, now) }
   screens.revealed_program(@names(), @program)
     + screens.ratings(@lineups[seat])

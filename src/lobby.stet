@@ -1,6 +1,8 @@
 // The state that all connections share: who is connected, which game each is in, and what they have
 // yet to be sent. A change runs on a draft, so a panic leaves the state as it was.
+import codec
 import random
+import sha256
 import shared_state { SharedState, Table, Tx, Visitor }
 import tasks
 import ./commands { Command, Move, Refusal, refusal }
@@ -22,7 +24,10 @@ pub type ClientId = Int
 pub data Outbox { text: Text = "", is_last: Bool = false }
 
 data Client { outbox: Outbox = Outbox {}, room: Text? = none }
-data Captain { name: Text, client: ClientId? }
+
+// A captain who has lost their connection has no `client`, and one who has left has no `code`
+// either.
+data Captain { name: Text, client: ClientId?, code: Text? = none }
 
 // A room lasts only while one of its captains is connected, so the listener's limit on connections
 // also limits the rooms. Once there's a game, the captains are in the order of their seats.
@@ -54,7 +59,7 @@ pub fn Lobby.connect(edit self, edit tx: Tx) -> ClientId {
 
 // It's safe to call this twice, as a cleanup may.
 pub fn Lobby.disconnect(edit self, edit tx: Tx, id: ClientId) {
-  if @is_in_room(id) { @leave(edit tx, id) }
+  if @is_in_room(id) { @depart(edit tx, id, :lost_connection) }
   @clients.remove(id)
 }
 
@@ -87,19 +92,21 @@ fn Lobby.run(edit self, edit tx: Tx, id: ClientId, command: Command) fails Refus
     :games => @tell(edit tx, id, @open_games())
     :join(room, name) => @join(edit tx, id, room, name)
     :start => @start(edit tx, id)
+    :resume(room, code) => @resume(edit tx, id, room, code)
     :play(move) => @play(edit tx, id, move)
     :leave => {
       if not @is_in_room(id) { fail refusal(not_in_a_game) }
-      @leave(edit tx, id)
+      @depart(edit tx, id, :left)
       @tell(edit tx, id, "You've left the game.\n")
     }
     :quit => {
-      if @is_in_room(id) { @leave(edit tx, id) }
+      if @is_in_room(id) { @depart(edit tx, id, :left) }
       @dismiss(edit tx, id, "Goodbye!\n")
     }
   }
 }
 
+const already_in_a_game = "You're already in a game. Type `leave` first."
 const not_in_a_game = "You aren't in a game. Type `join GAME NAME`, as in `join safari Ann`."
 
 fn Lobby.animals_for(self, id: ClientId) -> Text {
@@ -126,9 +133,7 @@ fn Lobby.open_games(self) -> Text {
 }
 
 fn Lobby.join(edit self, edit tx: Tx, id: ClientId, room_name: Str, name: Str) fails Refusal {
-  if @is_in_room(id) {
-    fail refusal("You're already in a game. Type `leave` first.")
-  }
+  if @is_in_room(id) { fail refusal(already_in_a_game) }
 
   if @rooms.get(room_name) is some(room) {
     if room.game is not none { fail refusal("That game has already started.") }
@@ -154,7 +159,32 @@ fn Lobby.start(edit self, edit tx: Tx, id: ClientId) fails Refusal {
   public.shuffle(edit room.captains)
   (draft, day) = (Draft(count, edit public), Program(count, edit secret))
   room.game = Game(room.names(), draft, day, @pace, Clock.monotonic())
+  for seat in 0..count { @issue_code(edit tx, room_name, seat) }
   @deliver_mail(edit tx, room_name)
+}
+
+fn Lobby.issue_code(edit self, edit tx: Tx, room_name: Str, seat: Seat) {
+  code = codec.hex(Random.bytes(16))
+  edit captain = @rooms.at_to_edit(room_name).captains[seat]
+  captain.code = code
+  id = captain.client else panic("until a game starts, all of its captains are connected")
+  @tell(edit tx, id, "If you're cut off, connect again and type:\n  resume {room_name} {code}\n")
+}
+
+fn Lobby.resume(edit self, edit tx: Tx, id: ClientId, room_name: Str, code: Str) fails Refusal {
+  if @is_in_room(id) { fail refusal(already_in_a_game) }
+  seat = @rooms.get(room_name)?.seat_with_code(code)
+    else return @dismiss(edit tx, id, "That code is wrong, or the game is over. Goodbye!\n")
+
+  // The server may not have noticed yet that the old connection is dead.
+  if replace(edit @rooms.at_to_edit(room_name).captains[seat].client, id) is some(previous) {
+    @clients.at_to_edit(previous).room = none
+    @dismiss(edit tx, previous, "Your seat was resumed from another connection. Goodbye!\n")
+  }
+
+  @clients.at_to_edit(id).room = room_name
+  @tell_room(edit tx, room_name, "{@rooms.at(room_name).captains[seat].name} is back.\n")
+  @tell(edit tx, id, @game_in(room_name).status(seat, Clock.monotonic()))
 }
 
 fn new_generator() -> random.Rng { random.new(Random.below(Int.max_value())) }
@@ -168,19 +198,28 @@ fn Lobby.play(edit self, edit tx: Tx, id: ClientId, move: Move) fails Refusal {
   @deliver_mail(edit tx, room_name)
 }
 
-fn Lobby.leave(edit self, edit tx: Tx, id: ClientId) {
+type Departure = left | lost_connection
+
+fn Lobby.depart(edit self, edit tx: Tx, id: ClientId, departure: Departure) {
   room_name = @clients.at_to_edit(id).room.take() else panic("the client is in a room")
   edit room = @rooms.at_to_edit(room_name)
   seat = room.seat_of(id)
   room.captains[seat].client = none
   if room.clients().is_empty() { return @rooms.remove(room_name) }
 
-  if edit room.game is some(game) {
-    game.leave(seat, Clock.monotonic())
-    @deliver_mail(edit tx, room_name)
-  } else {
-    captain = room.captains.remove(seat)
-    @tell_room(edit tx, room_name, "{captain.name} leaves.\n{room.roll_call()}")
+  name = room.captains[seat].name
+  edit game = room.game else {
+    _ = room.captains.remove(seat)
+    return @tell_room(edit tx, room_name, "{name} leaves.\n{room.roll_call()}")
+  }
+
+  match departure {
+    :lost_connection => @tell_room(edit tx, room_name, "{name} was cut off, and may come back.\n")
+    :left => {
+      room.captains[seat].code = none
+      game.leave(seat, Clock.monotonic())
+      @deliver_mail(edit tx, room_name)
+    }
   }
 }
 
@@ -226,6 +265,12 @@ fn Room.roll_call(self) -> Text { screens.roll_call(@names()) }
 
 fn Room.seat_of(self, id: ClientId) -> Seat {
   @captains.find_where(captain => captain.client == id) else panic("a client's room lists it")
+}
+
+fn Room.seat_with_code(self, code: Str) -> Seat? {
+  try @captains.find_where(
+    captain => captain.code is some(own) and sha256.constant_time_eq(own, code)
+  )
 }
 
 fn Lobby.tell_room(edit self, edit tx: Tx, room_name: Str, text: Str) {

@@ -134,6 +134,57 @@ test "a game in which nobody says a word is played out by the clock" with scenar
   })
 }
 
+// Starts a game for Ann and Bob, and returns the line that resumes Ann's seat.
+fn start_resumable_game() -> Text {
+  _ = send("bob", "join safari Bob")
+  _ = send("ann", "join safari Ann")
+  line = send("ann", "start").lines().first_where(line => line.starts_with("  resume "))
+    else panic("Ann wasn't given a code")
+  expect not receive("bob").contains(line)
+  line
+}
+
+test "a captain who is cut off keeps their seat, and the clock keeps running" with scenarios {
+  with_server(() => {
+    resume = start_resumable_game()
+    close("ann")
+    expect receive("bob") == "Ann was cut off, and may come back.\n"
+    wait(185s)
+    expect receive("bob").contains("Ann ran out of time.")
+    news = send("ann", resume)
+    expect news.contains("Ann is back.\n") and news.contains("Your team: ")
+    expect not news.contains("Your team: nobody")
+  })
+}
+
+test "of the connections that resume one seat at once, only one keeps it" with scenarios {
+  with_server(() => {
+    resume = start_resumable_game()
+    _ = simulate(only: [], () => tasks.map(["phone", "laptop"], who => send(who, resume)))
+    replies = ["ann", "phone", "laptop"].map(who => send(who, "status"))
+    expect replies.count(reply => reply.contains("Your team:")) == 1
+    expect replies[0].contains("Your seat was resumed from another connection.")
+    expect not receive("bob").contains("cut off")
+  })
+}
+
+test "a seat can't be resumed with a wrong code, after leaving, or once all have gone"
+    with scenarios {
+  with_server(() => {
+    var resume = start_resumable_game()
+    match each(0..3) {
+      0 => resume = "resume safari {"0".repeat(32)}"
+      1 => _ = send("ann", "leave")
+      else => for who in ["ann", "bob"] { close(who) }
+    }
+
+    _ = receive("eve")
+    reply = write_bytes("eve", "{resume}\n", 1s)
+    expect reply.bytes() == "That code is wrong, or the game is over. Goodbye!\n"
+    expect reply.is_closed()
+  })
+}
+
 test "nobody waits for a captain who has left" with scenarios {
   with_server(() => {
     (first, second, _) = start_game()

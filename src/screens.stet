@@ -19,6 +19,7 @@ pub const help = """
     games                   list the games that are waiting for captains
     join GAME NAME          join a game, or open a new one, as captain NAME
     start                   begin, once 2 to 4 captains have joined
+    resume GAME CODE        get your seat back, after a lost connection
   In the draft:
     pick ANIMAL             take an animal, on your turn
     wish ANIMAL...          set your secret wish list, with your favorite first
