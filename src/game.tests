@@ -1,5 +1,6 @@
 import random
 import ./commands
+import ./draft { CaptainCount }
 
 const pace = Pace { pick_time: 60s, lineup_time: 4m }
 
@@ -69,19 +70,19 @@ test "the last submission brings the results, and each captain's own best lineup
     Bob has submitted a lineup.
 
     == The results ==
-      event      captain  entrants                 mark  points
-      canal      Ann      -                           -       0
-                 Bob      -                           -       0
-      dawdle     Bob      flamingo                    5       2
-                 Ann      -                           -       0
-      freestyle  Ann      dolphin                     9       2
-                 Bob      -                           -       0
-      pillows    Bob      cheetah, hyena (1 feud)    23       2
-                 Ann      hare                        9       0
-      sand       Ann      -                           -       0
-                 Bob      -                           -       0
-      tug        Bob      elephant, hippo            17       2
-                 Ann      bear, crocodile            15       0
+      event      captain  entrants                 mark  pts
+      canal      Ann      -                           -    0
+                 Bob      -                           -    0
+      dawdle     Bob      flamingo                    5    2
+                 Ann      -                           -    0
+      freestyle  Ann      dolphin                     9    2
+                 Bob      -                           -    0
+      pillows    Bob      cheetah, hyena (1 feud)    23    2
+                 Ann      hare                        9    0
+      sand       Ann      -                           -    0
+                 Bob      -                           -    0
+      tug        Bob      elephant, hippo            17    2
+                 Ann      bear, crocodile            15    0
 
     Final points:
       Bob  6
@@ -90,13 +91,13 @@ test "the last submission brings the results, and each captain's own best lineup
 
     == Your best lineup ==
     Against what the others fielded, this would have earned 8, to your 2.
-      event      entrants   mark  points  you got
-      canal      gazelle       3       2        0
-      dawdle     mouse         7       2        0
-      freestyle  dolphin       9       2        2
-      pillows    hare          9       0        0
-      sand       crocodile     2       2        0
-      tug        bear          8       0        0
+      event      entrants   mark  pts  you got
+      canal      gazelle       3    2        0
+      dawdle     mouse         7    2        0
+      freestyle  dolphin       9    2        2
+      pillows    hare          9    0        0
+      sand       crocodile     2    2        0
+      tug        bear          8    0        0
 
     """
 }
@@ -142,4 +143,135 @@ test "when the time for lineups is up, each counts as it stands" {
   news = game.take_mail(1)
   expect news.starts_with("Ann ran out of time.\n\n== The results ==")
   expect news.contains("Ann wins!")
+}
+
+// Whole games, played at random
+
+// The names are as long as they can be, to make the widest tables.
+fn random_game(count: CaptainCount, draft_seed: u64, program_seed: Int) -> Game {
+  var public = random.new(draft_seed), secret = random.new(program_seed)
+  names = List.filled_by(count, seat => "{seat}".pad_start(16, 'W'))
+  Game(names, Draft(count, edit public), Program(count, edit secret), pace, Clock.monotonic())
+}
+
+// Returns any kind of move, which is often allowed and often not.
+fn random_move(game: Game, seat: Seat, edit rng: random.Rng) -> Move {
+  match rng.below(20) {
+    0 => :status
+    1 => :teams
+    2 => :show_wishes
+    3 => :submit
+    4..=6 => :wish(rng.sample(Animal.all, rng.below(31)))
+    7 => :enter(Event.all[rng.below(14)], rng.sample(Animal.all, rng.below(4)))
+    8..=13 => {
+      team = game.draft.teams[seat]
+      :enter(game.program.events[rng.below(6)], rng.sample(team, rng.below(min(team.size, 3) + 1)))
+    }
+    else => :pick(game.draft.pool[rng.below(game.draft.pool.size)])
+  }
+}
+
+fn Game.attempt(edit self, seat: Seat, move: Move, now: MonotonicTime) {
+  before = copy self
+  @play(seat, move, now) catch refused {
+    expect self == before
+    @tell(seat, "{refused.message}\n")
+  }
+}
+
+test "whatever captains do, the game ends, with each animal in at most one place" (
+  count: CaptainCount,
+  seed: u64,
+) {
+  var game = random_game(count, seed, Int(seed % 1000)), rng = random.stream(seed, 1)
+  start = Clock.monotonic()
+  var now = start
+  while not game.is_over() {
+    seat: Seat = rng.below(count)
+    match rng.below(100) {
+      0 => if not game.captains[seat].has_left { game.leave(seat, now) }
+      1..=20 => now += 5s
+      else => if not game.captains[seat].has_left {
+        game.attempt(seat, random_move(game, seat, edit rng), now)
+      }
+    }
+
+    game.tick(now)
+    expect now - start <= 60s * (6 * count + 1) + 4m
+  }
+
+  expect Set.of(game.draft.teams.flatten()).size == 6 * count
+  for seat in 0..count {
+    lineup = game.lineups[seat]
+    placed = List.filled_by(6, slot => lineup.entrants(slot)).flatten() + lineup.bench()
+    expect placed.size == 6 and Set.of(placed) == Set.of(game.draft.teams[seat])
+
+    transcript = game.take_mail(seat)
+    expect transcript.count("== The results ==") == 1
+    expect transcript.lines().filter(line => line.size > 80).is_empty()
+  }
+}
+
+// Two games differ in all that one captain mustn't know, and that captain is told the same in both.
+// A rival's timeout is left out, since the animal that it gets is public, like any pick.
+test "a captain learns nothing of the others' events or wishes during the draft" (
+  count: CaptainCount,
+  seed: u64,
+) {
+  var rng = random.stream(seed, 1), one = random_game(count, seed, 0)
+  me: Seat = rng.below(count)
+  var other = random_game(count, seed, seed_with_same_hand(one.program, me))
+  now = Clock.monotonic()
+  while one.stage is :drafting {
+    expect one.take_mail(me) == other.take_mail(me)
+    seat: Seat = rng.below(count)
+    move = random_move(one, seat, edit rng)
+    one.attempt(seat, move, now)
+    if seat == me or move is not :wish(_) { other.attempt(seat, move, now) }
+  }
+}
+
+// Returns the seed of another program, of which the captain at `seat` knows the same events.
+fn seed_with_same_hand(day: Program, seat: Seat) -> Int {
+  var seed = 0
+  loop {
+    seed += 1
+    var rng = random.new(seed)
+    other = Program(day.known.size, edit rng)
+    if other.known[seat] == day.known[seat] and other.events != day.events { return seed }
+  }
+}
+
+test "a captain learns nothing of the others' lineups or wishes before the judging" (
+  count: CaptainCount,
+  seed: u64,
+) {
+  var rng = random.stream(seed, 1), one = random_game(count, seed, 0), other = copy one
+  me: Seat = rng.below(count)
+  now = Clock.monotonic()
+  while not one.is_over() {
+    expect one.take_mail(me) == other.take_mail(me)
+    seat: Seat = rng.below(count)
+    move = random_move(one, seat, edit rng)
+    one.attempt(seat, move, now)
+    if seat == me or move is not (:wish(_) | :enter(_, _)) { other.attempt(seat, move, now) }
+  }
+}
+
+test "a rival's wish list doesn't show in the results either" {
+  var one = drafted_game(), other = drafted_game()
+  one.draft.set_wishes(1, [:hyena, :camel])
+  one.tick(Clock.monotonic() + 4m)
+  other.tick(Clock.monotonic() + 4m)
+  expect one.is_over() and one.take_mail(0) == other.take_mail(0)
+}
+
+test "the widest results fit in 80 columns" {
+  var lineup = Lineup(
+    [:capybara, :crocodile, :elephant, :flamingo, :kangaroo, :tortoise],
+    [:canal, :freestyle, :pillows, :relay, :triathlon, :tug],
+  )
+  lineup.enter(:tug, [:capybara, :crocodile, :elephant])
+  results = screens.results(["W".repeat(16), "Bob"], [lineup, lineup])
+  expect results.lines().all(line => line.size <= 80)
 }

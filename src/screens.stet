@@ -111,7 +111,7 @@ pub fn lineup_table(own: Lineup) -> Text {
 }
 
 pub fn results(captains: [Text], lineups: [Lineup]) -> Text {
-  var rows: List<List<Text>> = [["event", "captain", "entrants", "mark", "points"]]
+  var rows: List<List<Text>> = [["event", "captain", "entrants", "mark", "pts"]]
   for slot, event in lineups[0].events {
     points = List.filled_by(lineups.size, seat => {
       judge.event_points(lineups[seat], slot, judge.rivals_of(lineups, seat))
@@ -152,7 +152,7 @@ fn ranking(points: [Int]) -> List<Int> {
 
 pub fn advice(submitted: Lineup, best: Lineup, rivals: [Lineup]) -> Text {
   (earned, possible) = (judge.total_points(submitted, rivals), judge.total_points(best, rivals))
-  var rows: List<List<Text>> = [["event", "entrants", "mark", "points", "you got"]]
+  var rows: List<List<Text>> = [["event", "entrants", "mark", "pts", "you got"]]
   for slot, event in best.events {
     rows.push([
       event.name,
