@@ -4,7 +4,7 @@ import ./commands { Move, Refusal, refusal }
 import ./draft { Draft, Seat, team_size }
 import ./events { Event }
 import ./judge
-import ./lineup { Lineup }
+import ./lineup { Lineup, Slot }
 import ./program { Program }
 import ./screens
 import ./zoo { Animal }
@@ -30,6 +30,11 @@ pub type Game {
   stage: Stage = :drafting,
   lineups: List<Lineup> = [],  // for each seat, once the draft is over
 }
+  // Each captain fields the team that they drafted, in the day's events.
+  claim @lineups.is_empty() or (@draft.picker() is none and @lineups.size == @draft.captain_count)
+  claim every seat, own in @lineups {
+    own.team == @draft.teams[seat] and own.events == @program.events
+  }
 
 // `names` is in the order of the seats.
 pub fn Game.new(
@@ -272,4 +277,23 @@ fn Game.tell(edit self, seat: Seat, text: Str) { @captains[seat].unsent.add(text
 
 fn Game.tell_all(edit self, text: Str) {
   for edit captain in @captains { captain.unsent.add(text) }
+}
+
+// An animal that's in an event is in no other, and is there for only one captain.
+pub proof fn enters_once(
+  game: Game,
+  animal: Animal,
+  seat: Seat,
+  slot: Slot,
+  other_seat: Seat,
+  other_slot: Slot,
+) {
+  require seat < game.lineups.size, other_seat < game.lineups.size
+  require game.lineups[seat].entrants(slot).has(animal)
+  claim game.draft.teams[seat].has(animal)
+  claim if game.lineups[other_seat].entrants(other_slot).has(animal) {
+    other_seat == seat and other_slot == slot
+  }
+
+  lineup.enters_at_most_one_event(game.lineups[seat], animal, slot, other_slot)
 }
