@@ -1,0 +1,104 @@
+// Plays on the built server, for what a simulation can't show: real sockets, load and a real clock.
+// It runs with the program's path in PROGRAM, and a free port in PORT.
+import exec
+import net
+import settings
+import tasks
+import unix
+
+const game_count = 100
+
+type Player { socket: net.Conn, unread: Text = "" }
+
+fn Player.say(self, line: Str) { @socket.add("{line}\n".bytes) }
+
+// Waits for `marker`, and returns the text before it.
+fn Player.read_until(edit self, marker: Str) -> Text {
+  while not @unread.contains(marker) {
+    @unread.add((@socket.next() else panic("the server hung up before {marker}")).utf8_lossy())
+  }
+
+  all = replace(edit @unread, "")
+  (before, after) = all.cut_text(marker)
+  @unread = after else panic("the marker is there")
+  before
+}
+
+// Reads the first column of the next table, whose last row is followed by `end`.
+fn Player.read_column(edit self, start: Str, end: Str) -> List<Text> {
+  _ = @read_until(start)
+  @read_until(end).lines()[1..].map(row => row.words().list()[0].text())
+}
+
+fn join(port: net.Port, room: Str, name: Str) -> Player {
+  var player = Player { socket: net.connect("127.0.0.1", port) }
+  player.say("join {room} {name}")
+  _ = player.read_until("{name} joins")
+  player
+}
+
+// One of four captains plays a whole game, and is shown a best lineup that's at least as good.
+fn play(port: net.Port, room: Str, number: Int) {
+  var player = join(port, room, "Captain{number}")
+  if number == 0 {
+    while player.read_until("\n").split(',').count() < 4 {}
+    player.say("start")
+  }
+
+  var team = List<Text>()
+  for _ in 0..6 {
+    _ = player.read_until("Your turn")
+    player.say("wish zebra tortoise tiger sloth seal rhino penguin panda otter ostrich mouse")
+    player.say("status")
+    available = player.read_column("Available:\n", "The events")
+    _ = player.read_until("Your turn")
+    team.push(available[number])
+    player.say("pick {available[number]}")
+  }
+
+  for at, event in player.read_column("== The program ==\n", "Captain") {
+    player.say("enter {event} {team[at]}")
+  }
+
+  _ = player.read_until("On the bench: nobody")
+  player.say("submit")
+  _ = player.read_until("== Your best lineup ==\n")
+  verdict = player.read_until(".\n")
+  if verdict.replace(",", "").words().filter_map(word => word.to_int()) is [possible, earned] {
+    if possible <= earned { panic("bad advice: {verdict}") }
+  } else if not verdict.starts_with("You found it!") {
+    panic("no advice: {verdict}")
+  }
+}
+
+fn time_out(port: net.Port) {
+  var ann = join(port, "quiet", "Ann"), bob = join(port, "quiet", "Bob")
+  ann.say("start")
+  _ = bob.read_until("ran out of time.\n")
+  _ = bob.read_until(" is given the ")
+}
+
+fn with_server<E>(port: net.Port, pick_time: Str, scenario: fn() fails E) {
+  program = Env.get("PROGRAM") else panic("PROGRAM isn't set")
+  command = exec.any_program(program, ["--listen", "127.0.0.1:{port}", "--pick-time", pick_time])
+  :started(server) = exec.start(command, exec.Start { output: :pipe, error: :inherit })
+    else panic("the server didn't start")
+  if Exec.stream(server, :output)?.next() is none { panic("the server didn't start") }
+
+  if tasks.within(60s, scenario) is :cut_short(_) { panic("the games took too long") }
+
+  // On Windows, :term is a kill.
+  stopped = exec.stop(server, :term, 10s)
+  if stopped is not :exited(0) and Process.system() is not :windows {
+    panic("the server didn't stop cleanly")
+  }
+}
+
+fn main() {
+  port = settings.port("PORT") else panic("PORT isn't set")
+  with_server(port, "60s", () => {
+    _ = tasks.map_index(4 * game_count, at => play(port, "game{at / 4}", at % 4))
+  })
+
+  with_server(port, "1s", () => time_out(port))
+}
