@@ -192,11 +192,17 @@ fn Game.pick_for(edit self, seat: Seat) {
   @tell_all("{@captains[seat].name} is given the {screens.with_abilities(animal)}.\n")
 }
 
+// All that a captain needs to choose a pick, including the rivals' picks to draw conclusions from.
 fn Game.briefing(self, seat: Seat) -> Text {
-  "\nAvailable:\n{@animals()}"
-    + "The events that you know are on the program:\n{screens.event_table(@program.known[seat])}"
-    + screens.labeled("Your team:", @draft.teams[seat])
-    + @wishes(seat)
+  var text = "\nAvailable:\n{@animals()}The events that you know are on the program:\n"
+  text.add(screens.event_table(@program.known[seat]))
+  for rival, team in @draft.teams {
+    if rival != seat {
+      text.add(screens.labeled("{@captains[rival].name} has:", team))
+    }
+  }
+
+  text + screens.labeled("Your team:", @draft.teams[seat]) + @wishes(seat)
 }
 
 fn Game.draft_prompt(self, seat: Seat, picker: Seat, now: MonotonicTime) -> Text {

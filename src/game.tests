@@ -34,6 +34,24 @@ fn drafted_game() -> Game {
   game
 }
 
+test "a turn begins with the captain's own events, and everyone's picks so far" {
+  var game = new_game()
+  _ = game.say(0, "pick bear")
+  expect game.say(1, "pick hare").ends_with("""
+    The events that you know are on the program:
+      event                      places  each animal adds  a feud
+      canal      Canal Relay          3  swimming              -6
+      freestyle  Freestyle Swim       1  swimming
+      pillows    Pillow Fight         2  gentleness           +12
+      Slowness is 10 - speed, gentleness is 10 - strength, dryness is 10 - swimming.
+    Ann has: bear
+    Your team: hare
+    Your wish list: nobody
+    Your turn, round 2 of 6. You have 60 seconds to `pick ANIMAL`.
+
+    """)
+}
+
 test "during the draft, an entry is refused in the same way whether or not the event is on" {
   var game = new_game()
   expect game.say(0, "enter {each(Event.all).name} bear") == "Lineups are chosen after the draft."

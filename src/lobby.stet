@@ -7,6 +7,7 @@ import shared_state { SharedState, Table, Tx, Visitor }
 import tasks
 import ./commands { Command, Move, Refusal, refusal }
 import ./draft { CaptainCount, Draft, Seat, max_captains }
+import ./events { Event }
 import ./game { Game, Pace }
 import ./program { Program }
 import ./screens
@@ -88,7 +89,7 @@ fn Lobby.run(edit self, edit tx: Tx, id: ClientId, command: Command) fails Refus
     :help => @tell(edit tx, id, screens.help)
     :rules => @tell(edit tx, id, screens.rules)
     :animals => @tell(edit tx, id, @animals_for(id))
-    :events => @tell(edit tx, id, screens.all_events())
+    :events => @tell(edit tx, id, screens.event_table(Event.all))
     :games => @tell(edit tx, id, @open_games())
     :join(room, name) => @join(edit tx, id, room, name)
     :start => @start(edit tx, id)

@@ -195,6 +195,28 @@ test "nobody waits for a captain who has left" with scenarios {
   })
 }
 
+test "a captain who stops reading is sent away, and doesn't hold up the others" with scenarios {
+  with_server(() => {
+    _ = send("ann", "join safari Ann")
+    for _ in 0..8 {
+      replies = send("bob", "join safari Bob\nleave\n".repeat(200))
+      expect replies.count("You've left the game.\n") == 200
+    }
+
+    expect receive("ann").ends_with("You fell too far behind. Goodbye!\n")
+    expect send("bob", "games").starts_with("No game is waiting")
+  })
+}
+
+test "whatever bytes one captain sends, the other's game goes on" (lines: List<List<u8>>)
+    with scenarios {
+  with_server(() => {
+    (first, second, _) = start_game()
+    for line in lines.first_items(5) { _ = write_bytes(first, concat([line, "\n"]), 200ms) }
+    expect send(second, "status").contains("Your team:")
+  })
+}
+
 test "a line that makes no sense is refused, and the connection stays open" with scenarios {
   with_server(() => {
     _ = receive("ann")

@@ -223,12 +223,14 @@ pub fn event_table(shown: [Event]) -> Text {
     rows.push([event.name, event.title, "{event.places}", skills, feud])
   }
 
+  needs_key =
+    shown.any(event => event.skills.any(skill => skill is :slowness | :gentleness | :dryness))
   indented_table(rows, [:left, :left, :right, :left, :right])
+    + if needs_key { opposites } else { "" }
 }
 
-pub fn all_events() -> Text { event_table(Event.all) + opposites }
-
-const opposites = "Slowness is 10 - speed, gentleness is 10 - strength, dryness is 10 - swimming.\n"
+const opposites =
+  "  Slowness is 10 - speed, gentleness is 10 - strength, dryness is 10 - swimming.\n"
 
 fn signed(number: Int) -> Text {
   if number > 0 { "+{number}" } else { "{number}" }

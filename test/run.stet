@@ -24,7 +24,7 @@ fn Player.read_until(edit self, marker: Str) -> Text {
   before
 }
 
-// Reads the first column of the next table, whose last row is followed by `end`.
+// Returns the first word of each line between `start` and `end`, apart from a table's heading.
 fn Player.read_column(edit self, start: Str, end: Str) -> List<Text> {
   _ = @read_until(start)
   @read_until(end).lines()[1..].map(row => row.words().list()[0].text())
@@ -56,9 +56,8 @@ fn play(port: net.Port, room: Str, number: Int) {
     player.say("pick {available[number]}")
   }
 
-  for at, event in player.read_column("== The program ==\n", "Captain") {
-    player.say("enter {event} {team[at]}")
-  }
+  events = player.read_column("== The program ==\n", "Captain")
+  for at, animal in team { player.say("enter {events[at]} {animal}") }
 
   _ = player.read_until("On the bench: nobody")
   player.say("submit")
