@@ -19,3 +19,27 @@ SPEC.md is a brief, so these were decided here. The owner may want other answers
 5. Nobody is shown my events before the draft ends, my lineup before the judging, or my wish list
    ever.
 6. A captain who goes silent or loses their connection can't stop the game for the others.
+
+## Other rules that a player would notice
+- A game has six animals for each captain and four to spare, drawn at random. The seats are shuffled.
+- Every event is known to someone. Two captains share none, and with three or four, each pair shares
+  exactly one. Who knew what is shown with the program.
+- The first pick of a game gets twice the time. A captain is warned when ten seconds are left, if the
+  limit is longer than that. A move counts until the server announces that time is up.
+- A wish list can be set or replaced at any point in the draft. The others see that a captain timed
+  out and what they got, but not whether it was a wish.
+- Entering an animal in a second event takes it out of the first. A submitted lineup is final, and
+  one that isn't submitted in time counts as it stands, even if it's empty.
+- Of equally good lineups, the one that's suggested differs least from the one submitted. Captains
+  with equal points share the win.
+- Any captain in a game can start it, and nobody can join after that.
+- A captain who is cut off keeps their seat and their clock. One who types `leave` or `quit` can't
+  come back, and their turns time out at once. Before the start, either gives up the seat.
+- A game ends, with no results, as soon as none of its captains is connected.
+- `resume` closes the seat's old connection. A wrong code closes the new one.
+- Input is plain ASCII, in lines of up to 1,024 bytes. Case doesn't matter, and any start of an
+  animal's or event's name will do if it fits only one. A line that makes no sense doesn't close the
+  connection, since people are typing.
+- Names of games and captains are up to 16 letters and digits. `games` lists at most 20.
+- A visitor who isn't in a game and has been silent for 15 minutes is disconnected, and so is anyone
+  with over 64 KB of output waiting on the server.
