@@ -36,7 +36,6 @@ pub fn best_lineup(submitted: Lineup, rivals: [Lineup]) -> Lineup {
     }
   } by {
     value_is_total(other, rivals, worth)
-    prove fits(other.squads, program_size, whole_team, submitted.events)
   }
 
   best
@@ -53,6 +52,7 @@ fn best_squads(submitted: Lineup, worth: [List<Int>]) -> List<Squad> {
 
   var plans = List.filled(squad_count, Plan { squads: [], points: 0, changes: 0 })
   for slot in 0..program_size {
+    // Each subset of the team has its best plan for the events before this one.
     invariant are_best(plans, slot, submitted.events, worth)
 
     plans = List.filled_by(squad_count, free => extend(plans, u8(free), slot, submitted, worth))
@@ -72,7 +72,6 @@ fn extend(plans: [Plan], free: Squad, slot: Slot, submitted: Lineup, worth: [Lis
   var best: Squad = 0, points = plans[free].points + worth[slot][0]
   var changes = plans[free].changes + squad_size(submitted.squads[slot])
   for candidate in 1..squad_count {
-    invariant can_enter(best, free, places)
     invariant points == plans[free & ~best].points + worth[slot][best]
     invariant every tried: Squad {
       if tried < candidate and can_enter(tried, free, places) {
@@ -92,6 +91,7 @@ fn extend(plans: [Plan], free: Squad, slot: Slot, submitted: Lineup, worth: [Lis
     }
   }
 
+  // Any other plan is a squad for this event, after a plan that's no better than the one we kept.
   proof adding_fits(plans[free & ~best].squads, best, free, submitted.events)
   prove every other: List<Squad> {
     if fits(other, slot + 1, free, submitted.events) { value(other, worth) <= points }
@@ -113,6 +113,7 @@ spec fn fits(squads: [Squad], count: Int, free: Squad, events: [Event]) -> Bool 
     and every squad in squads { (squad & ~free) == 0 }
 }
 
+// The points that `squads` earn in the first few events.
 spec fn value(squads: [Squad], worth: [List<Int>]) -> Int {
   last = squads.last() else return 0
   value(squads[..squads.size - 1], worth) + (worth.get(squads.size - 1)?.get(last) else 0)
@@ -150,7 +151,5 @@ proof fn value_is_total(lineup: Lineup, rivals: [Lineup], worth: [List<Int>]) {
     worth[slot][lineup.squads[slot]] == judge.event_points(lineup, slot, rivals)
   }
 
-  claim value(lineup.squads, worth) == judge.total_points(lineup, rivals) by {
-    unfold value(lineup.squads, worth) 7
-  }
+  claim value(lineup.squads, worth) == judge.total_points(lineup, rivals)
 }

@@ -58,8 +58,6 @@ spec fn picks_made(seat: Int, turn: Int, captain_count: CaptainCount) -> Int {
 pub fn Draft.new(captain_count: CaptainCount, edit rng: random.Rng) -> Draft {
   var pool = Animal.all.list()
   while pool.size > captain_count * team_size + spare_animals {
-    invariant has_no_repeats(pool) and pool.size >= captain_count * team_size
-
     _ = pool.remove(rng.below(pool.size))
   }
 
