@@ -55,10 +55,18 @@ fn best_squads(submitted: Lineup, worth: [List<Int>]) -> List<Squad> {
     // Each subset of the team has its best plan for the events before this one.
     invariant are_best(plans, slot, submitted.events, worth)
 
-    plans = List.filled_by(squad_count, free => extend(plans, u8(free), slot, submitted, worth))
+    plans = extend_all(plans, slot, submitted, worth)
   }
 
   plans[whole_team].squads
+}
+
+fn extend_all(plans: [Plan], slot: Slot, submitted: Lineup, worth: [List<Int>]) -> List<Plan> {
+  require worth.size == program_size, worth[slot].size == squad_count
+  proved require are_best(plans, slot, submitted.events, worth)
+  claim are_best(result, slot + 1, submitted.events, worth)
+
+  List.filled_by(squad_count, free => extend(plans, u8(free), slot, submitted, worth))
 }
 
 // Returns the best plan for the animals in `free` up to and including `slot`, given the best plans
