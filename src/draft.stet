@@ -36,6 +36,15 @@ pub type Draft {
     every animal in team { not @available.has(animal) }
   }
 
+  // No animal vanishes, and none comes from outside the game.
+  claim every animal: Animal {
+    @pool.has(animal) == (@available.has(animal) or any team in @teams { team.has(animal) })
+  }
+  claim every method { @pool == old @pool and @captain_count == old @captain_count }
+
+  // Neither a pick nor a timeout changes anyone's wish list.
+  claim every method except [set_wishes] { @wishes == old @wishes }
+
   // Each captain gets one animal in each round, and the animals never run out.
   claim @turn <= @captain_count * team_size
   claim every seat, team in @teams { team.size == picks_made(seat, @turn, @captain_count) }
@@ -56,6 +65,9 @@ spec fn picks_made(seat: Int, turn: Int, captain_count: CaptainCount) -> Int {
 
 // Draws a game's animals from the zoo.
 pub fn Draft.new(captain_count: CaptainCount, edit rng: random.Rng) -> Draft {
+  claim result.captain_count == captain_count and result.turn == 0
+  claim every wishes in result.wishes { wishes.is_empty() }
+
   var pool = Animal.all.list()
   while pool.size > captain_count * team_size + spare_animals {
     _ = pool.remove(rng.below(pool.size))
@@ -92,7 +104,10 @@ pub fn Draft.pick(edit self, seat: Seat, animal: Animal) fails PickRefusal {
     @teams == (old @teams).with_item_at(seat, (old @teams)[seat] + [animal])
   }
 
-  claim @wishes == old @wishes
+  // Every other animal stays available.
+  claim if succeeds {
+    @available == (old @available).filter(other => other != animal)
+  }
 
   if @picker() != seat { fail PickRefusal.not_your_turn }
   at = @available.find(animal) else fail PickRefusal.not_available
@@ -116,10 +131,19 @@ pub fn Draft.time_out(edit self, seat: Seat) -> Animal {
   require @picker() == seat
   claim (old @available).has(result)
   claim @teams == (old @teams).with_item_at(seat, (old @teams)[seat] + [result])
+  claim @available == (old @available).filter(other => other != result)
 
   // If any wish on their own list is available, they get that one or a higher one.
   claim every rank, wish in (old @wishes)[seat] {
     if (old @available).has(wish) { (old @wishes)[seat][..rank + 1].has(result) }
+  }
+
+  // Otherwise they get the best all-rounder.
+  claim if not (old @wishes)[seat].any(wish => (old @available).has(wish)) {
+    every other in old @available {
+      other.speed + other.strength + other.swimming
+        <= result.speed + result.strength + result.swimming
+    }
   }
 
   animal = @wishes[seat].first_where(wish => @available.has(wish)) else @best_all_rounder()
