@@ -19,6 +19,7 @@ pub type Lineup {
   pub readonly squads: List<Squad>,  // for each event
 }
   claim @team.size == team_size and @events.size == program_size and @squads.size == program_size
+  claim has_no_repeats(@team)
   claim is_legal(@squads, @events)
 
 // No event has more animals than places, and no two events have an animal in common.
@@ -36,6 +37,8 @@ fn includes(squad: Squad, position: Int) -> Bool { ((squad >> position) & 1) == 
 // Returns a lineup in which nobody has entered anything.
 pub fn Lineup.new(take team: List<Animal>, take events: List<Event>) -> Lineup {
   require team.size == team_size, events.size == program_size
+  proved require has_no_repeats(team)
+  claim every slot: Slot { result.entrants(slot).is_empty() }
 
   Lineup { team, events, squads: List.filled(program_size, Squad(0)) }
 }
@@ -77,16 +80,92 @@ pub fn Lineup.enter(edit self, event: Event, animals: [Animal]) fails EntryRefus
   claim @team == old @team and @events == old @events
   claim if fails { identical(self, old self) }
 
+  // Every fair entry is accepted. An animal that's named twice needs only one place.
+  claim succeeds == is_fair_entry(old self, event, animals)
+
+  // A refusal's reason is true.
+  claim if fails :not_on_program { not @events.has(event) }
+  claim if fails :not_on_team(stranger) { animals.has(stranger) and not @team.has(stranger) }
+  claim if fails :too_many { @team.count(animal => animals.has(animal)) > event.places }
+
+  claim if succeeds { is_entered(old self, self, event, animals) }
+
   slot = @events.find(event) else fail EntryRefusal.not_on_program
-  var squad: Squad = 0
-  for animal in animals {
-    squad |= 1 << (@team.find(animal) else fail EntryRefusal.not_on_team(animal))
+  squad = squad_of(@team, animals)
+  if squad_size(squad) > event.places { fail EntryRefusal.too_many }
+  @place(squad, slot)
+  proof squad_stands_for(@team, squad, animals)
+}
+
+fn Lineup.place(edit self, squad: Squad, slot: Slot) {
+  proved require squad_size(squad) <= @events[slot].places
+  claim @team == old @team and @events == old @events
+  claim @squads[slot] == squad
+  claim every other: Slot {
+    other == slot or @squads[other] == ((old @squads)[other] & ~squad)
   }
 
-  if squad_size(squad) > event.places { fail EntryRefusal.too_many }
   proof removing_keeps_legal(squad)
   @squads =
     List.filled_by(program_size, at => if at == slot { squad } else { @squads[at] & ~squad })
+}
+
+fn squad_of(team: [Animal], animals: [Animal]) -> Squad fails EntryRefusal {
+  require team.size == team_size
+  proved require has_no_repeats(team)
+  claim succeeds == animals.all(animal => team.has(animal))
+  claim if fails reason {
+    reason is :not_on_team(stranger) and animals.has(stranger) and not team.has(stranger)
+  }
+
+  claim if succeeds {
+    every at in 0..team_size { includes(result, at) == animals.has(team[at]) }
+  }
+
+  claim if succeeds {
+    squad_size(result) == team.count(animal => animals.has(animal))
+  }
+
+  var squad: Squad = 0
+  for named, animal in animals {
+    invariant every at in 0..team_size { includes(squad, at) == animals[..named].has(team[at]) }
+
+    squad |= 1 << (team.find(animal) else fail EntryRefusal.not_on_team(animal))
+  }
+
+  squad
+}
+
+pub spec fn is_fair_entry(lineup: Lineup, event: Event, animals: [Animal]) -> Bool {
+  lineup.events.has(event)
+    and animals.all(animal => lineup.team.has(animal))
+    and lineup.team.count(animal => animals.has(animal)) <= event.places
+}
+
+// True if the event now has exactly `animals`, and every other event has lost only those.
+pub spec fn is_entered(before: Lineup, after: Lineup, event: Event, animals: [Animal]) -> Bool {
+  every slot: Slot {
+    every animal: Animal {
+      after.entrants(slot).has(animal)
+        == if before.events.find(event) == slot {
+          animals.has(animal)
+        } else {
+          before.entrants(slot).has(animal) and not animals.has(animal)
+        }
+    }
+  }
+}
+
+proof fn squad_stands_for(team: [Animal], squad: Squad, animals: [Animal]) {
+  require team.size == team_size, animals.all(animal => team.has(animal))
+  require every at in 0..team_size { includes(squad, at) == animals.has(team[at]) }
+  claim every animal: Animal { members(team, squad).has(animal) == animals.has(animal) }
+  claim every other: Squad {
+    every animal: Animal {
+      members(team, other & ~squad).has(animal)
+        == (members(team, other).has(animal) and not animals.has(animal))
+    }
+  }
 }
 
 proof fn removing_keeps_legal(removed: Squad) {
@@ -95,7 +174,6 @@ proof fn removing_keeps_legal(removed: Squad) {
 
 // What legality means for the animals that the judge sees.
 pub proof fn enters_at_most_one_event(lineup: Lineup, animal: Animal, slot: Slot, other: Slot) {
-  require has_no_repeats(lineup.team)
   claim lineup.entrants(slot).size <= lineup.events[slot].places
   claim if lineup.entrants(slot).has(animal) { lineup.team.has(animal) }
   claim if lineup.entrants(slot).has(animal) and other != slot {
