@@ -49,9 +49,27 @@ pub fn Event.rating(self, animal: Animal) -> Int {
 pub fn Event.mark(self, group: [Animal]) -> Int? {
   require group.size <= team_size
   claim never panics
+  claim (result is none) == group.is_empty()
+
+  // No event has more than three places, so these are all the groups that are ever judged.
+  claim if group is [one] { result == @rating(one) }
+  claim if group is [one, two] { result == @rating(one) + @rating(two) + @for_pair(one, two) }
+  claim if group is [one, two, three] {
+    result
+      == @rating(one)
+        + @rating(two)
+        + @rating(three)
+        + @for_pair(one, two)
+        + @for_pair(one, three)
+        + @for_pair(two, three)
+  }
 
   if group.is_empty() { return none }
   group.sum(animal => @rating(animal)) + @per_feud * count_feuds(group)
+}
+
+spec fn Event.for_pair(self, one: Animal, other: Animal) -> Int {
+  if one.feuds_with(other) { @per_feud } else { 0 }
 }
 
 pub fn count_feuds(group: [Animal]) -> Int {
