@@ -34,6 +34,16 @@ pub type Move =
 
 // Returns none for a blank line. Case doesn't matter, and commas count as spaces.
 pub fn parse(line: [u8]) -> Command? fails Refusal {
+  // A wish list is the animals that were typed after `wish`, in that order.
+  claim if succeeds {
+    typed_words = line.utf8_lossy().replace(",", " ").lower_ascii().words().list()
+    match typed_words {
+      ["wish", "none"] => result is some(:play(:wish([])))
+      ["wish", _, ..] => result == :play(:wish(parse_animals(typed_words[1..])))
+      else => result is not some(:play(:wish(_)))
+    }
+  }
+
   // Words are repeated back and shown to others, so they mustn't hold a terminal's control codes.
   if not line.all(byte => byte is ' '..='~' | '\t') {
     fail refusal("Please type only plain letters, digits and punctuation.")
@@ -81,14 +91,28 @@ fn parse_name(word: Str) -> Text fails Refusal {
 }
 
 fn parse_animal(word: Str) -> Animal fails Refusal {
+  claim if succeeds {
+    every animal in Animal.all { animal.name.starts_with(word) == (animal == result) }
+  }
+
   Animal.all[find_by_prefix(word, Animal.all.map(animal => animal.name), "animal")]
 }
 
 // An animal that's named twice counts once, where it first appears.
 fn parse_animals(words: [Str]) -> List<Animal> fails Refusal {
+  claim if succeeds {
+    result == first_mentions(words.map(word => parse_animal(word)))
+  }
+
   var animals = List<Animal>()
-  for word in words { animals.push_unique(parse_animal(word)) }
+  for animal in words.map(word => parse_animal(word)) { animals.push_unique(animal) }
   animals
+}
+
+spec fn first_mentions(named: [Animal]) -> [Animal] {
+  last = named.last() else return []
+  earlier = first_mentions(named[..named.size - 1])
+  if earlier.has(last) { earlier } else { earlier + [last] }
 }
 
 fn parse_event(word: Str) -> Event fails Refusal {

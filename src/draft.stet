@@ -119,6 +119,8 @@ pub fn Draft.pick(edit self, seat: Seat, animal: Animal) fails PickRefusal {
 // Returns a captain's wish list, including the animals that have gone.
 pub fn Draft.wishes_of(self, seat: Seat) -> [Animal] { @wishes[seat] }
 
+pub spec fn Draft.has_wishes_of(self, other: Draft) -> Bool { @wishes == other.wishes }
+
 pub fn Draft.set_wishes(edit self, seat: Seat, take wishes: List<Animal>) {
   require seat < @captain_count
   claim identical(self, Draft { ..old self, wishes: (old @wishes).with_item_at(seat, wishes) })

@@ -4,7 +4,7 @@ import ./commands { Move, Refusal, refusal }
 import ./draft { Draft, Seat, team_size }
 import ./events { Event }
 import ./judge
-import ./lineup { Lineup, Slot }
+import ./lineup { Lineup, Slot, is_entered, is_fair_entry }
 import ./program { Program }
 import ./screens
 import ./zoo { Animal }
@@ -30,6 +30,22 @@ pub type Game {
   stage: Stage = :drafting,
   lineups: List<Lineup> = [],  // for each seat, once the draft is over
 }
+  claim @captains.size == @draft.captain_count and @program.known.size == @draft.captain_count
+  claim @lineups.is_empty() == (@stage is :drafting)
+
+  // A wish list changes only when a captain types one, and a lineup only when they enter an event.
+  claim every method except [play, wish] { @draft.has_wishes_of(old @draft) }
+  claim every method except [play, enter, continue_draft, reveal_program] {
+    if old @stage is not :drafting { @lineups == old @lineups }
+  }
+
+  // A submitted lineup is never opened again.
+  claim every method {
+    every seat, before in old @captains {
+      if before.has_submitted { @captains[seat].has_submitted }
+    }
+  }
+
   // Each captain fields the team that they drafted, in the day's events.
   claim @lineups.is_empty() or (@draft.picker() is none and @lineups.size == @draft.captain_count)
   claim every seat, own in @lineups {
@@ -45,6 +61,7 @@ pub fn Game.new(
   now: MonotonicTime,
 ) -> Game {
   require names.size == draft.captain_count, program.known.size == draft.captain_count
+  claim result.draft.has_wishes_of(draft)
 
   var game = Game {
     captains: names.map(name => Captain { name }),
@@ -67,8 +84,34 @@ pub fn Game.is_over(self) -> Bool { @stage is :over }
 // Returns what a captain has been told since the last call.
 pub fn Game.take_mail(edit self, seat: Seat) -> Text { replace(edit @captains[seat].unsent, "") }
 
-// A move that's refused changes nothing.
 pub fn Game.play(edit self, seat: Seat, move: Move, now: MonotonicTime) fails Refusal {
+  require seat < @captains.size
+  claim if fails { identical(self, old self) }
+
+  // Each captain's wish list is the last that they gave during the draft, in their order.
+  claim if move is :wish(_) { succeeds == (old @stage is :drafting) }
+  claim every owner in 0..@captains.size {
+    if succeeds and owner == seat and move is :wish(animals) {
+      @draft.wishes_of(owner) == animals
+    } else {
+      @draft.wishes_of(owner) == (old @draft).wishes_of(owner)
+    }
+  }
+
+  // Until they submit, a captain's every fair entry is made, and no other move changes a lineup.
+  claim if move is :enter(event, animals) {
+    succeeds
+      == ((old self).is_lineup_open(seat) and is_fair_entry((old @lineups)[seat], event, animals))
+  }
+
+  claim every owner, before in old @lineups {
+    if succeeds and owner == seat and move is :enter(event, animals) {
+      is_entered(before, @lineups[owner], event, animals)
+    } else {
+      @lineups[owner] == before
+    }
+  }
+
   match move {
     :status => @tell(seat, @status(seat, now))
     :teams => @tell(seat, screens.teams(@names(), @draft.teams))
@@ -256,6 +299,10 @@ fn Game.submit(edit self, seat: Seat, now: MonotonicTime) fails Refusal {
   @judge_if_ready()
 }
 
+spec fn Game.is_lineup_open(self, seat: Seat) -> Bool {
+  @stage is :lining_up and @captains.get(seat) is some(captain) and not captain.has_submitted
+}
+
 // This comes before any other check, since "isn't on the program" would give a secret away.
 fn Game.check_lineup_is_open(self, seat: Seat) fails Refusal {
   if @stage is not :lining_up { fail refusal("Lineups are chosen after the draft.") }
@@ -267,6 +314,8 @@ fn Game.judge_if_ready(edit self) {
 }
 
 fn Game.judge_contests(edit self) {
+  require @stage is not :drafting
+
   @stage = :over
   @tell_all(screens.results(@names(), @lineups))
   for seat in 0..@captains.size {
