@@ -93,8 +93,20 @@ pub fn Draft.picker(self) -> Seat? {
   }
 
   if @turn == @captain_count * team_size { return none }
-  place = @turn % @captain_count
-  if (@turn / @captain_count) % 2 == 0 { place } else { @captain_count - 1 - place }
+  seat_at(@turn, @captain_count)
+}
+
+fn seat_at(turn: Size, captain_count: CaptainCount) -> Seat {
+  place = turn % captain_count
+  if (turn / captain_count) % 2 == 0 { place } else { captain_count - 1 - place }
+}
+
+// Returns who got which animal in each of the turns `from..to`.
+pub fn picks_in_turns(teams: [List<Animal>], from: Size, to: Size) -> List<(Seat, Animal)> {
+  List.filled_by(to - from, at => {
+    seat = seat_at(from + at, teams.size)
+    (seat, teams[seat][(from + at) / teams.size])
+  })
 }
 
 pub fn Draft.pick(edit self, seat: Seat, animal: Animal) fails PickRefusal {

@@ -1,7 +1,7 @@
 // One game, from the first pick to the results. It decides who is told what, and uses no ports.
 import ./coach
 import ./commands { Move, Refusal, refusal }
-import ./draft { Draft, Seat, team_size }
+import ./draft { Draft, Seat, picks_in_turns, team_size }
 import ./events { Event }
 import ./judge
 import ./lineup { Lineup, Slot, is_entered, is_fair_entry }
@@ -18,10 +18,11 @@ pub data Pace { pick_time: TimeLimit, lineup_time: TimeLimit }
 
 type Stage = drafting | lining_up | over
 
-data Captain { name: Text, has_left: Bool = false, has_submitted: Bool = false, unsent: Text = "" }
+data Captain { name: Text, has_left: Bool = false, has_submitted: Bool = false }
 
 pub type Game {
   captains: List<Captain>,
+  mail: List<Text>,  // what each seat has been told, and has yet to be sent
   draft: Draft,
   program: Program,
   pace: Pace,
@@ -31,6 +32,7 @@ pub type Game {
   lineups: List<Lineup> = [],  // for each seat, once the draft is over
 }
   claim @captains.size == @draft.captain_count and @program.known.size == @draft.captain_count
+  claim @mail.size == @captains.size
   claim @lineups.is_empty() == (@stage is :drafting)
 
   // A wish list changes only when a captain types one, and a lineup only when they enter an event.
@@ -65,6 +67,7 @@ pub fn Game.new(
 
   var game = Game {
     captains: names.map(name => Captain { name }),
+    mail: List.filled(names.size, Text()),
     draft,
     program,
     pace,
@@ -74,7 +77,12 @@ pub fn Game.new(
   game.tell_all(screens.draft_opening(names))
 
   // The first captain is briefed when their turn begins.
-  for seat in 1..names.size { game.tell(seat, game.briefing(seat)) }
+  game.tell_each(List.filled_by(names.size, seat => if seat == 0 {
+    ""
+  } else {
+    game.briefing(seat)
+  }))
+
   game.continue_draft(now)
   game
 }
@@ -82,7 +90,7 @@ pub fn Game.new(
 pub fn Game.is_over(self) -> Bool { @stage is :over }
 
 // Returns what a captain has been told since the last call.
-pub fn Game.take_mail(edit self, seat: Seat) -> Text { replace(edit @captains[seat].unsent, "") }
+pub fn Game.take_mail(edit self, seat: Seat) -> Text { replace(edit @mail[seat], "") }
 
 pub fn Game.play(edit self, seat: Seat, move: Move, now: MonotonicTime) fails Refusal {
   require seat < @captains.size
@@ -146,11 +154,15 @@ pub fn Game.tick(edit self, now: MonotonicTime) {
   @needs_warning = false
   late = @awaited_seats()
   if now < @deadline {
-    for seat in late { @tell(seat, "Hurry! You have {@time_left(now)}.\n") }
-    return
+    warning = "Hurry! You have {@time_left(now)}.\n"
+    return @tell_each(List.filled_by(@captains.size, seat => if late.has(seat) {
+      warning
+    } else {
+      ""
+    }))
   }
 
-  for seat in late { @tell_all("{@captains[seat].name} ran out of time.\n") }
+  @tell_all(screens.out_of_time(@names(), late))
   picker = @draft.picker() else return @judge_contests()
   @pick_for(picker)
   @continue_draft(now)
@@ -166,8 +178,12 @@ fn Game.time_left(self, now: MonotonicTime) -> Text { screens.seconds(max(@deadl
 // Returns the captains who still have to pick or to submit.
 fn Game.awaited_seats(self) -> List<Seat> {
   if @draft.picker() is some(picker) { return [picker] }
+  yet_to_submit(@captains)
+}
+
+fn yet_to_submit(captains: [Captain]) -> List<Seat> {
   var seats = List<Seat>()
-  for seat, captain in @captains {
+  for seat, captain in captains {
     if not (captain.has_submitted or captain.has_left) { seats.push(seat) }
   }
 
@@ -214,38 +230,35 @@ fn Game.wishes(self, seat: Seat) -> Text {
 
 // Begins the next turn that has someone to take it, or else ends the draft.
 fn Game.continue_draft(edit self, now: MonotonicTime) {
-  while @draft.picker() is some(picker) {
-    if not @captains[picker].has_left {
-      // The first pick gets longer, since there's a lot to read.
-      @start_clock(if @draft.turn == 0 { @pace.pick_time * 2 } else { @pace.pick_time }, now)
-      @tell(picker, @briefing(picker))
-      for seat in 0..@captains.size { @tell(seat, @draft_prompt(seat, picker, now)) }
-      return
-    }
-
-    @pick_for(picker)
-  }
-
-  @reveal_program(now)
+  if @draft.picker() is some(picker) and @captains[picker].has_left { @pick_for(picker) }
+  if @draft.picker() is some(picker) { @begin_turn(picker, now) } else { @reveal_program(now) }
 }
 
-// The others aren't told whether the animal was on the wish list.
+fn Game.begin_turn(edit self, picker: Seat, now: MonotonicTime) {
+  // The first pick gets longer, since there's a lot to read.
+  @start_clock(if @draft.turn == 0 { @pace.pick_time * 2 } else { @pace.pick_time }, now)
+  @tell(picker, @briefing(picker))
+  @tell_each(List.filled_by(@captains.size, seat => @draft_prompt(seat, picker, now)))
+}
+
+// Picks for a captain, and then for any who are next and have left. The news is written from the
+// teams alone, so it can't say whether an animal was on a wish list.
 fn Game.pick_for(edit self, seat: Seat) {
-  animal = @draft.time_out(seat)
-  @tell_all("{@captains[seat].name} is given the {screens.with_abilities(animal)}.\n")
+  first_turn = @draft.turn
+  _ = @draft.time_out(seat)
+  while @draft.picker() is some(picker) and @captains[picker].has_left {
+    _ = @draft.time_out(picker)
+  }
+
+  @tell_all(screens.given(@names(), picks_in_turns(@draft.teams, first_turn, @draft.turn)))
 }
 
 // All that a captain needs to choose a pick, including the rivals' picks to draw conclusions from.
 fn Game.briefing(self, seat: Seat) -> Text {
-  var text = "\nAvailable:\n{@animals()}The events that you know are on the program:\n"
-  text.add(screens.event_table(@program.known[seat]))
-  for rival, team in @draft.teams {
-    if rival != seat {
-      text.add(screens.labeled("{@captains[rival].name} has:", team))
-    }
-  }
-
-  text + screens.labeled("Your team:", @draft.teams[seat]) + @wishes(seat)
+  "\nAvailable:\n{@animals()}The events that you know are on the program:\n"
+    + screens.event_table(@program.known[seat])
+    + screens.picks_so_far(@names(), @draft.teams, seat)
+    + @wishes(seat)
 }
 
 fn Game.draft_prompt(self, seat: Seat, picker: Seat, now: MonotonicTime) -> Text {
@@ -262,10 +275,12 @@ fn Game.reveal_program(edit self, now: MonotonicTime) {
   @lineups = @draft.teams.map(team => Lineup(team, @program.events))
   @tell_all("\n== The teams ==\n{screens.teams(@names(), @draft.teams)}")
   @tell_all(screens.revealed_program(@names(), @program))
-  for seat in 0..@captains.size {
-    @tell(seat, screens.ratings(@lineups[seat]) + @lineup_prompt(seat, now))
-  }
-
+  @tell_each(
+    List.filled_by(
+      @captains.size,
+      seat => screens.ratings(@lineups[seat]) + @lineup_prompt(seat, now),
+    )
+  )
   @judge_if_ready()
 }
 
@@ -318,20 +333,27 @@ fn Game.judge_contests(edit self) {
 
   @stage = :over
   @tell_all(screens.results(@names(), @lineups))
-  for seat in 0..@captains.size {
-    rivals = judge.rivals_of(@lineups, seat)
-    @tell(seat, screens.advice(@lineups[seat], coach.best_lineup(@lineups[seat], rivals), rivals))
-  }
+  @tell_each(List.filled_by(@captains.size, seat => advice_for(@lineups, seat)))
+}
+
+fn advice_for(lineups: [Lineup], seat: Seat) -> Text {
+  rivals = judge.rivals_of(lineups, seat)
+  screens.advice(lineups[seat], coach.best_lineup(lineups[seat], rivals), rivals)
 }
 
 // Mail
 
 fn Game.names(self) -> List<Text> { @captains.map(captain => captain.name) }
 
-fn Game.tell(edit self, seat: Seat, text: Str) { @captains[seat].unsent.add(text) }
+fn Game.tell(edit self, seat: Seat, text: Str) { @mail[seat].add(text) }
+
+// `texts` has one for each seat.
+fn Game.tell_each(edit self, texts: [Text]) {
+  for seat, edit unsent in @mail { unsent.add(texts[seat]) }
+}
 
 fn Game.tell_all(edit self, text: Str) {
-  for edit captain in @captains { captain.unsent.add(text) }
+  for edit unsent in @mail { unsent.add(text) }
 }
 
 // An animal that's in an event is in no other, and is there for only one captain.

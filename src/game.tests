@@ -151,6 +151,23 @@ test "a captain is warned once, and then gets their own highest wish that's left
   expect game.draft.teams == [[:hare], [:hyena]]
 }
 
+test "the picks for a run of captains who are late or have left are announced in order" {
+  var game = random_game(4, 1, 1)
+  now = Clock.monotonic()
+  animals = copy game.draft.available
+  for seat in 0..4 { game.play(seat, :wish(animals[seat * 2..].list()), now) }
+  for seat in 1..4 { game.leave(seat, now) }
+  _ = game.take_mail(0)
+
+  game.tick(now + 120s)
+  announced = game.take_mail(0).lines().filter(line => line.contains(" is given "))
+  expected = [(0, 0), (1, 2), (2, 4), (3, 6), (3, 7), (2, 5), (1, 3)].map(((seat, at)) => {
+    "{game.names()[seat]} is given the {screens.with_abilities(animals[at])}."
+  })
+
+  expect announced.join("\n") == expected.join("\n")
+}
+
 test "when the time for lineups is up, each counts as it stands" {
   var game = drafted_game()
   _ = game.say(0, "enter tug bear")

@@ -1,7 +1,7 @@
 // The tables and longer texts that players read. Each is whole lines, of at most 80 columns.
 import unicode
 import unicode/wrapping
-import ./draft { min_captains }
+import ./draft { Seat, min_captains }
 import ./events { Event }
 import ./judge
 import ./lineup { Lineup, Slot }
@@ -67,6 +67,25 @@ pub fn roll_call(captains: [Text]) -> Text {
 
 pub fn draft_opening(captains: [Text]) -> Text {
   "\n== The draft ==\nThe order, which reverses after each round:\n  {captains.join(", ")}\n"
+}
+
+pub fn picks_so_far(captains: [Text], picks: [List<Animal>], reader: Seat) -> Text {
+  var text = ""
+  for seat, team in picks {
+    if seat != reader { text.add(labeled("{captains[seat]} has:", team)) }
+  }
+
+  text + labeled("Your team:", picks[reader])
+}
+
+pub fn out_of_time(captains: [Text], late: [Seat]) -> Text {
+  late.map(seat => "{captains[seat]} ran out of time.\n").join("")
+}
+
+pub fn given(captains: [Text], picks: [(Seat, Animal)]) -> Text {
+  picks
+    .map(((seat, animal)) => "{captains[seat]} is given the {with_abilities(animal)}.\n")
+    .join("")
 }
 
 pub fn revealed_program(captains: [Text], day: Program) -> Text {
