@@ -143,26 +143,28 @@ pub fn Draft.set_wishes(edit self, seat: Seat, take wishes: List<Animal>) {
 // Picks for the captain whose turn it is, and returns the animal that they got.
 pub fn Draft.time_out(edit self, seat: Seat) -> Animal {
   require @picker() == seat
-  claim (old @available).has(result)
   claim @teams == (old @teams).with_item_at(seat, (old @teams)[seat] + [result])
   claim @available == (old @available).filter(other => other != result)
-
-  // If any wish on their own list is available, they get that one or a higher one.
-  claim every rank, wish in (old @wishes)[seat] {
-    if (old @available).has(wish) { (old @wishes)[seat][..rank + 1].has(result) }
-  }
-
-  // Otherwise they get the best all-rounder.
-  claim if not (old @wishes)[seat].any(wish => (old @available).has(wish)) {
-    every other in old @available {
-      other.speed + other.strength + other.swimming
-        <= result.speed + result.strength + result.swimming
-    }
-  }
+  claim (old self).is_timeout_pick(seat, result)
 
   animal = @wishes[seat].first_where(wish => @available.has(wish)) else @best_all_rounder()
   @pick(seat, animal) catch _ { panic("it's their turn, and the animal is available") }
   animal
+}
+
+// If any wish on their own list is available, they get that one or a higher one. Otherwise they get
+// the best all-rounder.
+pub spec fn Draft.is_timeout_pick(self, seat: Seat, animal: Animal) -> Bool {
+  wishes = @wishes.get(seat) else return false
+  @available.has(animal)
+    and if wishes.any(wish => @available.has(wish)) {
+      every rank, wish in wishes { not @available.has(wish) or wishes[..rank + 1].has(animal) }
+    } else {
+      every other in @available {
+        other.speed + other.strength + other.swimming
+          <= animal.speed + animal.strength + animal.swimming
+      }
+    }
 }
 
 fn Draft.best_all_rounder(self) -> Animal {

@@ -48,11 +48,29 @@ pub type Game {
     }
   }
 
+  // A captain keeps every animal that they've drafted.
+  claim every method {
+    every seat, team in old @draft.teams { team.is_prefix_of(@draft.teams[seat]) }
+  }
+
+  claim every pub method {
+    if (old self).can_go_on() { @can_go_on() }
+  }
+
   // Each captain fields the team that they drafted, in the day's events.
   claim @lineups.is_empty() or (@draft.picker() is none and @lineups.size == @draft.captain_count)
   claim every seat, own in @lineups {
     own.team == @draft.teams[seat] and own.events == @program.events
   }
+
+// The game never waits for a captain who has left, or for nobody.
+spec fn Game.can_go_on(self) -> Bool {
+  match @stage {
+    :drafting => @draft.picker() is some(picker) and not @captains[picker].has_left
+    :lining_up => @captains.any(captain => not (captain.has_submitted or captain.has_left))
+    :over => true
+  }
+}
 
 // `names` is in the order of the seats.
 pub fn Game.new(
@@ -63,7 +81,7 @@ pub fn Game.new(
   now: MonotonicTime,
 ) -> Game {
   require names.size == draft.captain_count, program.known.size == draft.captain_count
-  claim result.draft.has_wishes_of(draft)
+  claim result.draft.has_wishes_of(draft) and result.can_go_on()
 
   var game = Game {
     captains: names.map(name => Captain { name }),
@@ -95,6 +113,16 @@ pub fn Game.take_mail(edit self, seat: Seat) -> Text { replace(edit @mail[seat],
 pub fn Game.play(edit self, seat: Seat, move: Move, now: MonotonicTime) fails Refusal {
   require seat < @captains.size
   claim if fails { identical(self, old self) }
+
+  // A captain can take any available animal on their turn, and gets the one that they asked for.
+  claim if move is :pick(animal) {
+    succeeds == ((old @draft).picker() == seat and (old @draft).available.has(animal))
+      and if succeeds {
+        @draft.teams[seat].get((old @draft).teams[seat].size) == animal
+      }
+  }
+
+  claim @has_drafted_only(old @draft, if succeeds and move is :pick(_) { seat } else { none })
 
   // Each captain's wish list is the last that they gave during the draft, in their order.
   claim if move is :wish(_) { succeeds == (old @stage is :drafting) }
@@ -134,6 +162,12 @@ pub fn Game.play(edit self, seat: Seat, move: Move, now: MonotonicTime) fails Re
 // The others don't have to wait for a captain who has left, whose turns time out at once, and whose
 // lineup counts as it stands.
 pub fn Game.leave(edit self, seat: Seat, now: MonotonicTime) {
+  claim never uses Draft.pick except [Draft.time_out]
+  claim @has_drafted_only(old @draft, none)
+  claim if old @stage is :drafting and (old @draft).picker() == seat {
+    has_timed_out(old @draft, @draft, seat)
+  }
+
   @captains[seat].has_left = true
   @tell_all("{@captains[seat].name} has left the game.\n")
   match @stage {
@@ -150,12 +184,24 @@ pub fn Game.is_due(self, now: MonotonicTime) -> Bool {
 
 // Warns the captains whose time is nearly up, or goes on without those whose time is up.
 pub fn Game.tick(edit self, now: MonotonicTime) {
+  claim never uses Draft.pick except [Draft.time_out]
+  claim if now < old @deadline { @draft == old @draft and @stage == old @stage }
+
+  // Once time is up, the game goes on, whatever the captains have or haven't done.
+  claim if now >= old @deadline and not (old self).is_over() {
+    if (old @draft).picker() is some(seat) {
+      has_timed_out(old @draft, @draft, seat) and @has_drafted_only(old @draft, seat)
+    } else {
+      @is_over()
+    }
+  }
+
   if @is_over() or not @is_due(now) { return }
   @needs_warning = false
   late = @awaited_seats()
   if now < @deadline {
     warning = "Hurry! You have {@time_left(now)}.\n"
-    return @tell_each(List.filled_by(@captains.size, seat => if late.has(seat) {
+    return @tell_each(List.filled_by(@captains.size, seat => if late.has(Seat(seat)) {
       warning
     } else {
       ""
@@ -166,6 +212,21 @@ pub fn Game.tick(edit self, now: MonotonicTime) {
   picker = @draft.picker() else return @judge_contests()
   @pick_for(picker)
   @continue_draft(now)
+}
+
+// True if the captain's next animal after `before` is the one that a timeout should give them.
+spec fn has_timed_out(before: Draft, after: Draft, seat: Seat) -> Bool {
+  before.teams.get(seat) is some(team)
+    and after.teams.get(seat)?.get(team.size) is some(animal)
+    and before.is_timeout_pick(seat, animal)
+}
+
+// True if, of the captains who haven't left, `picker` has gained one animal and the rest none.
+spec fn Game.has_drafted_only(self, before: Draft, picker: Seat?) -> Bool {
+  before.captain_count == @draft.captain_count and every seat, captain in @captains {
+    captain.has_left
+      or @draft.teams[seat].size == before.teams[seat].size + if picker == seat { 1 } else { 0 }
+  }
 }
 
 fn Game.start_clock(edit self, allowed: Duration, now: MonotonicTime) {
@@ -182,6 +243,8 @@ fn Game.awaited_seats(self) -> List<Seat> {
 }
 
 fn yet_to_submit(captains: [Captain]) -> List<Seat> {
+  claim result.is_empty() == captains.all(captain => captain.has_submitted or captain.has_left)
+
   var seats = List<Seat>()
   for seat, captain in captains {
     if not (captain.has_submitted or captain.has_left) { seats.push(seat) }
@@ -230,6 +293,11 @@ fn Game.wishes(self, seat: Seat) -> Text {
 
 // Begins the next turn that has someone to take it, or else ends the draft.
 fn Game.continue_draft(edit self, now: MonotonicTime) {
+  claim @can_go_on() and @has_drafted_only(old @draft, none)
+  claim if (old @draft).picker() is some(seat) and @captains[seat].has_left {
+    has_timed_out(old @draft, @draft, seat)
+  }
+
   if @draft.picker() is some(picker) and @captains[picker].has_left { @pick_for(picker) }
   if @draft.picker() is some(picker) { @begin_turn(picker, now) } else { @reveal_program(now) }
 }
@@ -244,9 +312,16 @@ fn Game.begin_turn(edit self, picker: Seat, now: MonotonicTime) {
 // Picks for a captain, and then for any who are next and have left. The news is written from the
 // teams alone, so it can't say whether an animal was on a wish list.
 fn Game.pick_for(edit self, seat: Seat) {
+  claim has_timed_out(old @draft, @draft, seat)
+  claim @has_drafted_only(old @draft, seat)
+  claim if @draft.picker() is some(picker) { not @captains[picker].has_left }
+
   first_turn = @draft.turn
   _ = @draft.time_out(seat)
   while @draft.picker() is some(picker) and @captains[picker].has_left {
+    invariant has_timed_out(old @draft, @draft, seat)
+    invariant @has_drafted_only(old @draft, seat)
+
     _ = @draft.time_out(picker)
   }
 
@@ -270,6 +345,8 @@ fn Game.draft_prompt(self, seat: Seat, picker: Seat, now: MonotonicTime) -> Text
 // The lineups
 
 fn Game.reveal_program(edit self, now: MonotonicTime) {
+  claim @can_go_on()
+
   @start_clock(@pace.lineup_time, now)
   @stage = :lining_up
   @lineups = @draft.teams.map(team => Lineup(team, @program.events))
