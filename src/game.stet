@@ -57,6 +57,11 @@ pub type Game {
     if (old self).can_go_on() { @can_go_on() }
   }
 
+  // However the game ends, the last thing that each captain is told is their own advice.
+  claim every method {
+    if @is_over() and not (old self).is_over() { @has_advised_everyone() }
+  }
+
   // Each captain fields the team that they drafted, in the day's events.
   claim @lineups.is_empty() or (@draft.picker() is none and @lineups.size == @draft.captain_count)
   claim every seat, own in @lineups {
@@ -135,10 +140,7 @@ pub fn Game.play(edit self, seat: Seat, move: Move, now: MonotonicTime) fails Re
   }
 
   // Until they submit, a captain's every fair entry is made, and no other move changes a lineup.
-  claim if move is :enter(event, animals) {
-    succeeds
-      == ((old self).is_lineup_open(seat) and is_fair_entry((old @lineups)[seat], event, animals))
-  }
+  claim if move is :enter(event, animals) { succeeds == (old self).may_enter(seat, event, animals) }
 
   claim every owner, before in old @lineups {
     if succeeds and owner == seat and move is :enter(event, animals) {
@@ -146,6 +148,10 @@ pub fn Game.play(edit self, seat: Seat, move: Move, now: MonotonicTime) fails Re
     } else {
       @lineups[owner] == before
     }
+  }
+
+  claim if move is :submit {
+    succeeds == (old self).is_lineup_open(seat) and not @is_lineup_open(seat)
   }
 
   match move {
@@ -371,6 +377,13 @@ fn Game.lineup_prompt(self, seat: Seat, now: MonotonicTime) -> Text {
 }
 
 fn Game.enter(edit self, seat: Seat, event: Event, animals: [Animal]) fails Refusal {
+  claim succeeds == (old self).may_enter(seat, event, animals)
+  claim if fails { identical(self, old self) }
+  claim if succeeds {
+    @lineups == (old @lineups).with_item_at(seat, @lineups[seat])
+      and is_entered((old @lineups)[seat], @lineups[seat], event, animals)
+  }
+
   @check_lineup_is_open(seat)
   @lineups[seat].enter(event, animals) catch reason {
     fail refusal(match reason {
@@ -384,6 +397,13 @@ fn Game.enter(edit self, seat: Seat, event: Event, animals: [Animal]) fails Refu
 }
 
 fn Game.submit(edit self, seat: Seat, now: MonotonicTime) fails Refusal {
+  claim succeeds == (old self).is_lineup_open(seat)
+  claim if fails {
+    identical(self, old self)
+  } else {
+    @captains[seat].has_submitted and @can_go_on()
+  }
+
   @check_lineup_is_open(seat)
   @captains[seat].has_submitted = true
   @tell_all("{@captains[seat].name} has submitted a lineup.\n")
@@ -393,6 +413,10 @@ fn Game.submit(edit self, seat: Seat, now: MonotonicTime) fails Refusal {
 
 spec fn Game.is_lineup_open(self, seat: Seat) -> Bool {
   @stage is :lining_up and @captains.get(seat) is some(captain) and not captain.has_submitted
+}
+
+spec fn Game.may_enter(self, seat: Seat, event: Event, animals: [Animal]) -> Bool {
+  @is_lineup_open(seat) and is_fair_entry(@lineups[seat], event, animals)
 }
 
 // This comes before any other check, since "isn't on the program" would give a secret away.
@@ -407,13 +431,25 @@ fn Game.judge_if_ready(edit self) {
 
 fn Game.judge_contests(edit self) {
   require @stage is not :drafting
+  claim @is_over() and @has_advised_everyone()
 
   @stage = :over
   @tell_all(screens.results(@names(), @lineups))
   @tell_each(List.filled_by(@captains.size, seat => advice_for(@lineups, seat)))
 }
 
+spec fn Game.has_advised_everyone(self) -> Bool {
+  opaque
+  every seat in 0..@lineups.size { @mail[seat].ends_with(advice_for(@lineups, seat)) }
+}
+
 fn advice_for(lineups: [Lineup], seat: Seat) -> Text {
+  require seat < lineups.size
+
+  // The advice is for the captain's own lineup, against exactly the others'.
+  spec others = lineups.without(seat)
+  claim result == screens.advice(lineups[seat], coach.best_lineup(lineups[seat], others), others)
+
   rivals = judge.rivals_of(lineups, seat)
   screens.advice(lineups[seat], coach.best_lineup(lineups[seat], rivals), rivals)
 }
@@ -426,10 +462,15 @@ fn Game.tell(edit self, seat: Seat, text: Str) { @mail[seat].add(text) }
 
 // `texts` has one for each seat.
 fn Game.tell_each(edit self, texts: [Text]) {
+  require texts.size == @mail.size
+  claim every seat, text in texts { @mail[seat] == (old @mail)[seat] + text }
+
   for seat, edit unsent in @mail { unsent.add(texts[seat]) }
 }
 
 fn Game.tell_all(edit self, text: Str) {
+  claim every seat, unsent in old @mail { @mail[seat] == unsent + text }
+
   for edit unsent in @mail { unsent.add(text) }
 }
 

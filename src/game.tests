@@ -1,6 +1,7 @@
 import random
 import ./commands
 import ./draft { CaptainCount }
+import ./model
 
 const pace = Pace { pick_time: 60s, lineup_time: 4m }
 
@@ -244,6 +245,89 @@ test "whatever captains do, the game ends, with each animal in at most one place
     transcript = game.take_mail(seat)
     expect transcript.count("== The results ==") == 1
     expect transcript.lines().filter(line => line.size > 80).is_empty()
+  }
+}
+
+// Plays a game by typed lines, and returns who should be in each event, for each seat.
+fn Game.play_to_the_end(edit self, edit rng: random.Rng) -> List<List<List<Animal>>> {
+  while @draft.picker() is some(seat) {
+    _ = @say(seat, "pick {@draft.available[rng.below(@draft.available.size)].name}")
+  }
+
+  var entries = List.filled(6, List.filled(@captains.size, List<Animal>()))
+  for _ in 0..12 * @captains.size {
+    (seat, slot) = (rng.below(@captains.size), rng.below(6))
+    event = @program.events[slot]
+    typed = rng.sample(@draft.teams[seat], rng.between(1, 3))
+    _ = @say(seat, "enter {event.name} {screens.names(typed)}")
+    if typed.size > model.places(event) { continue }
+    for edit groups in entries { groups[seat].retain(animal => not typed.has(animal)) }
+    entries[slot][seat] = @draft.teams[seat].filter(animal => typed.has(animal))
+  }
+
+  for seat in 0..@captains.size { @attempt(seat, :submit, Clock.monotonic()) }
+  entries
+}
+
+// Returns the lines after a heading, with single spaces and without the notes on feuds.
+fn lines_after(screen: Str, heading: Str) -> List<Text> {
+  var text: Text = screen.cut_text("{heading}\n").1 else panic("there's no {heading}")
+  for note in ["(1 feud)", "(2 feuds)"] { text = text.replace(note, "") }
+  text.lines().map(line => line.words().list().join(" "))
+}
+
+fn group_and_mark(event: Event, group: [Animal]) -> Text {
+  mark = model.mark(event, group) else return "- -"
+  "{group.map(animal => animal.name).join(", ")} {mark}"
+}
+
+test "each captain is shown the model's results, and a lineup of their own that nothing beats" (
+  seed: u64,
+) {
+  set_time_limit(120s)
+  count: CaptainCount = each(2, 3, 4)
+  var game = random_game(count, seed, Int(seed % 1000)), rng = random.stream(seed, 1)
+  entries = game.play_to_the_end(edit rng)
+  day = game.program.events
+  var totals = List<Int>()
+  for seat, name in game.names() {
+    (screen, team) = (game.mail[seat], game.draft.teams[seat])
+    results = lines_after(screen, "== The results ==")
+    advice = lines_after(screen, "== Your best lineup ==")
+    others = entries.map(groups => groups[..seat] + groups[seat + 1..])
+    var earned = 0, possible = 0, used = Set<Animal>()
+    for slot, event in day {
+      points = model.points(event, entries[slot][seat], others[slot])
+      rows = results[1 + slot * count..][..count]  // Only the first of these names the event.
+      own_row = "{name} {group_and_mark(event, entries[slot][seat])} {points}"
+      expect rows[0].starts_with("{event.name} ")
+      expect rows.any(row => row.trim_prefix("{event.name} ") == own_row)
+      earned += points
+
+      row = advice[2 + slot]
+      group = team.filter(animal => row.contains(" {animal.name}"))
+      best_points = model.points(event, group, others[slot])
+      expect row == "{event.name} {group_and_mark(event, group)} {best_points} {points}"
+      expect group.size <= model.places(event)
+      for animal in group { expect used.add(animal) }
+      possible += best_points
+    }
+
+    expect results.has("{name} {earned}")
+    expect possible == model.most_points(team, day, others)
+    expect advice[0]
+      == if possible == earned {
+        "You found it! No lineup would have earned more than your {earned}."
+      } else {
+        "Against what the others fielded, this would have earned {possible}, to your {earned}."
+      }
+
+    totals.push(earned)
+  }
+
+  verdict = lines_after(game.mail[0], "Final points:")[count]
+  for seat, name in game.names() {
+    expect verdict.contains(name) == (totals[seat] == totals.max())
   }
 }
 

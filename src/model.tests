@@ -60,6 +60,28 @@ pub fn points(event: Event, group: [Animal], others: [List<Animal>]) -> Int {
   total
 }
 
+// Returns the most that `team` could earn, by trying every lineup. `others` has the rivals'
+// entrants for each event.
+pub fn most_points(team: [Animal], day: [Event], others: [List<List<Animal>>]) -> Int {
+  choices = List.filled_by(day.size, at => {
+    groups(team, places(day[at])).map(group => (group, points(day[at], group, others[at])))
+  })
+
+  best_total(choices, [])
+}
+
+fn best_total(choices: [List<(List<Animal>, Int)>], used: [Animal]) -> Int {
+  var most = 0
+  first = choices.first() else return 0
+  for (group, earned) in first {
+    if not group.any(animal => used.has(animal)) {
+      most = max(most, earned + best_total(choices[1..], used + group))
+    }
+  }
+
+  most
+}
+
 // Returns every group of at most `size` of the animals, including the empty one.
 pub fn groups(animals: [Animal], size: Int) -> List<List<Animal>> {
   var found: List<List<Animal>> = [[]]
