@@ -111,6 +111,7 @@ pub fn picks_in_turns(teams: [List<Animal>], from: Size, to: Size) -> List<(Seat
 
 pub fn Draft.pick(edit self, seat: Seat, animal: Animal) fails PickRefusal {
   claim succeeds == ((old self).picker() == seat and (old @available).has(animal))
+  claim (fails :not_your_turn) == ((old self).picker() != seat)
   claim if fails { identical(self, old self) }
   claim if succeeds {
     @teams == (old @teams).with_item_at(seat, (old @teams)[seat] + [animal])

@@ -1,11 +1,13 @@
 // One game, from the first pick to the results. It decides who is told what, and uses no ports.
+part secrecy, secrecy_lemmas
+
 import ./coach
 import ./commands { Move, Refusal, refusal }
 import ./draft { Draft, Seat, picks_in_turns, team_size }
 import ./events { Event }
 import ./judge
 import ./lineup { Lineup, Slot, is_entered, is_fair_entry }
-import ./program { Program }
+import ./program { Program, program_size }
 import ./screens
 import ./zoo { Animal }
 
@@ -37,7 +39,7 @@ pub type Game {
 
   // A wish list changes only when a captain types one, and a lineup only when they enter an event.
   claim every method except [play, wish] { @draft.has_wishes_of(old @draft) }
-  claim every method except [play, enter, continue_draft, reveal_program] {
+  claim every method except [play, enter, continue_draft, time_out, move_on, reveal_program] {
     if old @stage is not :drafting { @lineups == old @lineups }
   }
 
@@ -97,15 +99,7 @@ pub fn Game.new(
     deadline: now,
   }
 
-  game.tell_all(screens.draft_opening(names))
-
-  // The first captain is briefed when their turn begins.
-  game.tell_each(List.filled_by(names.size, seat => if seat == 0 {
-    ""
-  } else {
-    game.briefing(seat)
-  }))
-
+  game.open_draft()
   game.continue_draft(now)
   game
 }
@@ -154,6 +148,11 @@ pub fn Game.play(edit self, seat: Seat, move: Move, now: MonotonicTime) fails Re
     succeeds == (old self).is_lineup_open(seat) and not @is_lineup_open(seat)
   }
 
+  // Only a pick or a submission is news to the others.
+  claim every other, before in old @mail {
+    other == seat or move is (:pick(_) | :submit) or @mail[other] == before
+  }
+
   match move {
     :status => @tell(seat, @status(seat, now))
     :teams => @tell(seat, screens.teams(@names(), @draft.teams))
@@ -174,13 +173,17 @@ pub fn Game.leave(edit self, seat: Seat, now: MonotonicTime) {
     has_timed_out(old @draft, @draft, seat)
   }
 
-  @captains[seat].has_left = true
-  @tell_all("{@captains[seat].name} has left the game.\n")
+  @record_departure(seat)
   match @stage {
     :drafting => if @draft.picker() == seat { @continue_draft(now) }
     :lining_up => @judge_if_ready()
     :over => {}
   }
+}
+
+fn Game.record_departure(edit self, seat: Seat) {
+  @captains[seat].has_left = true
+  @tell_all("{@captains[seat].name} has left the game.\n")
 }
 
 // True if `tick` has something to do.
@@ -203,21 +206,19 @@ pub fn Game.tick(edit self, now: MonotonicTime) {
   }
 
   if @is_over() or not @is_due(now) { return }
-  @needs_warning = false
-  late = @awaited_seats()
-  if now < @deadline {
-    warning = "Hurry! You have {@time_left(now)}.\n"
-    return @tell_each(List.filled_by(@captains.size, seat => if late.has(Seat(seat)) {
-      warning
-    } else {
-      ""
-    }))
-  }
+  if now < @deadline { return @warn(now) }
+  @call_time()
+  if @draft.picker() is some(picker) { @time_out(picker, now) } else { @judge_contests() }
+}
 
-  @tell_all(screens.out_of_time(@names(), late))
-  picker = @draft.picker() else return @judge_contests()
-  @pick_for(picker)
-  @continue_draft(now)
+fn Game.call_time(edit self) {
+  @needs_warning = false
+  @tell_all(screens.out_of_time(@names(), @awaited_seats()))
+}
+
+fn Game.warn(edit self, now: MonotonicTime) {
+  @needs_warning = false
+  @tell_some(@awaited_seats(), "Hurry! You have {@time_left(now)}.\n")
 }
 
 // True if the captain's next animal after `before` is the one that a timeout should give them.
@@ -271,7 +272,22 @@ pub fn Game.status(self, seat: Seat, now: MonotonicTime) -> Text {
 
 // The draft
 
+fn Game.open_draft(edit self) {
+  @tell_all(screens.draft_opening(@names()))
+
+  // The first captain is briefed when their turn begins.
+  @tell_each(@seats().map(seat => if seat == 0 { "" } else { @briefing(seat) }))
+}
+
 fn Game.pick(edit self, seat: Seat, animal: Animal, now: MonotonicTime) fails Refusal {
+  @record_pick(seat, animal)
+  @continue_draft(now)
+}
+
+fn Game.record_pick(edit self, seat: Seat, animal: Animal) fails Refusal {
+  claim succeeds == ((old @draft).picker() == seat and (old @draft).available.has(animal))
+  claim if fails { identical(self, old self) }
+
   picker = @draft.picker() else fail refusal("The draft is over.")
   @draft.pick(seat, animal) catch reason {
     fail refusal(match reason {
@@ -281,20 +297,16 @@ fn Game.pick(edit self, seat: Seat, animal: Animal, now: MonotonicTime) fails Re
   }
 
   @tell_all("{@captains[seat].name} picks the {screens.with_abilities(animal)}.\n")
-  @continue_draft(now)
 }
 
 fn Game.wish(edit self, seat: Seat, animals: [Animal]) fails Refusal {
   if @stage is not :drafting { fail refusal("The draft is over.") }
   @draft.set_wishes(seat, copy animals)
-  @tell(seat, @wishes(seat))
-  missing = animals.filter(animal => not @draft.available.has(animal))
-  if not missing.is_empty() { @tell(seat, screens.labeled("Not available:", missing)) }
+  @tell(seat, @wishes(seat) + screens.missing_wishes(animals, @draft.available))
 }
 
 fn Game.wishes(self, seat: Seat) -> Text {
-  open = @draft.wishes_of(seat).filter(animal => @draft.available.has(animal))
-  screens.labeled("Your wish list:", open)
+  screens.wish_list(@draft.wishes_of(seat), @draft.available)
 }
 
 // Begins the next turn that has someone to take it, or else ends the draft.
@@ -304,15 +316,42 @@ fn Game.continue_draft(edit self, now: MonotonicTime) {
     has_timed_out(old @draft, @draft, seat)
   }
 
-  if @draft.picker() is some(picker) and @captains[picker].has_left { @pick_for(picker) }
-  if @draft.picker() is some(picker) { @begin_turn(picker, now) } else { @reveal_program(now) }
+  if @draft.picker() is some(picker) and @captains[picker].has_left {
+    @time_out(picker, now)
+  } else {
+    @move_on(now)
+  }
+}
+
+fn Game.time_out(edit self, seat: Seat, now: MonotonicTime) {
+  @pick_for(seat)
+  @move_on(now)
+}
+
+fn Game.move_on(edit self, now: MonotonicTime) {
+  claim @can_go_on() or (@draft.picker() is some(picker) and @captains[picker].has_left)
+
+  if @draft.picker() is some(picker) { return @begin_turn(picker, now) }
+  @reveal_program(now)
+  @ask_for_lineups(now)
+  @judge_if_ready()
 }
 
 fn Game.begin_turn(edit self, picker: Seat, now: MonotonicTime) {
+  claim every seat in 0..@mail.size {
+    before = (old @mail)[seat]
+    @mail[seat]
+      == if seat == picker {
+        before + @briefing(seat) + @draft_prompt(seat, picker, now)
+      } else {
+        before + @draft_prompt(seat, picker, now)
+      }
+  }
+
   // The first pick gets longer, since there's a lot to read.
   @start_clock(if @draft.turn == 0 { @pace.pick_time * 2 } else { @pace.pick_time }, now)
   @tell(picker, @briefing(picker))
-  @tell_each(List.filled_by(@captains.size, seat => @draft_prompt(seat, picker, now)))
+  @tell_each(@seats().map(seat => @draft_prompt(seat, picker, now)))
 }
 
 // Picks for a captain, and then for any who are next and have left. The news is written from the
@@ -321,6 +360,11 @@ fn Game.pick_for(edit self, seat: Seat) {
   claim has_timed_out(old @draft, @draft, seat)
   claim @has_drafted_only(old @draft, seat)
   claim if @draft.picker() is some(picker) { not @captains[picker].has_left }
+  claim every reader, before in old @mail {
+    @mail[reader]
+      == before
+        + screens.given(@names(), picks_in_turns(@draft.teams, old @draft.turn, @draft.turn))
+  }
 
   first_turn = @draft.turn
   _ = @draft.time_out(seat)
@@ -351,20 +395,29 @@ fn Game.draft_prompt(self, seat: Seat, picker: Seat, now: MonotonicTime) -> Text
 // The lineups
 
 fn Game.reveal_program(edit self, now: MonotonicTime) {
-  claim @can_go_on()
+  require @draft.picker() is none
+  claim @stage is :lining_up and @lineups == empty_lineups(@draft.teams, @program.events)
 
   @start_clock(@pace.lineup_time, now)
   @stage = :lining_up
-  @lineups = @draft.teams.map(team => Lineup(team, @program.events))
+  @lineups = empty_lineups(@draft.teams, @program.events)
   @tell_all("\n== The teams ==\n{screens.teams(@names(), @draft.teams)}")
   @tell_all(screens.revealed_program(@names(), @program))
-  @tell_each(
-    List.filled_by(
-      @captains.size,
-      seat => screens.ratings(@lineups[seat]) + @lineup_prompt(seat, now),
-    )
-  )
-  @judge_if_ready()
+}
+
+fn empty_lineups(teams: [List<Animal>], day: [Event]) -> List<Lineup> {
+  proved require every team in teams { team.size == team_size and draft.has_no_repeats(team) }
+  proved require day.size == program_size
+
+  teams.map(team => Lineup(team, day.list()))
+}
+
+fn Game.ask_for_lineups(edit self, now: MonotonicTime) {
+  claim every seat in 0..@lineups.size {
+    @mail[seat] == (old @mail)[seat] + (screens.ratings(@lineups[seat]) + @lineup_prompt(seat, now))
+  }
+
+  @tell_each(@seats().map(seat => screens.ratings(@lineups[seat]) + @lineup_prompt(seat, now)))
 }
 
 fn Game.lineup_prompt(self, seat: Seat, now: MonotonicTime) -> Text {
@@ -379,6 +432,7 @@ fn Game.lineup_prompt(self, seat: Seat, now: MonotonicTime) -> Text {
 fn Game.enter(edit self, seat: Seat, event: Event, animals: [Animal]) fails Refusal {
   claim succeeds == (old self).may_enter(seat, event, animals)
   claim if fails { identical(self, old self) }
+  claim every other, before in old @mail { other == seat or @mail[other] == before }
   claim if succeeds {
     @lineups == (old @lineups).with_item_at(seat, @lineups[seat])
       and is_entered((old @lineups)[seat], @lineups[seat], event, animals)
@@ -405,10 +459,14 @@ fn Game.submit(edit self, seat: Seat, now: MonotonicTime) fails Refusal {
   }
 
   @check_lineup_is_open(seat)
+  @record_submission(seat, now)
+  @judge_if_ready()
+}
+
+fn Game.record_submission(edit self, seat: Seat, now: MonotonicTime) {
   @captains[seat].has_submitted = true
   @tell_all("{@captains[seat].name} has submitted a lineup.\n")
   if not @awaited_seats().is_empty() { @tell(seat, @lineup_prompt(seat, now)) }
-  @judge_if_ready()
 }
 
 spec fn Game.is_lineup_open(self, seat: Seat) -> Bool {
@@ -426,16 +484,21 @@ fn Game.check_lineup_is_open(self, seat: Seat) fails Refusal {
 }
 
 fn Game.judge_if_ready(edit self) {
+  claim if old @stage is not :drafting { @can_go_on() }
+
   if @awaited_seats().is_empty() { @judge_contests() }
 }
 
 fn Game.judge_contests(edit self) {
   require @stage is not :drafting
   claim @is_over() and @has_advised_everyone()
+  claim every seat, before in old @mail {
+    @mail[seat] == before + screens.results(@names(), @lineups) + advice_for(@lineups, seat)
+  }
 
   @stage = :over
   @tell_all(screens.results(@names(), @lineups))
-  @tell_each(List.filled_by(@captains.size, seat => advice_for(@lineups, seat)))
+  @tell_each(@seats().map(seat => advice_for(@lineups, seat)))
 }
 
 spec fn Game.has_advised_everyone(self) -> Bool {
@@ -456,9 +519,19 @@ fn advice_for(lineups: [Lineup], seat: Seat) -> Text {
 
 // Mail
 
+fn Game.seats(self) -> List<Seat> { List.filled_by(@captains.size, seat => Seat(seat)) }
+
 fn Game.names(self) -> List<Text> { @captains.map(captain => captain.name) }
 
 fn Game.tell(edit self, seat: Seat, text: Str) { @mail[seat].add(text) }
+
+fn Game.tell_some(edit self, readers: [Seat], text: Str) {
+  claim every seat, unsent in old @mail {
+    @mail[seat] == if readers.has(seat) { unsent + text } else { unsent }
+  }
+
+  @tell_each(@seats().map(seat => if readers.has(seat) { text.text() } else { "" }))
+}
 
 // `texts` has one for each seat.
 fn Game.tell_each(edit self, texts: [Text]) {

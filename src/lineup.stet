@@ -37,7 +37,7 @@ fn includes(squad: Squad, position: Int) -> Bool { ((squad >> position) & 1) == 
 // Returns a lineup in which nobody has entered anything.
 pub fn Lineup.new(take team: List<Animal>, take events: List<Event>) -> Lineup {
   require team.size == team_size, events.size == program_size
-  proved require has_no_repeats(team)
+  proved require team.size == team_size, events.size == program_size, has_no_repeats(team)
   claim every slot: Slot { result.entrants(slot).is_empty() }
 
   Lineup { team, events, squads: List.filled(program_size, Squad(0)) }

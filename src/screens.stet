@@ -78,6 +78,15 @@ pub fn picks_so_far(captains: [Text], picks: [List<Animal>], reader: Seat) -> Te
   text + labeled("Your team:", picks[reader])
 }
 
+pub fn wish_list(wishes: [Animal], available: [Animal]) -> Text {
+  labeled("Your wish list:", wishes.filter(animal => available.has(animal)))
+}
+
+pub fn missing_wishes(wishes: [Animal], available: [Animal]) -> Text {
+  missing = wishes.filter(animal => not available.has(animal))
+  if missing.is_empty() { "" } else { labeled("Not available:", missing) }
+}
+
 pub fn out_of_time(captains: [Text], late: [Seat]) -> Text {
   late.map(seat => "{captains[seat]} ran out of time.\n").join("")
 }
