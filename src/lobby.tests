@@ -1,3 +1,5 @@
+import clock { FakeRandom }
+
 // Five players come, go and type at random, in two rooms.
 
 // Returns a line that a player might type, and that often suits the state that they're in.
@@ -44,4 +46,214 @@ test "clients and rooms always agree on who is where" (seed: u64) {
 
   for id in ids { state.disconnect(edit tx, id) }
   expect state.rooms.is_empty() and state.clients.is_empty()
+}
+
+// Whole games, with the clock running and captains who leave, are cut off and resume
+
+// The first players are the captains of safari, called P0 and so on. The last two are outsiders.
+type World { state: Lobby, ids: List<ClientId> = [], codes: List<Text> = [] }
+
+type Action = say(player: Int, line: Text) | cut_off(Int) | resume(Int) | tick
+
+fn World.new(count: CaptainCount, public_seed: Int, secret_seed: Int) -> World {
+  var world = World { state: Lobby { pace: Pace { pick_time: 30s, lineup_time: 2m } } }
+  var tx = Tx.for_test()
+  for _ in 0..count + 2 { world.ids.push(world.state.connect(edit tx)) }
+  for at in 0..count {
+    world.state.handle_line(edit tx, world.ids[at], "join safari P{at}")
+  }
+
+  Random.below.answer_next(public_seed)
+  Random.below.answer_next(secret_seed)
+  world.state.handle_line(edit tx, world.ids[0], "start")
+  for at in 0..count {
+    code = world.state.rooms.at("safari").captains[world.seat_of(at)].code
+    world.codes.push(code else panic("the game has started"))
+  }
+
+  world
+}
+
+fn World.is_playing(self) -> Bool { @state.rooms.has("safari") }
+
+fn World.seat_of(self, player: Int) -> Seat {
+  @state.rooms.at("safari").names().find("P{player}") else panic("that isn't a captain")
+}
+
+// Returns what each player is sent. Their own code is masked, so that worlds can be compared.
+fn World.act(edit self, action: Action) -> List<Text> {
+  var tx = Tx.for_test(), sent = List.filled(@ids.size, Text())
+  with Random = FakeRandom.new() {
+    match action {
+      :say(player, line) => @state.handle_line(edit tx, @ids[player], line)
+      :cut_off(player) => @reconnect(player)
+      :resume(player) => {
+        previous = replace(edit @ids[player], @state.connect(edit tx))
+        @state.handle_line(edit tx, @ids[player], "resume safari {@codes[player]}")
+        sent[player] = @state.take_outbox(previous).text
+        @state.disconnect(edit tx, previous)
+      }
+      :tick => for name in @state.due_rooms(Clock.monotonic()) { @state.tick(edit tx, name) }
+    }
+  }
+
+  for player in 0..@ids.size {
+    outbox = @state.take_outbox(@ids[player])
+    sent[player].add(outbox.text.replace(@codes.get(player) else "CODE", "CODE"))
+    if outbox.is_last { @reconnect(player) }
+  }
+
+  sent
+}
+
+fn World.reconnect(edit self, player: Int) {
+  var tx = Tx.for_test()
+  @state.disconnect(edit tx, @ids[player])
+  @ids[player] = @state.connect(edit tx)
+}
+
+data Pick { player: Int, animal: Animal, is_timeout: Bool }
+
+// Returns the picks that safari's captains were told of.
+fn picks_in(sent: [Text]) -> List<Pick> {
+  for text in sent[..sent.size - 2] {
+    picks = text.lines().filter_map(line => {
+      (name, animal, is_timeout) = match line.words().list() {
+        [who, "picks", "the", what, ..] => (who, what, false)
+        [who, "is", "given", "the", what, ..] => (who, what, true)
+        else => return none
+      }
+
+      some(Pick {
+        player: try name[1..].to_int(),
+        animal: try Animal.from_name(animal),
+        is_timeout,
+      })
+    })
+
+    if not picks.is_empty() { return picks }
+  }
+
+  []
+}
+
+const other_lines: List<Text> = [
+  "animals", "events", "games", "help", "rules", "status", "teams", "wish", "wish none", "start",
+  "join safari Eve", "resume safari 0", "pick yeti", "wish lion yeti", "enter chess lion", "dance",
+]
+
+// `teams` has each player's animals so far, so that many entries are accepted.
+fn random_action(teams: [List<Animal>], edit rng: random.Rng) -> Action {
+  (player, captain) = (rng.below(teams.size), rng.below(teams.size - 2))
+  match rng.below(200) {
+    0 => :say(player, if rng.chance(0.5) { "leave" } else { "quit" })
+    1..=2 => :cut_off(captain)
+    3..=16 => :resume(captain)
+    17..=18 => :say(teams.size - 1 - rng.below(2), "join jungle V{rng.below(3)}")
+    19..=24 => :say(player, "submit")
+    25..=49 => :tick
+    50..=69 => :say(player, random_wish(edit rng))
+    70..=109 => :say(player, random_entry(teams[player], edit rng))
+    110..=139 => :say(player, "pick {Animal.all[rng.below(30)].name}")
+    else => :say(player, other_lines[rng.below(other_lines.size)])
+  }
+}
+
+fn random_wish(edit rng: random.Rng) -> Text {
+  "wish {screens.names(rng.sample(Animal.all, rng.between(1, 6)))}"
+}
+
+fn random_entry(team: [Animal], edit rng: random.Rng) -> Text {
+  event = Event.all[rng.below(14)].name
+  animals = rng.sample(team + [Animal.lion], min(rng.below(4), team.size + 1))
+  if animals.is_empty() { "clear {event}" } else { "enter {event} {screens.names(animals)}" }
+}
+
+// Each kind of secret, and the heading under which the captains are at last shown it.
+table Secret | revealed_by: Str? {
+  events     | "== The program =="
+  lineups    | "== The results =="
+  wishes     | none
+}
+
+// Two worlds differ in a secret of P0's rivals, and in their codes. The outsiders are sent the same
+// in both, and so is P0 until the secret is revealed.
+test "nothing that a captain or an outsider is sent depends on a secret" (
+  count: CaptainCount,
+  seed: u32,
+) {
+  set_time_limit(120s)
+  secret = each(Secret.all)
+  var rng = random.stream(seed, 1), one = World(count, seed, seed)
+  other_seed = if secret is :events {
+    seed_with_same_hand(count, seed, one.seat_of(0))
+  } else {
+    Int(seed)
+  }
+
+  var other = World(count, seed, other_seed)
+  var teams = List.filled(count + 2, List<Animal>()), is_revealed = false
+  while one.is_playing() {
+    action = random_action(teams, edit rng)
+    if action is :tick { _ = tasks.sleep(11s) }
+    sent = one.act(action)
+    picks = picks_in(sent)
+    for pick in picks { teams[pick.player].push(pick.animal) }
+
+    if secret is :wishes { other.wish_for(picks, edit rng) }
+    other_sent = other.act(with_other_secret(action, secret, teams, edit rng))
+    expect sent[count..] == other_sent[count..]
+    if is_revealed { continue }
+    if secret.revealed_by is some(heading) and sent[0].contains(heading) {
+      expect sent[0].cut_text(heading).0 == other_sent[0].cut_text(heading).0
+      expect teams.sum(team => team.size) == 6 * count
+      if secret is :events { expect sent[0] != other_sent[0] } else { expect not one.is_playing() }
+      is_revealed = true
+    } else {
+      expect sent[0] == other_sent[0]
+    }
+  }
+
+  expect not other.is_playing()
+}
+
+// Returns the seed of another program, of which the captain at `seat` knows the same events.
+fn seed_with_same_hand(count: CaptainCount, first_seed: Int, seat: Seat) -> Int {
+  var seed = first_seed, first = random.new(first_seed)
+  day = Program(count, edit first)
+  loop {
+    seed += 1
+    var rng = random.new(seed)
+    other = Program(count, edit rng)
+    if other.known[seat] == day.known[seat] and other.events != day.events { return seed }
+  }
+}
+
+// Where a rival of P0 types a secret, they type another one instead, or nothing.
+fn with_other_secret(
+  action: Action,
+  secret: Secret,
+  teams: [List<Animal>],
+  edit rng: random.Rng,
+) -> Action {
+  :say(player, line) = action else return action
+  if player == 0 or player >= teams.size - 2 { return action }
+  other_line = match (secret, line.cut(' ').0) {
+    (:wishes, "wish") => random_wish(edit rng)
+    (:lineups, "enter" | "clear") => random_entry(teams[player], edit rng)
+    else => return action
+  }
+
+  :say(player, if rng.chance(0.3) { "" } else { other_line })
+}
+
+// The animal that a timeout gives is public. So this gives P0's rivals new wish lists that lead to
+// the same animals, even if they're away, and even where the first world had no wish for them.
+fn World.wish_for(edit self, picks: [Pick], edit rng: random.Rng) {
+  for rival in 1..@codes.size {
+    given = picks.filter(pick => pick.is_timeout and pick.player == rival).map(pick => pick.animal)
+    if given.is_empty() { continue }
+    (seat, wishes) = (@seat_of(rival), given + rng.sample(Animal.all, 3))
+    @state.game_in("safari").play(seat, :wish(wishes), Clock.monotonic())
+  }
 }
