@@ -169,6 +169,51 @@ fn random_entry(team: [Animal], edit rng: random.Rng) -> Text {
   if animals.is_empty() { "clear {event}" } else { "enter {event} {screens.names(animals)}" }
 }
 
+type Presence = seated | cut_off | gone
+
+test "a timeout gives the highest available animal on the list that its captain last typed" (
+  count: CaptainCount,
+  seed: u32,
+) {
+  set_time_limit(120s)
+  var rng = random.stream(seed, 1), world = World(count, seed, seed)
+  _ = world.act(:tick)
+  listed = world.act(:say(0, "animals"))[0]
+  var available = Animal.all.filter(animal => listed.contains("\n  {animal.name} "))
+  var teams = List.filled(count + 2, List<Animal>()), wishes = List.filled(count, List<Animal>())
+  var presence = List.filled(count, Presence.seated) + [Presence.gone, :gone]
+  while world.is_playing() and available.size > 4 {
+    action = random_action(teams, edit rng)
+    match action {
+      :tick => _ = tasks.sleep(31s)
+      :cut_off(player) => if presence[player] is :seated { presence[player] = :cut_off }
+      :resume(player) => if presence[player] is :cut_off { presence[player] = :seated }
+      :say(player, line) => if presence[player] is :seated {
+        if line is "leave" | "quit" { presence[player] = :gone }
+        if line.starts_with("wish ") and not line.contains("yeti") {
+          wishes[player] = line.replace(",", "").words().filter_map(word => Animal.from_name(word))
+        }
+      }
+    }
+
+    for pick in picks_in(world.act(action)) {
+      if pick.is_timeout {
+        expect action is :tick or presence[pick.player] is :gone
+        all_rounders =
+          available.sorted_by(animal => -(animal.speed + animal.strength + animal.swimming))
+        expect (wishes[pick.player] + all_rounders).first_where(wish => available.has(wish))
+          == pick.animal
+      } else {
+        expect action == :say(pick.player, "pick {pick.animal.name}")
+        expect presence[pick.player] is :seated and available.has(pick.animal)
+      }
+
+      available.retain(animal => animal != pick.animal)
+      teams[pick.player].push(pick.animal)
+    }
+  }
+}
+
 // Each kind of secret, and the heading under which the captains are at last shown it.
 table Secret | revealed_by: Str? {
   events     | "== The program =="
