@@ -55,8 +55,14 @@ pub type Game {
     every seat, team in old @draft.teams { team.is_prefix_of(@draft.teams[seat]) }
   }
 
+  // The game never waits for a captain who has left, or for nobody.
   claim every pub method {
     if (old self).can_go_on() { @can_go_on() }
+  }
+
+  // The lineups aren't judged until everyone has submitted or left, or their time is up.
+  claim every method except [tick, judge_contests] {
+    if @is_over() and not (old self).is_over() { are_all_done(@captains) }
   }
 
   // However the game ends, the last thing that each captain is told is their own advice.
@@ -70,13 +76,16 @@ pub type Game {
     own.team == @draft.teams[seat] and own.events == @program.events
   }
 
-// The game never waits for a captain who has left, or for nobody.
 spec fn Game.can_go_on(self) -> Bool {
   match @stage {
     :drafting => @draft.picker() is some(picker) and not @captains[picker].has_left
-    :lining_up => @captains.any(captain => not (captain.has_submitted or captain.has_left))
+    :lining_up => not are_all_done(@captains)
     :over => true
   }
+}
+
+spec fn are_all_done(captains: [Captain]) -> Bool {
+  every captain in captains { captain.has_submitted or captain.has_left }
 }
 
 // `names` is in the order of the seats.
@@ -148,6 +157,13 @@ pub fn Game.play(edit self, seat: Seat, move: Move, now: MonotonicTime) fails Re
     succeeds == (old self).is_lineup_open(seat) and not @is_lineup_open(seat)
   }
 
+  // Nobody submits for another captain, and only a pick restarts the clock.
+  claim every other, before in old @captains {
+    (other == seat and move is :submit) or @captains[other] == before
+  }
+
+  claim move is :pick(_) or @deadline == old @deadline
+
   // Only a pick or a submission is news to the others.
   claim every other, before in old @mail {
     other == seat or move is (:pick(_) | :submit) or @mail[other] == before
@@ -199,7 +215,9 @@ pub fn Game.tick(edit self, now: MonotonicTime) {
   // Once time is up, the game goes on, whatever the captains have or haven't done.
   claim if now >= old @deadline and not (old self).is_over() {
     if (old @draft).picker() is some(seat) {
-      has_timed_out(old @draft, @draft, seat) and @has_drafted_only(old @draft, seat)
+      has_timed_out(old @draft, @draft, seat)
+        and @has_drafted_only(old @draft, seat)
+        and (not @is_over() or are_all_done(@captains))
     } else {
       @is_over()
     }
@@ -250,7 +268,7 @@ fn Game.awaited_seats(self) -> List<Seat> {
 }
 
 fn yet_to_submit(captains: [Captain]) -> List<Seat> {
-  claim result.is_empty() == captains.all(captain => captain.has_submitted or captain.has_left)
+  claim result.is_empty() == are_all_done(captains)
 
   var seats = List<Seat>()
   for seat, captain in captains {
