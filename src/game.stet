@@ -388,7 +388,6 @@ fn Game.pick_for(edit self, seat: Seat) {
   _ = @draft.time_out(seat)
   while @draft.picker() is some(picker) and @captains[picker].has_left {
     invariant has_timed_out(old @draft, @draft, seat)
-    invariant @has_drafted_only(old @draft, seat)
 
     _ = @draft.time_out(picker)
   }

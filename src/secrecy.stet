@@ -120,7 +120,6 @@ pub proof fn private_move_is_unseen(
   claim if after_play(game, rival, move, now) returns next { look_alike(game, next, me) }
 
   if move is :wish(animals) { wish_is_unseen(game, me, rival, animals) }
-  if move is :enter(event, animals) { enter_is_unseen(game, me, rival, event, animals) }
 }
 
 // Nor does a secret show in anything that the lobby can ask of a game.

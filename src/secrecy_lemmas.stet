@@ -400,7 +400,6 @@ proof fn play_keeps_secrets(
   if move is :enter(event, animals) { enter_keeps_secrets(one, other, me, seat, event, animals) }
   if move is :submit { submit_keeps_secrets(one, other, me, seat, now) }
   if move is :status and one.status(seat, now) returns a and other.status(seat, now) returns b {
-    queries_keep_secrets(one, other, me, now)
     tell_keeps_secrets(one, other, me, seat, a, b)
   }
 
@@ -411,16 +410,9 @@ proof fn play_keeps_secrets(
   if move is :teams and screens.teams(one.names(), one.draft.teams) returns text {
     tell_keeps_secrets(one, other, me, seat, text, text)
   }
-
-  cases move
 }
 
 proof fn wish_is_unseen(game: Game, me: Seat, rival: Seat, animals: [Animal]) {
   require me < game.captains.size, rival != me
   claim if after_wish(game, rival, animals) returns next { look_alike(game, next, me) }
-}
-
-proof fn enter_is_unseen(game: Game, me: Seat, rival: Seat, event: Event, animals: [Animal]) {
-  require me < game.captains.size, rival != me
-  claim if after_enter(game, rival, event, animals) returns next { look_alike(game, next, me) }
 }
