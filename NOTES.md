@@ -6,6 +6,9 @@ SPEC.md is a brief, so these were decided here. The owner may want other answers
 - **What does a captain who times out get if nothing on their wish list is left?** The available
   animal with the highest speed + strength + swimming, and the first by name in a tie. That uses no
   secret, so it gives nothing away.
+- **May a timeout give a wish away?** Yes, that one wish. Everyone sees the animal, so if it isn't the
+  best all-rounder, they can work out that it was the highest one left on the list. The list itself
+  is never shown.
 - **What does a feud do?** It only matters between teammates who enter the same event.
 - **What is the "best" lineup?** The one that earns that captain the most points, which isn't always
   the one that takes the most from a rival.
@@ -27,7 +30,7 @@ SPEC.md is a brief, so these were decided here. The owner may want other answers
 - The first pick of a game gets twice the time. A captain is warned when ten seconds are left, if the
   limit is longer than that. A move counts until the server announces that time is up.
 - A wish list can be set or replaced at any point in the draft. The others see that a captain timed
-  out and what they got, but not whether it was a wish.
+  out and what they got, but aren't told whether it was a wish.
 - Entering an animal in a second event takes it out of the first. A submitted lineup is final, and
   one that isn't submitted in time counts as it stands, even if it's empty.
 - Of equally good lineups, the one that's suggested differs least from the one submitted. Captains

@@ -37,24 +37,55 @@ earned you the most against what the others really fielded.
 If you're cut off, connect again and type the `resume` line that you were given at the start.
 
 ## What's proved, and what's tested
+The proofs are about one game of two to four captains, and about calls that don't panic. They stop
+at the lobby, which is trusted to give the game the right seat, command and time, and to send each
+seat's mail to its own captain.
+
 Proved:
-- No animal is drafted twice. A pick succeeds exactly when it's that seat's turn and the animal is
-  available, and nobody picks while another captain has fewer animals.
-- An animal enters at most one event, only for the captain who drafted it, and no event gets more
-  of a captain's animals than it has places.
-- The suggested lineup is legal. By the judge's scoring, it earns at least as much as the submitted
-  one, and as much as any other legal lineup of that team.
-- A pick that's made by a timeout is an available animal. If any on that captain's own wish list is
-  available, it's the highest of those.
+- **Picks.** No animal is drafted twice, and each of a game's animals stays available until someone
+  gets it. A pick succeeds exactly when it's that seat's turn and the animal is available, and nobody
+  picks while another captain has fewer animals.
+- **Wish lists.** A `wish` line that's understood gives the animals that it names, in that order and
+  each once. During the draft, that becomes the captain's list. Nothing else changes any list.
+- **Timeouts.** A timeout gives the highest available animal on that captain's own list, or else a
+  best all-rounder. A captain who hasn't left is picked for only once the deadline has passed.
+- **Lineups.** An animal enters at most one event, only for the captain who drafted it, and no event
+  gets more of a captain's animals than it has places. From the end of the draft until the captain
+  submits or the judging comes, `enter` accepts every such entry for an event on the program. That
+  event then has exactly those animals, and the other events lose only those. Nothing else changes a
+  lineup, and a move that's refused changes nothing.
+- **Scoring.** A mark is the entrants' ratings, plus the event's amount for each pair that feuds.
+  Points follow from the marks as described above, so in an event a higher mark earns more.
+- **Advice.** However a game reaches its results, each captain's mail ends with the advice for their
+  own lineup against exactly the others'. The suggested lineup is legal, and earns at least as much as
+  the submitted one and as any other legal lineup of that team.
+- **Secrecy.** Nothing that a game tells a captain, even in a refusal, depends on the events that
+  they weren't dealt until the draft ends, on a rival's lineup until the judging, or on a rival's wish
+  list. The one exception is the animal that a timeout gives, which is public like any pick. This
+  covers the start, every move, leaving, the clock, and the screens for `animals` and `resume`
+  (src/secrecy.stet). It says nothing of how long a reply takes, or of guessing the random deal.
+- **Going on.** A game never waits for a captain who has left, and a tick of the clock after the
+  deadline always moves it on. No move but a pick changes the deadline. The lineups are judged early
+  only if everyone has submitted or left.
 
 Only tested:
-- The marks and points themselves, the deal of the program, and that `enter` does what was asked.
-- That the clocks run out when they should, and that a silent, slow or absent captain doesn't stop
-  the game.
-- That nobody is shown another captain's events, lineup or wish list too soon.
-- That each connection acts for its own seat, including after `resume`, and that the screens show
-  the right lineups and numbers.
+- That the lobby keeps the secrets too, and the resume codes. Two lobbies that differ in a secret are
+  played side by side, with timeouts, departures and resumes, and have to send a captain and two
+  outsiders the same text.
+- That each connection acts for its own seat, including after `resume`, so that a timeout follows the
+  list that this player last typed.
+- Each event's places, ratings and amount for a feud. Every possible group is compared with a model
+  (src/model.tests), which shares only the zoo's abilities and feuds with the server.
+- That the screens show the right things. The results and the advice are read back and compared with
+  the model, which tries every lineup, for two, three and four captains.
+- The deal of the program, and which all-rounder a timeout gives in a tie.
+- How long each clock is, and that the server ticks it, so that a silent, slow or absent captain
+  doesn't stop the game.
 - A hundred games of four at once, on the built server (test/run.stet).
+
+Checked at run time: that a seat is in the game, that a timeout is for the seat whose turn it is, and
+that the draft is over before the program is revealed or the lineups are judged. If a check fails,
+that command or tick changes nothing.
 
 ## The code
 | In src/ | |
@@ -62,5 +93,6 @@ Only tested:
 | zoo, events, program | the animals, the events, and who knows which are on |
 | draft, lineup, judge, coach | the rules: picks, entries, points and the best lineup |
 | game | one game from start to finish, and who is told what |
+| secrecy, secrecy_lemmas | what it means that a game keeps its secrets, and the steps of the proof |
 | commands, screens | what players type and read |
 | lobby, talk, timekeeper, main | the shared state, each connection, the clocks and the options |
