@@ -157,6 +157,21 @@ test "a captain who is cut off keeps their seat, and the clock keeps running" wi
   })
 }
 
+test "a captain who is cut off at the judging gets the results by resuming" with scenarios {
+  with_server(() => {
+    resume = start_resumable_game()
+    wait(14m)
+    expect send("ann", "submit").ends_with("Waiting for Bob.\n")
+    close("ann")
+    expect receive("bob").ends_with("Ann was cut off, and may come back.\n")
+    expect send("bob", "submit").contains("== The results ==")
+
+    news = send("ann", resume)
+    expect news.contains("== The results ==") and news.contains("== Your best lineup ==")
+    expect send("ann", "join safari Ann").starts_with("Ann joins safari.\n")
+  })
+}
+
 test "of the connections that resume one seat at once, only one keeps it" with scenarios {
   with_server(() => {
     resume = start_resumable_game()
