@@ -171,6 +171,15 @@ fn random_entry(team: [Animal], edit rng: random.Rng) -> Text {
 
 type Presence = seated | cut_off | gone
 
+fn track_presence(edit presence: List<Presence>, action: Action) {
+  match action {
+    :cut_off(player) if presence[player] is :seated => presence[player] = :cut_off
+    :resume(player) if presence[player] is :cut_off => presence[player] = :seated
+    :say(player, "leave" | "quit") if presence[player] is :seated => presence[player] = :gone
+    else => {}
+  }
+}
+
 test "a timeout gives the highest available animal on the list that its captain last typed" (
   count: CaptainCount,
   seed: u32,
@@ -184,15 +193,11 @@ test "a timeout gives the highest available animal on the list that its captain 
   var presence = List.filled(count, Presence.seated) + [Presence.gone, :gone]
   while world.is_playing() and available.size > 4 {
     action = random_action(teams, edit rng)
-    match action {
-      :tick => _ = tasks.sleep(31s)
-      :cut_off(player) => if presence[player] is :seated { presence[player] = :cut_off }
-      :resume(player) => if presence[player] is :cut_off { presence[player] = :seated }
-      :say(player, line) => if presence[player] is :seated {
-        if line is "leave" | "quit" { presence[player] = :gone }
-        if line.starts_with("wish ") and not line.contains("yeti") {
-          wishes[player] = line.replace(",", "").words().filter_map(word => Animal.from_name(word))
-        }
+    track_presence(edit presence, action)
+    if action is :tick { _ = tasks.sleep(31s) }
+    if action is :say(player, line) and presence[player] is :seated {
+      if line.starts_with("wish ") and not line.contains("yeti") {
+        wishes[player] = line.replace(",", "").words().filter_map(word => Animal.from_name(word))
       }
     }
 
@@ -210,6 +215,43 @@ test "a timeout gives the highest available animal on the list that its captain 
 
       available.retain(animal => animal != pick.animal)
       teams[pick.player].push(pick.animal)
+    }
+  }
+}
+
+fn results_in(sent: Str) -> Text? { try sent.cut_text("== The results ==").1 }
+
+// A connection may be dead before the server knows it, so even a seated captain may have to resume.
+test "wherever a captain is at the judging, their code gets them their own results" (
+  count: CaptainCount,
+  seed: u32,
+) {
+  set_time_limit(120s)
+  var rng = random.stream(seed, 1), world = World(count, seed, seed)
+  var teams = List.filled(count + 2, List<Animal>()), last_sent = List<Text>()
+  var presence = List.filled(count, Presence.seated) + [Presence.gone, :gone]
+  while world.is_playing() {
+    action = random_action(teams, edit rng)
+    track_presence(edit presence, action)
+    if action is :tick { _ = tasks.sleep(31s) }
+    last_sent = world.act(action)
+    for pick in picks_in(last_sent) { teams[pick.player].push(pick.animal) }
+  }
+
+  was_judged = presence.has(:seated)
+  for player in 0..count {
+    reply = world.act(:resume(player))[player]
+    if presence[player] is :gone or not was_judged {
+      expect reply == "{screens.welcome}That code is wrong, or the game is over. Goodbye!\n"
+      continue
+    }
+
+    expect reply.contains("== Your best lineup ==")
+    if presence[player] is :seated { expect results_in(reply) == results_in(last_sent[player]) }
+    (results, advice) = (results_in(reply) else "").cut_text("== Your best lineup ==")
+    expect results.contains("Final points:") and last_sent.any(sent => sent.contains(results))
+    for animal in Animal.all {
+      if (advice else "").contains(" {animal.name}") { expect teams[player].has(animal) }
     }
   }
 }
