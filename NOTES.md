@@ -39,6 +39,8 @@ SPEC.md is a brief, so these were decided here. The owner may want other answers
 - A captain who is cut off keeps their seat and their clock. One who types `leave` or `quit` can't
   come back, and their turns time out at once. Before the start, either gives up the seat.
 - A game ends, with no results, as soon as none of its captains is connected.
+- After the judging, `resume` shows a captain who hadn't left their results and best lineup. The latest
+  4,000 captains' are kept, which is at least 1,000 games.
 - `resume` closes the seat's old connection. A wrong code closes the new one.
 - Input is plain ASCII, in lines of up to 1,024 bytes. Case doesn't matter, and any start of an
   animal's or event's name will do if it fits only one. A line that makes no sense doesn't close the

@@ -35,6 +35,7 @@ If you enter nobody, you get nothing. After the results, you're shown the lineup
 earned you the most against what the others really fielded.
 
 If you're cut off, connect again and type the `resume` line that you were given at the start.
+If the game has been judged meanwhile, that shows you the results and your best lineup.
 
 ## What's proved, and what's tested
 The proofs are about one game of two to four captains, and about calls that don't panic. They stop

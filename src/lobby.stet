@@ -3,7 +3,7 @@
 import codec
 import random
 import sha256
-import shared_state { SharedState, Table, Tx, Visitor }
+import shared_state { Queue, SharedState, Table, Tx, Visitor }
 import tasks
 import ./commands { Command, Move, Refusal, refusal }
 import ./draft { CaptainCount, Draft, Seat, max_captains }
@@ -15,6 +15,7 @@ import ./zoo { Animal }
 
 const max_outbox_size = 64 << 10  // A client that falls further behind than this is disconnected.
 const max_games_listed = 20
+const max_reports = 1000 * max_captains  // Each takes up to about 3 KB.
 const output_added = tasks.Notify.new()
 
 pub shared port Shared = SharedState<Lobby>
@@ -34,16 +35,21 @@ data Captain { name: Text, client: ClientId?, code: Text? = none }
 // also limits the rooms. Once there's a game, the captains are in the order of their seats.
 data Room { captains: List<Captain> = [], game: Game? = none }
 
+// The results and advice that a captain was sent, or would have been, for `resume` to show them.
+data Report { room: Text, code: Text, text: Text }
+
 pub type Lobby {
   pace: Pace,
   clients: Table<ClientId, Client> = Table(),
   rooms: Table<Text, Room> = Table(),
+  reports: Queue<Report> = Queue(),  // with the oldest first
   next_id: ClientId = 0,
 }
 
 fn Lobby.visit_tables(edit self, edit visitor: Visitor) {
   @clients.visit(edit visitor)
   @rooms.visit(edit visitor)
+  @reports.visit(edit visitor)
 }
 
 pub fn new(pace: Pace) -> SharedState<Lobby> {
@@ -174,6 +180,7 @@ fn Lobby.issue_code(edit self, edit tx: Tx, room_name: Str, seat: Seat) {
 
 fn Lobby.resume(edit self, edit tx: Tx, id: ClientId, room_name: Str, code: Str) fails Refusal {
   if @is_in_room(id) { fail refusal(already_in_a_game) }
+  if @find_report(room_name, code) is some(text) { return @tell(edit tx, id, text) }
   seat = @rooms.get(room_name)?.seat_with_code(code)
     else return @dismiss(edit tx, id, "That code is wrong, or the game is over. Goodbye!\n")
 
@@ -238,16 +245,39 @@ pub fn Lobby.tick(edit self, edit tx: Tx, room_name: Str) {
 
 // Moves what the game has told its captains to their outboxes, and closes the room if it's over.
 fn Lobby.deliver_mail(edit self, edit tx: Tx, room_name: Str) {
+  is_over = @game_in(room_name).is_over()
   for seat, captain in copy @rooms.at(room_name).captains {
-    mail = @game_in(room_name).take_mail(seat)
+    var mail = @game_in(room_name).take_mail(seat)
+    if is_over {
+      mail.add("Type `join {room_name} NAME` to play again, or `quit`.\n")
+
+      // Even a captain who seems to be connected may have been cut off.
+      if captain.code is some(code) { @keep_report(Report { room: room_name, code, text: mail }) }
+    }
+
     if captain.client is some(id) and mail != "" { @tell(edit tx, id, mail) }
   }
 
-  if @game_in(room_name).is_over() {
-    @tell_room(edit tx, room_name, "Type `join {room_name} NAME` to play again, or `quit`.\n")
+  if is_over {
     for id in @rooms.at(room_name).clients() { @clients.at_to_edit(id).room = none }
     @rooms.remove(room_name)
   }
+}
+
+fn Lobby.keep_report(edit self, take report: Report) {
+  if @reports.size() == max_reports { @reports.pop_front() }
+  @reports.push_back(report)
+}
+
+fn Lobby.find_report(self, room_name: Str, code: Str) -> Text? {
+  for at in 0..@reports.size() {
+    report = @reports.get(at) else panic("the position is in the queue")
+    if report.room == room_name and sha256.constant_time_eq(report.code, code) {
+      return report.text
+    }
+  }
+
+  none
 }
 
 fn Lobby.game_in(edit self, room_name: Str) -> edit Game {

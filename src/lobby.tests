@@ -48,6 +48,18 @@ test "clients and rooms always agree on who is where" (seed: u64) {
   expect state.rooms.is_empty() and state.clients.is_empty()
 }
 
+test "only the latest 4,000 reports are kept, and each needs its own game and code" {
+  var state = Lobby { pace: Pace { pick_time: 1s, lineup_time: 5s } }
+  for at in 0..=4000 {
+    state.keep_report(Report { room: "safari", code: "{at}", text: "for {at}" })
+  }
+
+  expect state.find_report("safari", "0") is none
+  expect state.find_report("safari", "1") == "for 1"
+  expect state.find_report("safari", "4000") == "for 4000"
+  expect state.find_report("jungle", "4000") is none
+}
+
 // Whole games, with the clock running and captains who leave, are cut off and resume
 
 // The first players are the captains of safari, called P0 and so on. The last two are outsiders.
