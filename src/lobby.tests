@@ -231,6 +231,17 @@ test "a timeout gives the highest available animal on the list that its captain 
   }
 }
 
+test "a connection that was replaced can't take its seat back as it closes" {
+  var world = World(2, 1, 1), tx = Tx.for_test()
+  laptop = world.state.connect(edit tx)
+  for id in [laptop, world.ids[0]] {
+    world.state.handle_line(edit tx, id, "resume safari {world.codes[0]}")
+  }
+
+  expect world.state.take_outbox(world.ids[0]).is_last
+  expect world.state.is_in_room(laptop) and not world.state.take_outbox(laptop).is_last
+}
+
 fn results_in(sent: Str) -> Text? { try sent.cut_text("== The results ==").1 }
 
 // A connection may be dead before the server knows it, so even a seated captain may have to resume.
