@@ -48,6 +48,33 @@ test "clients and rooms always agree on who is where" (seed: u64) {
   expect state.rooms.is_empty() and state.clients.is_empty()
 }
 
+fn Lobby.snapshot(self) -> (List<Room>, List<Client>) {
+  (
+    @rooms.keys().sorted().map(name => @rooms.at(name)),
+    @clients.keys().sorted().map(id => @clients.at(id)),
+  )
+}
+
+test "nothing that a client types after its goodbye has any effect" (seed: u64) {
+  var state = Lobby { pace: Pace { pick_time: 1s, lineup_time: 5s } }, tx = Tx.for_test()
+  var rng = random.new(seed)
+  var ids = List.filled_by(5, _ => state.connect(edit tx))
+  for _ in 0..200 {
+    at = rng.below(5)
+    if rng.chance(0.02) {
+      state.tell(edit tx, ids[at], "x".repeat(max_outbox_size + 1))
+    }
+
+    (was_dismissed, before) = (state.clients.at(ids[at]).outbox.is_last, state.snapshot())
+    state.handle_line(edit tx, ids[at], random_line(state, edit rng))
+    if was_dismissed {
+      expect state.snapshot() == before
+      state.disconnect(edit tx, ids[at])
+      ids[at] = state.connect(edit tx)
+    }
+  }
+}
+
 test "only the latest 4,000 reports are kept, and each needs its own game and code" {
   var state = Lobby { pace: Pace { pick_time: 1s, lineup_time: 5s } }
   for at in 0..=4000 {
