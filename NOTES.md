@@ -41,7 +41,8 @@ SPEC.md is a brief, so these were decided here. The owner may want other answers
 - A game ends, with no results, as soon as none of its captains is connected.
 - After the judging, `resume` shows a captain who hadn't left their results and best lineup. The latest
   4,000 captains' are kept, which is at least 1,000 games.
-- `resume` closes the seat's old connection. A wrong code closes the new one.
+- `resume` closes the seat's old connection. A wrong code closes the new one. Nothing that a
+  connection types counts once the server has said goodbye to it.
 - Input is plain ASCII, in lines of up to 1,024 bytes. Case doesn't matter, and any start of an
   animal's or event's name will do if it fits only one. A line that makes no sense doesn't close the
   connection, since people are typing.

@@ -82,6 +82,9 @@ pub fn Lobby.take_outbox(edit self, id: ClientId) -> Outbox {
 }
 
 pub fn Lobby.handle_line(edit self, edit tx: Tx, id: ClientId, line: [u8]) {
+  // A line may already have been on its way when its client was told goodbye.
+  if @clients.at(id).outbox.is_last { return }
+
   {
     if commands.parse(line) is some(command) { @run(edit tx, id, command) }
   } catch refused {
