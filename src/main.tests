@@ -242,6 +242,16 @@ test "a line that makes no sense is refused, and the connection stays open" with
   })
 }
 
+test "a captain who is partway through a line that's too long is told of their turn"
+    with scenarios {
+  with_server(() => {
+    (first, second, animals) = start_game()
+    _ = write_bytes(second, "x".repeat(2000), 200ms)
+    _ = send(first, "pick {animals[0]}")
+    expect receive(second).contains("Your turn, round 1 of 6")
+  })
+}
+
 test "a quiet visitor is sent away, but a quiet captain isn't" with scenarios {
   with_server(() => {
     _ = send("ann", "join safari Ann")
