@@ -252,6 +252,21 @@ test "a captain who is partway through a line that's too long is told of their t
   })
 }
 
+// The line is spaces and then `quit`, so it's plain if the end of a long one is taken for a
+// command.
+test "wherever a line pauses, news still arrives, and the line gets one reply" with scenarios {
+  with_server(() => {
+    line = "quit".pad_start(each(1024, 1025, 1028, 2048, 2049, 5000)) + each("\n", "\r\n")
+    pause_at = min(each(1, 1024, 1025, 2049, 6000), line.size - 1)
+    _ = send("ann", "join safari Ann")
+    expect write_bytes("ann", line[..pause_at], 200ms).bytes() == ""
+    _ = send("bob", "join safari Bob")
+    expect receive("ann").starts_with("Bob joins safari.\n")
+    expect write_bytes("ann", line[pause_at..], 200ms).bytes()
+      == if line.trim_end().size <= 1024 { "Goodbye!\n" } else { "That line is too long.\n" }
+  })
+}
+
 test "a quiet visitor is sent away, but a quiet captain isn't" with scenarios {
   with_server(() => {
     _ = send("ann", "join safari Ann")
