@@ -24,17 +24,30 @@ fn disconnect(id: ClientId) {
 
 pub fn handle_connection(edit connection: listener.Connection) {
   visit = Visit { id: shared_state.change(Shared, (state, tx) => state.connect(edit tx)) }
+  var is_in_long_line = false
   loop {
     outbox = shared_state.change(Shared, (state, _) => state.take_outbox(visit.id))
     connection.send(outbox.text)
     if outbox.is_last { return }
 
-    line = next_line(edit connection, visit.id) else continue
-    shared_state.change(Shared, (state, tx) => state.handle_line(edit tx, visit.id, line))
+    // A long line is dropped a piece at a time, since no output is sent while `skip_line` waits.
+    input = next_line(edit connection, visit.id) catch :too_long {
+      connection.skip(max_line_size)
+      is_in_long_line = true
+      continue
+    }
+
+    line = input else continue
+    if is_in_long_line {
+      is_in_long_line = false
+      connection.send("That line is too long.\n")
+    } else {
+      shared_state.change(Shared, (state, tx) => state.handle_line(edit tx, visit.id, line))
+    }
   }
 }
 
-// Returns none if there's output to send first, or if the line was too long.
+// Returns none if there's output to send first.
 fn next_line(edit connection: listener.Connection, id: ClientId) -> List<u8>? {
   // A captain may play a whole game by timeouts, without a word.
   is_in_room = shared_state.read(Shared, state => state.is_in_room(id))
@@ -44,11 +57,7 @@ fn next_line(edit connection: listener.Connection, id: ClientId) -> List<u8>? {
     max_line_size,
     lobby.output_for(id),
     () => shared_state.read(Shared, state => state.has_output(id)),
-  ) catch :too_long {
-    connection.skip_line()
-    connection.send("That line is too long.\n")
-    none
-  }
+  )
 }
 
 pub fn send_goodbye(socket: net.Conn, reason: listener.EndReason) {
