@@ -116,7 +116,13 @@ pub fn Game.new(
 pub fn Game.is_over(self) -> Bool { @stage is :over }
 
 // Returns what a captain has been told since the last call.
-pub fn Game.take_mail(edit self, seat: Seat) -> Text { replace(edit @mail[seat], "") }
+pub fn Game.take_mail(edit self, seat: Seat) -> Text {
+  // The other claims are about what's in the mail, and this is how it leaves the game.
+  claim result == (old @mail)[seat]
+  claim identical(self, Game { ..old self, mail: (old @mail).with_item_at(seat, "") })
+
+  replace(edit @mail[seat], "")
+}
 
 pub fn Game.play(edit self, seat: Seat, move: Move, now: MonotonicTime) fails Refusal {
   require seat < @captains.size
