@@ -66,8 +66,9 @@ Proved:
   covers the start, every move, leaving, the clock, and the screens for `animals` and `resume`
   (src/secrecy.stet). It says nothing of how long a reply takes, or of guessing the random deal.
 - **Going on.** A game never waits for a captain who has left, and a tick of the clock after the
-  deadline always moves it on. No move but a pick changes the deadline. The lineups are judged early
-  only if everyone has submitted or left.
+  deadline always moves it on. Each turn gets its full time as it begins, and so do the lineups, and
+  nothing then moves that deadline. The lineups are judged early only if everyone has submitted or
+  left, which only a captain's own move or departure can do for them.
 
 Only tested:
 - That the lobby keeps the secrets too, and the resume codes. Two lobbies that differ in a secret are
@@ -80,8 +81,7 @@ Only tested:
 - That the screens show the right things. The results and the advice are read back and compared with
   the model, which tries every lineup, for two, three and four captains.
 - The deal of the program, and which all-rounder a timeout gives in a tie.
-- How long each clock is, and that the server ticks it, so that a silent, slow or absent captain
-  doesn't stop the game.
+- That the server ticks each game's clock, so that a silent, slow or absent captain doesn't stop it.
 - A hundred games of four at once, on the built server (test/run.stet).
 
 Checked at run time: that a seat is in the game, that a timeout is for the seat whose turn it is, and

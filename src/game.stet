@@ -43,6 +43,10 @@ pub type Game {
     if old @stage is not :drafting { @lineups == old @lineups }
   }
 
+  // Nothing but their own move or departure marks a captain as having submitted or left.
+  claim every pub method except [play, leave] { @captains == old @captains }
+  claim every method { @pace == old @pace }
+
   // A submitted lineup is never opened again.
   claim every method {
     every seat, before in old @captains {
@@ -98,6 +102,9 @@ pub fn Game.new(
 ) -> Game {
   require names.size == draft.captain_count, program.known.size == draft.captain_count
   claim result.draft.has_wishes_of(draft) and result.can_go_on()
+  claim every captain in result.captains { not (captain.has_left or captain.has_submitted) }
+  claim result.pace == pace and result.draft.turn == draft.turn
+  claim if draft.turn == 0 { result.deadline == now + pace.pick_time * 2 }
 
   var game = Game {
     captains: names.map(name => Captain { name }),
@@ -169,6 +176,7 @@ pub fn Game.play(edit self, seat: Seat, move: Move, now: MonotonicTime) fails Re
   }
 
   claim move is :pick(_) or @deadline == old @deadline
+  claim @has_fair_clock(old self, now)
 
   // Only a pick or a submission is news to the others.
   claim every other, before in old @mail {
@@ -190,6 +198,9 @@ pub fn Game.play(edit self, seat: Seat, move: Move, now: MonotonicTime) fails Re
 // lineup counts as it stands.
 pub fn Game.leave(edit self, seat: Seat, now: MonotonicTime) {
   claim never uses Draft.pick except [Draft.time_out]
+  claim @captains
+    == (old @captains).with_item_at(seat, Captain { ..(old @captains)[seat], has_left: true })
+  claim @has_fair_clock(old self, now)
   claim @has_drafted_only(old @draft, none)
   claim if old @stage is :drafting and (old @draft).picker() == seat {
     has_timed_out(old @draft, @draft, seat)
@@ -210,12 +221,15 @@ fn Game.record_departure(edit self, seat: Seat) {
 
 // True if `tick` has something to do.
 pub fn Game.is_due(self, now: MonotonicTime) -> Bool {
+  claim if now >= @deadline { result }
+
   now >= if @needs_warning { @deadline - warning_time } else { @deadline }
 }
 
 // Warns the captains whose time is nearly up, or goes on without those whose time is up.
 pub fn Game.tick(edit self, now: MonotonicTime) {
   claim never uses Draft.pick except [Draft.time_out]
+  claim @has_fair_clock(old self, now)
   claim if now < old @deadline { @draft == old @draft and @stage == old @stage }
 
   // Once time is up, the game goes on, whatever the captains have or haven't done.
@@ -258,6 +272,15 @@ spec fn Game.has_drafted_only(self, before: Draft, picker: Seat?) -> Bool {
     captain.has_left
       or @draft.teams[seat].size == before.teams[seat].size + if picker == seat { 1 } else { 0 }
   }
+}
+
+// True if a turn or the lineups got their full time as they began, and no other deadline has moved.
+spec fn Game.has_fair_clock(self, before: Game, now: MonotonicTime) -> Bool {
+  if @draft.turn == before.draft.turn { @deadline == before.deadline } else { @has_full_time(now) }
+}
+
+spec fn Game.has_full_time(self, now: MonotonicTime) -> Bool {
+  @deadline == now + if @draft.picker() is none { @pace.lineup_time } else { @pace.pick_time }
 }
 
 fn Game.start_clock(edit self, allowed: Duration, now: MonotonicTime) {
@@ -335,6 +358,7 @@ fn Game.wishes(self, seat: Seat) -> Text {
 
 // Begins the next turn that has someone to take it, or else ends the draft.
 fn Game.continue_draft(edit self, now: MonotonicTime) {
+  claim @draft.turn >= old @draft.turn and if @draft.turn > 0 { @has_full_time(now) }
   claim @can_go_on() and @has_drafted_only(old @draft, none)
   claim if (old @draft).picker() is some(seat) and @captains[seat].has_left {
     has_timed_out(old @draft, @draft, seat)
@@ -348,11 +372,14 @@ fn Game.continue_draft(edit self, now: MonotonicTime) {
 }
 
 fn Game.time_out(edit self, seat: Seat, now: MonotonicTime) {
+  claim @draft.turn > old @draft.turn and @has_full_time(now)
+
   @pick_for(seat)
   @move_on(now)
 }
 
 fn Game.move_on(edit self, now: MonotonicTime) {
+  claim if @draft.turn > 0 { @has_full_time(now) }
   claim @can_go_on() or (@draft.picker() is some(picker) and @captains[picker].has_left)
 
   if @draft.picker() is some(picker) { return @begin_turn(picker, now) }
