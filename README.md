@@ -48,8 +48,9 @@ Proved:
   picks while another captain has fewer animals.
 - **Wish lists.** A `wish` line that's understood gives the animals that it names, in that order and
   each once. During the draft, that becomes the captain's list. Nothing else changes any list.
-- **Timeouts.** A timeout gives the highest available animal on that captain's own list, or else a
-  best all-rounder. A captain who hasn't left is picked for only once the deadline has passed.
+- **Timeouts.** A timeout gives the highest available animal on that captain's own list, or else the
+  best all-rounder, and the first listed in a tie. A captain who hasn't left is picked for only once
+  the deadline has passed.
 - **Lineups.** An animal enters at most one event, only for the captain who drafted it, and no event
   gets more of a captain's animals than it has places. From the end of the draft until the captain
   submits or the judging comes, `enter` accepts every such entry for an event on the program. That
@@ -80,7 +81,7 @@ Only tested:
   (src/model.tests), which shares only the zoo's abilities and feuds with the server.
 - That the screens show the right things. The results and the advice are read back and compared with
   the model, which tries every lineup, for two, three and four captains.
-- The deal of the program, and which all-rounder a timeout gives in a tie.
+- The deal of the program, and that the animals are listed by name.
 - That the server ticks each game's clock, so that a silent, slow or absent captain doesn't stop it.
 - A hundred games of four at once, on the built server (test/run.stet).
 

@@ -154,16 +154,17 @@ pub fn Draft.time_out(edit self, seat: Seat) -> Animal {
 }
 
 // If any wish on their own list is available, they get that one or a higher one. Otherwise they get
-// the best all-rounder.
+// the best all-rounder, and the first in a tie. That leaves no choice by which a secret could show.
 pub spec fn Draft.is_timeout_pick(self, seat: Seat, animal: Animal) -> Bool {
   wishes = @wishes.get(seat) else return false
   @available.has(animal)
     and if wishes.any(wish => @available.has(wish)) {
       every rank, wish in wishes { not @available.has(wish) or wishes[..rank + 1].has(animal) }
     } else {
-      every other in @available {
-        other.speed + other.strength + other.swimming
-          <= animal.speed + animal.strength + animal.swimming
+      best = animal.speed + animal.strength + animal.swimming
+      every at, other in @available {
+        total = other.speed + other.strength + other.swimming
+        total < best or (total == best and @available[..at + 1].has(animal))
       }
     }
 }
