@@ -12,6 +12,16 @@ SPEC.md is a brief, so these were decided here. The owner may want other answers
 - **What does a feud do?** It only matters between teammates who enter the same event.
 - **What is the "best" lineup?** The one that earns that captain the most points, which isn't always
   the one that takes the most from a rival.
+- **Should a game outlive all of its connections?** It doesn't: it ends, with no results, as soon as
+  none of its captains is connected. So friends on one Wi-Fi lose it if all their connections close.
+  It could wait for them instead, but games would then need a limit of their own.
+- **Should a pick that's too late count for the next turn?** It does, if that turn is the same
+  captain's, as it is where the order reverses. They get the timeout's animal and then the one they
+  typed. Picks could instead be refused for a moment after a timeout.
+- **Is the server open to strangers?** It's built as if not. Anyone can join and start a waiting
+  game, or join and leave it so fast that a captain on a slow line falls behind and is disconnected.
+  A captain in a waiting game is never disconnected for silence, so enough of them fill the server.
+  A public one would want passwords for games, and limits on pace and on waiting.
 
 ## Rules that must always hold
 1. No animal is drafted twice, and nobody picks out of turn.
@@ -38,7 +48,6 @@ SPEC.md is a brief, so these were decided here. The owner may want other answers
 - Any captain in a game can start it, and nobody can join after that.
 - A captain who is cut off keeps their seat and their clock. One who types `leave` or `quit` can't
   come back, and their turns time out at once. Before the start, either gives up the seat.
-- A game ends, with no results, as soon as none of its captains is connected.
 - After the judging, `resume` shows a captain who hadn't left their results and best lineup. The latest
   4,000 captains' are kept, which is at least 1,000 games.
 - `resume` closes the seat's old connection. A wrong code closes the new one. Nothing that a
@@ -48,4 +57,4 @@ SPEC.md is a brief, so these were decided here. The owner may want other answers
   connection, since people are typing.
 - Names of games and captains are up to 16 letters and digits. `games` lists at most 20.
 - A visitor who isn't in a game and has been silent for 15 minutes is disconnected, and so is anyone
-  with over 64 KB of output waiting on the server.
+  with over 64 KB of output waiting on the server. Silence during a game counts once it's over.

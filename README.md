@@ -77,10 +77,12 @@ Only tested:
   outsiders the same text.
 - That each connection acts for its own seat, including after `resume`, so that a timeout follows the
   list that this player last typed.
+- That each captain who hasn't left gets their own results, by `resume` if they were cut off.
 - Each event's places, ratings and amount for a feud. Every possible group is compared with a model
   (src/model.tests), which shares only the zoo's abilities and feuds with the server.
 - That the screens show the right things. The results and the advice are read back and compared with
   the model, which tries every lineup, for two, three and four captains.
+- That of equally good lineups, the one that's suggested is closest to the one submitted.
 - The deal of the program, and that the animals are listed by name.
 - That the server ticks each game's clock, so that a silent, slow or absent captain doesn't stop it.
 - A hundred games of four at once, on the built server (test/run.stet).
