@@ -288,6 +288,8 @@ test "wherever a captain is at the judging, their code gets them their own resul
     for pick in picks_in(last_sent) { teams[pick.player].push(pick.animal) }
   }
 
+  // A captain who has just quit has a new connection, with its welcome unread.
+  _ = world.act(:tick)
   was_judged = presence.has(:seated)
   for player in 0..count {
     reply = world.act(:resume(player))[player]
