@@ -420,6 +420,7 @@ fn Game.pick_for(edit self, seat: Seat) {
   first_turn = @draft.turn
   _ = @draft.time_out(seat)
   while @draft.picker() is some(picker) and @captains[picker].has_left {
+    // The later picks leave the first captain's animal where it is.
     invariant has_timed_out(old @draft, @draft, seat)
 
     _ = @draft.time_out(picker)

@@ -310,8 +310,10 @@ proof fn tick_keeps_secrets(one: Game, other: Game, me: Seat, now: MonotonicTime
   call_time_keeps_secrets(one, other, me)
   if after_call_time(one) returns a and after_call_time(other) returns b {
     if a.draft.picker() is some(seat) {
+      prove one.draft.picker() == seat and other.draft.picker() == seat
       time_out_keeps_secrets(a, b, me, seat, now)
     } else {
+      prove one.draft.picker() is none and other.draft.picker() is none
       judge_contests_keeps_secrets(a, b, me)
     }
   }
