@@ -138,7 +138,7 @@ fn World.act(edit self, action: Action) -> List<Text> {
 
   for player in 0..@ids.size {
     outbox = @state.take_outbox(@ids[player])
-    sent[player].add(outbox.text.replace(@codes.get(player) else "CODE", "CODE"))
+    sent[player] = (sent[player] + outbox.text).replace(@codes.get(player) else "CODE", "CODE")
     if outbox.is_last { @reconnect(player) }
   }
 
