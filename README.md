@@ -77,7 +77,8 @@ Only tested:
   outsiders the same text.
 - That each connection acts for its own seat, including after `resume`, so that a timeout follows the
   list that this player last typed.
-- That each captain who hasn't left gets their own results, by `resume` if they were cut off.
+- That once a game is judged, each captain who hasn't left gets their own results, by `resume` if
+  they were cut off.
 - Each event's places, ratings and amount for a feud. Every possible group is compared with a model
   (src/model.tests), which shares only the zoo's abilities and feuds with the server.
 - That the screens show the right things. The results and the advice are read back and compared with
