@@ -3,8 +3,10 @@
 import tasks
 import server/scenarios { checkpoint, close, wait, send_sigterm, write_bytes }
 
-fn with_server(scenario: fn()) {
-  scenarios.run(main, settings: ["--listen", "127.0.0.1:8090"], scenario)
+fn with_server(scenario: fn()) { with_options([], scenario) }
+
+fn with_options(options: [Str], scenario: fn()) {
+  scenarios.run(main, settings: ["--listen", "127.0.0.1:8090"] + options, scenario)
 }
 
 // Sends a line on the named connection, and returns all that has arrived since its last call.
@@ -50,15 +52,36 @@ test "of six players who join at once, four get in" with scenarios {
   })
 }
 
-// Starts a game for two. Returns their connections in the order of their seats, and the animals.
-fn start_game(room: Str = "safari") -> (Text, Text, List<Text>) {
+// `name` is also the name of their connection, and `resume` is the line that they were given.
+data Player { name: Text, resume: Text }
+
+// Starts a game for two. Returns the players in the order of their seats, and the animals.
+fn seat_players(room: Str = "safari") -> (Player, Player, List<Text>) {
   (ann, bob) = ("{room}Ann", "{room}Bob")
   _ = send(ann, "join {room} {ann}")
   _ = send(bob, "join {room} {bob}")
-  ann_is_first = send(ann, "start").contains("Your turn")
-  _ = receive(bob)
+  opening = send(ann, "start")
+  starter = Player { name: ann, resume: resume_line(opening) }
+  guest = Player { name: bob, resume: resume_line(receive(bob)) }
   animals = send(ann, "animals").lines()[1..].map(row => row.words().list()[0].text())
-  if ann_is_first { (ann, bob, animals) } else { (bob, ann, animals) }
+  if opening.contains("Your turn") { (starter, guest, animals) } else { (guest, starter, animals) }
+}
+
+fn resume_line(opening: Str) -> Text {
+  opening.lines().first_where(line => line.starts_with("  resume ")) else panic("there's no code")
+}
+
+// The same, with just the players' names.
+fn start_game(room: Str = "safari") -> (Text, Text, List<Text>) {
+  (first, second, animals) = seat_players(room)
+  (first.name, second.name, animals)
+}
+
+// Has each turn's captain pick the animal at that turn's position.
+fn play_turns(first: Str, second: Str, animals: [Text], from: Size, to: Size) {
+  for turn in from..to {
+    _ = send(if turn % 4 is 0 | 3 { first } else { second }, "pick {animals[turn]}")
+  }
 }
 
 test "a game needs two captains to start, and then takes no more" with scenarios {
@@ -100,10 +123,7 @@ test "two captains who ask for one animal at once don't both get it" with scenar
 test "captains who submit at once get the results once, and can then play again" with scenarios {
   with_server(() => {
     (first, second, animals) = start_game()
-    for turn in 0..12 {
-      _ = send(if turn % 4 is 0 | 3 { first } else { second }, "pick {animals[turn]}")
-    }
-
+    play_turns(first, second, animals, 0, 12)
     expect receive(second).contains("== The program ==")
 
     replies = simulate(only: [], () => tasks.map([first, second], who => send(who, "submit")))
@@ -138,8 +158,7 @@ test "a game in which nobody says a word is played out by the clock" with scenar
 fn start_resumable_game() -> Text {
   _ = send("bob", "join safari Bob")
   _ = send("ann", "join safari Ann")
-  line = send("ann", "start").lines().first_where(line => line.starts_with("  resume "))
-    else panic("Ann wasn't given a code")
+  line = resume_line(send("ann", "start"))
   expect not receive("bob").contains(line)
   line
 }
@@ -183,6 +202,8 @@ test "of the connections that resume one seat at once, only one keeps it" with s
   })
 }
 
+const wrong_code = "That code is wrong, or the game is over. Goodbye!\n"
+
 test "a seat can't be resumed with a wrong code, after leaving, or once all have gone"
     with scenarios {
   with_server(() => {
@@ -195,8 +216,94 @@ test "a seat can't be resumed with a wrong code, after leaving, or once all have
 
     _ = receive("eve")
     reply = write_bytes("eve", "{resume}\n", 1s)
-    expect reply.bytes() == "That code is wrong, or the game is over. Goodbye!\n"
+    expect reply.bytes() == wrong_code
     expect reply.is_closed()
+  })
+}
+
+// Drops the players' connections, and lets the server notice.
+fn cut_off(players: [Player]) {
+  for player in players { close(player.name) }
+  wait(100ms)
+}
+
+test "captains who are all cut off come back to their game, and play it out" with scenarios {
+  with_server(() => {
+    (ann, bob, animals) = seat_players()
+    _ = send(ann.name, "pick {animals[0]}")
+    cut_off([ann, bob])
+    wait(20s)
+    news = send(bob.name, bob.resume)
+    expect news.contains("{ann.name} has: {animals[0]}\n")
+    expect news.ends_with("Your turn, round 1 of 6. You have 40 seconds to `pick ANIMAL`.\n")
+    expect send(ann.name, ann.resume).contains("Your team: {animals[0]}\n")
+
+    play_turns(ann.name, bob.name, animals, 1, 12)
+    _ = send(ann.name, "submit")
+    expect send(bob.name, "submit").contains("== The results ==")
+    expect receive(ann.name).contains("== The results ==")
+  })
+}
+
+test "a captain who is cut off gets the results when the last one connected leaves" with scenarios {
+  with_server(() => {
+    (ann, bob, animals) = seat_players()
+    play_turns(ann.name, bob.name, animals, 0, 12)
+    program = receive(bob.name).cut_text("== The program ==\n").1 else panic("the draft is over")
+    _ = send(ann.name, "enter {program.lines()[1].words().list()[0]} {animals[0]}")
+    _ = send(ann.name, "submit")
+    cut_off([ann])
+    _ = send(bob.name, "leave")
+
+    news = send(ann.name, ann.resume)
+    expect news.contains("Final points:\n  {ann.name}  2\n  {bob.name}  0\n")
+    expect news.contains("this would have earned 12, to your 2.")
+    expect send(bob.name, bob.resume) == wrong_code
+  })
+}
+
+test "with nobody connected, a timeout follows the wish list and the game is judged"
+    with scenarios {
+  with_options(["--pick-time", "2s", "--lineup-time", "2s"], () => {
+    (ann, bob, animals) = seat_players()
+    play_turns(ann.name, bob.name, animals, 0, 11)
+    listing = send(ann.name, "animals")
+    available = listing.lines().last_items(5).map(row => row.words().list())
+    weakest = available.min_by(row => row.filter_map(word => word.to_int()).sum())
+      else panic("five animals are left")
+    _ = send(ann.name, "wish {weakest[0]}")
+    cut_off([ann, bob])
+    wait(6s)
+
+    for player in [ann, bob] {
+      news = send(player.name, player.resume)
+      expect news.contains("A tie: {ann.name}, {bob.name}.")
+      expect news.contains("this would have earned 12, to your 0.")
+      expect news.contains(" {weakest[0]} ") == (player == ann)
+    }
+  })
+}
+
+test "a game keeps its name, and goes on, when the last captain connected quits" with scenarios {
+  with_server(() => {
+    (ann, bob, animals) = seat_players()
+    _ = send(ann.name, "pick {animals[0]}")
+    cut_off([ann])
+    _ = send(bob.name, "quit")
+    expect send("cat", "join safari Cat").ends_with("That game has already started.\n")
+
+    news = send(ann.name, ann.resume)
+    expect news.lines().any(line => line.starts_with("{bob.name} has: ") and line.count(",") == 1)
+    expect news.contains("Your turn, round 2 of 6.")
+  })
+}
+
+test "a game that all of its captains have left frees its name at once" with scenarios {
+  with_server(() => {
+    (ann, bob, _) = seat_players()
+    for player in [ann, bob] { _ = send(player.name, each("leave", "quit")) }
+    expect send("cat", "join safari Cat").contains("Cat joins safari.\nCaptains: Cat\n")
+    expect send("eve", bob.resume).ends_with(wrong_code)
   })
 }
 
