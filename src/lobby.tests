@@ -308,6 +308,45 @@ test "wherever a captain is at the judging, their code gets them their own resul
   }
 }
 
+// Each captain of `steady` stays connected until they leave. Those of `flaky` type the same lines,
+// but are cut off far more often than they come back.
+test "who is connected makes no difference to a game, or to what its codes give" (
+  count: CaptainCount,
+  seed: u32,
+) {
+  set_time_limit(120s)
+  var rng = random.stream(seed, 1)
+  var steady = World(count, seed, seed), flaky = World(count, seed, seed)
+  var teams = List.filled(count + 2, List<Animal>())
+  var presence = List.filled(count, Presence.seated) + [Presence.gone, :gone]
+  (_, _) = (steady.act(:tick), flaky.act(:tick))
+  while steady.is_playing() {
+    var action = random_action(teams, edit rng)
+    if rng.chance(0.1) { action = :cut_off(rng.below(count)) }
+    if rng.chance(0.01) { action = :say(rng.below(count), "leave") }
+    if action is :say(player, _) and presence[player] is :cut_off { continue }
+    track_presence(edit presence, action)
+    if action is :tick { _ = tasks.sleep(31s) }
+
+    sent = steady.act(if action is :cut_off(_) { :say(0, "") } else { action })
+    flaky_sent = flaky.act(action)
+    for pick in picks_in(sent) { teams[pick.player].push(pick.animal) }
+
+    expect flaky.state.rooms.get("safari")?.game == steady.state.rooms.get("safari")?.game
+    expect flaky_sent[count..] == sent[count..]
+    if action is :resume(player) and presence[player] is :seated {
+      status = steady.state.game_in("safari").status(steady.seat_of(player), Clock.monotonic())
+      expect flaky_sent[player].ends_with("P{player} is back.\n{status}")
+    }
+  }
+
+  for player in 0..count {
+    reply = flaky.act(:resume(player))[player]
+    expect reply.contains("== Your best lineup ==") == (presence[player] is not :gone)
+    expect results_in(reply) == results_in(steady.act(:resume(player))[player])
+  }
+}
+
 // Each kind of secret, and the heading under which the captains are at last shown it.
 table Secret | revealed_by: Str? {
   events     | "== The program =="
