@@ -12,9 +12,6 @@ SPEC.md is a brief, so these were decided here. The owner may want other answers
 - **What does a feud do?** It only matters between teammates who enter the same event.
 - **What is the "best" lineup?** The one that earns that captain the most points, which isn't always
   the one that takes the most from a rival.
-- **Should a game outlive all of its connections?** It doesn't: it ends, with no results, as soon as
-  none of its captains is connected. So friends on one Wi-Fi lose it if all their connections close.
-  It could wait for them instead, but games would then need a limit of their own.
 - **Should a pick that's too late count for the next turn?** It does, if that turn is the same
   captain's, as it is where the order reverses. They get the timeout's animal and then the one they
   typed. Picks could instead be refused for a moment after a timeout.
@@ -32,6 +29,10 @@ SPEC.md is a brief, so these were decided here. The owner may want other answers
 5. Nobody is shown my events before the draft ends, my lineup before the judging, or my wish list
    ever.
 6. A captain who goes silent or loses their connection can't stop the game for the others.
+7. If I haven't left a game that has started, my `resume` line gives me my seat or my results, whatever
+   the other captains or their connections do. The only exceptions are the limit on kept results, and
+   the server stopping.
+8. Who is connected makes no difference to a game's picks, deadlines or results.
 
 ## Other rules that a player would notice
 - A game has six animals for each captain and four to spare, drawn at random. The seats are shuffled.
@@ -48,6 +49,8 @@ SPEC.md is a brief, so these were decided here. The owner may want other answers
 - Any captain in a game can start it, and nobody can join after that.
 - A captain who is cut off keeps their seat and their clock. One who types `leave` or `quit` can't
   come back, and their turns time out at once. Before the start, either gives up the seat.
+- A game that has started keeps its name until it's over, even with nobody connected. If all of its
+  captains type `leave` or `quit`, it ends at once. One that hasn't started goes with its last captain.
 - After the judging, `resume` shows a captain who hadn't left their results and best lineup. The latest
   4,000 captains' are kept, which is at least 1,000 games.
 - `resume` closes the seat's old connection. A wrong code closes the new one. Nothing that a

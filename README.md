@@ -35,7 +35,8 @@ If you enter nobody, you get nothing. After the results, you're shown the lineup
 earned you the most against what the others really fielded.
 
 If you're cut off, connect again and type the `resume` line that you were given at the start.
-If the game has been judged meanwhile, that shows you the results and your best lineup.
+The game and its clocks go on meanwhile, even if nobody is connected. If it has been judged, that
+line shows you the results and your best lineup.
 
 ## What's proved, and what's tested
 The proofs are about one game of two to four captains, and about calls that don't panic. They stop
@@ -79,6 +80,8 @@ Only tested:
   list that this player last typed.
 - That once a game is judged, each captain who hasn't left gets their own results, by `resume` if
   they were cut off.
+- That who is connected makes no difference to a game. Each random game is played twice, once with
+  nobody cut off, and the two have to agree after every step.
 - Each event's places, ratings and amount for a feud. Every possible group is compared with a model
   (src/model.tests), which shares only the zoo's abilities and feuds with the server.
 - That the screens show the right things. The results and the advice are read back and compared with

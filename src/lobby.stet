@@ -31,8 +31,8 @@ data Client { outbox: Outbox = Outbox {}, room: Text? = none }
 // either.
 data Captain { name: Text, client: ClientId?, code: Text? = none }
 
-// A room lasts only while one of its captains is connected, so the listener's limit on connections
-// also limits the rooms. Once there's a game, the captains are in the order of their seats.
+// A room lasts while one of its captains is connected or has a code to come back with, until its
+// game is over. Once there's a game, the captains are in the order of their seats.
 data Room { captains: List<Captain> = [], game: Game? = none }
 
 // The results and advice that a captain was sent, or would have been, for `resume` to show them.
@@ -216,7 +216,8 @@ fn Lobby.depart(edit self, edit tx: Tx, id: ClientId, departure: Departure) {
   edit room = @rooms.at_to_edit(room_name)
   seat = room.seat_of(id)
   room.captains[seat].client = none
-  if room.clients().is_empty() { return @rooms.remove(room_name) }
+  if departure is :left { room.captains[seat].code = none }
+  if room.is_deserted() { return @rooms.remove(room_name) }
 
   name = room.captains[seat].name
   edit game = room.game else {
@@ -227,7 +228,6 @@ fn Lobby.depart(edit self, edit tx: Tx, id: ClientId, departure: Departure) {
   match departure {
     :lost_connection => @tell_room(edit tx, room_name, "{name} was cut off, and may come back.\n")
     :left => {
-      room.captains[seat].code = none
       game.leave(seat, Clock.monotonic())
       @deliver_mail(edit tx, room_name)
     }
@@ -292,6 +292,11 @@ fn Lobby.room_of(self, id: ClientId) -> Text fails Refusal {
 }
 
 fn Room.clients(self) -> List<ClientId> { @captains.filter_map(captain => captain.client) }
+
+// True if nobody is here, and nobody can come back.
+fn Room.is_deserted(self) -> Bool {
+  @captains.all(captain => captain.client is none and captain.code is none)
+}
 
 fn Room.names(self) -> List<Text> { @captains.map(captain => captain.name) }
 

@@ -36,15 +36,22 @@ test "clients and rooms always agree on who is where" (seed: u64) {
 
     var seated = List<(ClientId, Text)>()
     for name in state.rooms.keys() {
-      clients = state.rooms.at(name).clients()
-      expect not clients.is_empty()
-      for id in clients { seated.push((id, name)) }
+      room = state.rooms.at(name)
+      expect not room.clients().is_empty()
+        or (room.game is not none and room.captains.any(captain => captain.code is not none))
+      for id in room.clients() { seated.push((id, name)) }
     }
 
     expect seated.sorted() == ids.filter_map(id => (id, try state.clients.at(id).room)).sorted()
   }
 
+  // The clock ends the games that nobody comes back to, within 24 picks and the lineups.
   for id in ids { state.disconnect(edit tx, id) }
+  for _ in 0..25 {
+    _ = tasks.sleep(5s)
+    for name in state.due_rooms(Clock.monotonic()) { state.tick(edit tx, name) }
+  }
+
   expect state.rooms.is_empty() and state.clients.is_empty()
 }
 
@@ -176,6 +183,31 @@ fn picks_in(sent: [Text]) -> List<Pick> {
   []
 }
 
+// Returns the last action's picks, given the teams from before it. If nobody was connected to be
+// told of them, they were timeouts, and are read from the game's own screen of the teams.
+fn World.latest_picks(self, sent: [Text], teams: [List<Animal>]) -> List<Pick> {
+  room = @state.rooms.get("safari") else return picks_in(sent)
+  if not room.clients().is_empty() { return picks_in(sent) }
+
+  var game = copy (room.game else panic("the game has started")), drafted = List<List<Animal>>()
+  game.play(0, :teams, Clock.monotonic())
+  screen = game.take_mail(0)
+  for line in screen.lines() {
+    if line.contains("'s team:") { drafted.push([]) }
+    if Animal.from_name(line.trim().cut(' ').0) is some(animal) {
+      drafted[drafted.size - 1].push(animal)
+    }
+  }
+
+  draft.picks_in_turns(drafted, teams.sum(team => team.size), drafted.sum(team => team.size))
+    .map(((seat, animal)) => Pick {
+      player: room.captains[seat].name[1..].to_int()
+        else panic("a captain's name is P and a number"),
+      animal,
+      is_timeout: true,
+    })
+}
+
 const other_lines: List<Text> = [
   "animals", "events", "games", "help", "rules", "status", "teams", "wish", "wish none", "start",
   "join safari Eve", "resume safari 0", "pick yeti", "wish lion yeti", "enter chess lion", "dance",
@@ -240,7 +272,8 @@ test "a timeout gives the highest available animal on the list that its captain 
       }
     }
 
-    for pick in picks_in(world.act(action)) {
+    sent = world.act(action)
+    for pick in world.latest_picks(sent, teams) {
       if pick.is_timeout {
         expect action is :tick or presence[pick.player] is :gone
         all_rounders =
@@ -285,15 +318,14 @@ test "wherever a captain is at the judging, their code gets them their own resul
     track_presence(edit presence, action)
     if action is :tick { _ = tasks.sleep(31s) }
     last_sent = world.act(action)
-    for pick in picks_in(last_sent) { teams[pick.player].push(pick.animal) }
+    for pick in world.latest_picks(last_sent, teams) { teams[pick.player].push(pick.animal) }
   }
 
   // A captain who has just quit has a new connection, with its welcome unread.
   _ = world.act(:tick)
-  was_judged = presence.has(:seated)
   for player in 0..count {
     reply = world.act(:resume(player))[player]
-    if presence[player] is :gone or not was_judged {
+    if presence[player] is :gone {
       expect reply == "{screens.welcome}That code is wrong, or the game is over. Goodbye!\n"
       continue
     }
@@ -301,7 +333,8 @@ test "wherever a captain is at the judging, their code gets them their own resul
     expect reply.contains("== Your best lineup ==")
     if presence[player] is :seated { expect results_in(reply) == results_in(last_sent[player]) }
     (results, advice) = (results_in(reply) else "").cut_text("== Your best lineup ==")
-    expect results.contains("Final points:") and last_sent.any(sent => sent.contains(results))
+    expect results.contains("Final points:")
+    if presence.has(:seated) { expect last_sent.any(sent => sent.contains(results)) }
     for animal in Animal.all {
       if (advice else "").contains(" {animal.name}") { expect teams[player].has(animal) }
     }
@@ -375,7 +408,7 @@ test "nothing that a captain or an outsider is sent depends on a secret" (
     action = random_action(teams, edit rng)
     if action is :tick { _ = tasks.sleep(11s) }
     sent = one.act(action)
-    picks = picks_in(sent)
+    picks = one.latest_picks(sent, teams)
     for pick in picks { teams[pick.player].push(pick.animal) }
 
     if secret is :wishes { other.wish_for(picks, edit rng) }

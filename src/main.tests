@@ -204,14 +204,14 @@ test "of the connections that resume one seat at once, only one keeps it" with s
 
 const wrong_code = "That code is wrong, or the game is over. Goodbye!\n"
 
-test "a seat can't be resumed with a wrong code, after leaving, or once all have gone"
+test "a seat can't be resumed with a wrong code, after leaving, or once all have left"
     with scenarios {
   with_server(() => {
     var resume = start_resumable_game()
     match each(0..3) {
       0 => resume = "resume safari {"0".repeat(32)}"
       1 => _ = send("ann", "leave")
-      else => for who in ["ann", "bob"] { close(who) }
+      else => for who in ["ann", "bob"] { _ = send(who, "leave") }
     }
 
     _ = receive("eve")
