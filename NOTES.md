@@ -30,9 +30,11 @@ SPEC.md is a brief, so these were decided here. The owner may want other answers
    ever.
 6. A captain who goes silent or loses their connection can't stop the game for the others.
 7. If I haven't left a game that has started, my `resume` line gives me my seat or my results, whatever
-   the other captains or their connections do. The only exceptions are the limit on kept results, and
-   the server stopping.
-8. Who is connected makes no difference to a game's picks, deadlines or results.
+   the other captains or their connections do. The only exceptions are the limit on games with nobody
+   connected, the limit on kept results, and the server stopping.
+8. Short of that first limit, who is connected makes no difference to a game's picks, deadlines or
+   results. It never ends a game in which someone is connected.
+9. Games that nobody comes back to can't pile up without bound.
 
 ## Other rules that a player would notice
 - A game has six animals for each captain and four to spare, drawn at random. The seats are shuffled.

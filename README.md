@@ -11,6 +11,10 @@ the sports day's program, and has to guess the rest from the others' picks.
 `--pick-time 60s` and `--lineup-time 4m` are the defaults for the two clocks. Games are kept in
 memory, so they end when the server stops. Nothing is encrypted.
 
+At most 1,000 games go on with nobody connected. When there would be one more, the one that has been
+without a connection longest ends, with no results. Its codes are refused and its name is free. A
+`resume` starts a game's count afresh.
+
 Each player connects with a line client, such as `nc 127.0.0.1 9000`.
 
 ## Playing
@@ -82,6 +86,7 @@ Only tested:
   they were cut off.
 - That who is connected makes no difference to a game. Each random game is played twice, once with
   nobody cut off, and the two have to agree after every step.
+- The limit on games with nobody connected, against a model with a limit of two.
 - Each event's places, ratings and amount for a feud. Every possible group is compared with a model
   (src/model.tests), which shares only the zoo's abilities and feuds with the server.
 - That the screens show the right things. The results and the advice are read back and compared with

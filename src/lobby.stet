@@ -3,7 +3,7 @@
 import codec
 import random
 import sha256
-import shared_state { Queue, SharedState, Table, Tx, Visitor }
+import shared_state { KeyQueue, Queue, SharedState, Table, Tx, Visitor }
 import tasks
 import ./commands { Command, Move, Refusal, refusal }
 import ./draft { CaptainCount, Draft, Seat, max_captains }
@@ -32,7 +32,8 @@ data Client { outbox: Outbox = Outbox {}, room: Text? = none }
 data Captain { name: Text, client: ClientId?, code: Text? = none }
 
 // A room lasts while one of its captains is connected or has a code to come back with, until its
-// game is over. Once there's a game, the captains are in the order of their seats.
+// game is over or too many are unattended. Once there's a game, the captains are in the order of
+// their seats.
 data Room { captains: List<Captain> = [], game: Game? = none }
 
 // The results and advice that a captain was sent, or would have been, for `resume` to show them.
@@ -42,6 +43,8 @@ pub type Lobby {
   pace: Pace,
   clients: Table<ClientId, Client> = Table(),
   rooms: Table<Text, Room> = Table(),
+  unattended: KeyQueue<Text> = KeyQueue(),  // rooms with nobody connected, longest first
+  max_unattended: Size = 1000,
   reports: Queue<Report> = Queue(),  // with the oldest first
   next_id: ClientId = 0,
 }
@@ -49,6 +52,7 @@ pub type Lobby {
 fn Lobby.visit_tables(edit self, edit visitor: Visitor) {
   @clients.visit(edit visitor)
   @rooms.visit(edit visitor)
+  @unattended.visit(edit visitor)
   @reports.visit(edit visitor)
 }
 
@@ -194,6 +198,7 @@ fn Lobby.resume(edit self, edit tx: Tx, id: ClientId, room_name: Str, code: Str)
   }
 
   @clients.at_to_edit(id).room = room_name
+  @unattended.remove(room_name)
   @tell_room(edit tx, room_name, "{@rooms.at(room_name).captains[seat].name} is back.\n")
   @tell(edit tx, id, @game_in(room_name).status(seat, Clock.monotonic()))
 }
@@ -217,7 +222,7 @@ fn Lobby.depart(edit self, edit tx: Tx, id: ClientId, departure: Departure) {
   seat = room.seat_of(id)
   room.captains[seat].client = none
   if departure is :left { room.captains[seat].code = none }
-  if room.is_deserted() { return @rooms.remove(room_name) }
+  if room.is_deserted() { return @close_room(room_name) }
 
   name = room.captains[seat].name
   edit game = room.game else {
@@ -232,6 +237,24 @@ fn Lobby.depart(edit self, edit tx: Tx, id: ClientId, departure: Departure) {
       @deliver_mail(edit tx, room_name)
     }
   }
+
+  // This comes last, since a game that the departure has just ended mustn't push another out.
+  if @rooms.get(room_name) is some(remaining) and remaining.clients().is_empty() {
+    @keep_unattended(room_name)
+  }
+}
+
+fn Lobby.keep_unattended(edit self, room_name: Str) {
+  @unattended.push_back(room_name)
+  if @unattended.size() > @max_unattended {
+    @close_room(@unattended.first() else panic("a room was just added"))
+  }
+}
+
+fn Lobby.close_room(edit self, room_name: Str) {
+  for id in @rooms.at(room_name).clients() { @clients.at_to_edit(id).room = none }
+  @rooms.remove(room_name)
+  @unattended.remove(room_name)
 }
 
 // Returns the rooms that need a `tick`.
@@ -261,10 +284,7 @@ fn Lobby.deliver_mail(edit self, edit tx: Tx, room_name: Str) {
     if captain.client is some(id) and mail != "" { @tell(edit tx, id, mail) }
   }
 
-  if is_over {
-    for id in @rooms.at(room_name).clients() { @clients.at_to_edit(id).room = none }
-    @rooms.remove(room_name)
-  }
+  if is_over { @close_room(room_name) }
 }
 
 fn Lobby.keep_report(edit self, take report: Report) {

@@ -42,6 +42,8 @@ test "clients and rooms always agree on who is where" (seed: u64) {
       for id in room.clients() { seated.push((id, name)) }
     }
 
+    expect state.unattended.keys().sorted()
+      == state.rooms.keys_where((_, room) => room.clients().is_empty()).sorted()
     expect seated.sorted() == ids.filter_map(id => (id, try state.clients.at(id).room)).sorted()
   }
 
@@ -92,6 +94,98 @@ test "only the latest 4,000 reports are kept, and each needs its own game and co
   expect state.find_report("safari", "1") == "for 1"
   expect state.find_report("safari", "4000") == "for 4000"
   expect state.find_report("jungle", "4000") is none
+}
+
+// The limit on games with nobody connected
+
+// A captain of a game for two. `id` is none unless they're connected to it.
+data Guest { room: Text, code: Text, id: ClientId?, has_left: Bool = false }
+
+fn Lobby.start_for_two(edit self, room: Str) -> List<Guest> {
+  var tx = Tx.for_test()
+  ids = List.filled_by(2, _ => @connect(edit tx))
+  for at, id in ids { @handle_line(edit tx, id, "join {room} P{at}") }
+  @handle_line(edit tx, ids[0], "start")
+  @rooms.at(room).captains.map(captain => Guest {
+    room,
+    code: captain.code else panic("the game has started"),
+    id: captain.client,
+  })
+}
+
+// Returns the new connection, and its reply.
+fn Lobby.come_back(edit self, guest: Guest) -> (ClientId, Text) {
+  var tx = Tx.for_test()
+  id = @connect(edit tx)
+  @handle_line(edit tx, id, "resume {guest.room} {guest.code}")
+  (id, @take_outbox(id).text)
+}
+
+// The clock stands still, so a game ends only if both captains leave, or by the limit.
+test "the limit ends just the game that has been without a connection longest" (seed: u64) {
+  set_time_limit(120s)
+  var state = Lobby { pace: Pace { pick_time: 1h, lineup_time: 1h }, max_unattended: 2 }
+  var tx = Tx.for_test(), rng = random.new(seed)
+  var games = Map<Text, List<Guest>>(), last_used = Map<Text, Int>()
+  for step in 0..80 {
+    (name, seat) = ("g{rng.below(5)}", rng.below(2))
+    edit guests = games.get(name) else {
+      games[name] = state.start_for_two(name)
+      continue
+    }
+
+    edit guest = guests[seat]
+    if guest.id.take() is some(id) {
+      guest.has_left = rng.chance(0.2)
+      if guest.has_left { state.handle_line(edit tx, id, "leave") }
+      state.disconnect(edit tx, id)
+      last_used[name] = step
+    } else if not guest.has_left and rng.chance(0.4) {
+      (id, reply) = state.come_back(guest)
+      expect reply.contains(" is back.\n")
+      guest.id = id
+    }
+
+    games.retain((_, pair) => not pair.all(each => each.has_left))
+    idle = games.keys()
+      .filter(room => games.get(room)?.all(each => each.id is none) == true)
+      .sorted_by(room => last_used.get(room) else panic("it had a connection"))
+    if idle.size > 2 {
+      ended = games.swap_remove(idle[0]) else panic("it's one of the games")
+      for each in ended {
+        expect state.come_back(each).1.ends_with("game is over. Goodbye!\n")
+      }
+    }
+
+    expect state.rooms.keys().sorted() == games.keys().sorted()
+  }
+}
+
+test "a game that's judged takes up no place under the limit" {
+  var state = Lobby { pace: Pace { pick_time: 1s, lineup_time: 1s }, max_unattended: 1 }
+  var tx = Tx.for_test()
+  (safari, jungle) = (state.start_for_two("safari"), state.start_for_two("jungle"))
+  for _ in 0..12 {
+    _ = tasks.sleep(2s)
+    state.tick(edit tx, "safari")
+  }
+
+  [ann, bob] = state.rooms.at("safari").clients() else panic("both are connected")
+  state.handle_line(edit tx, ann, "submit")
+  state.disconnect(edit tx, ann)
+
+  // Either the clock judges it with nobody there, or its last connected captain does, by leaving.
+  if each(true, false) {
+    state.disconnect(edit tx, bob)
+    _ = tasks.sleep(2s)
+    state.tick(edit tx, "safari")
+    expect state.unattended.is_empty()
+  }
+
+  for id in state.rooms.at("jungle").clients() { state.disconnect(edit tx, id) }
+  if state.is_in_room(bob) { state.handle_line(edit tx, bob, "leave") }
+  expect state.come_back(safari[0]).1.contains("== The results ==")
+  expect state.come_back(jungle[0]).1.contains(" is back.\n")
 }
 
 // Whole games, with the clock running and captains who leave, are cut off and resume
