@@ -86,7 +86,8 @@ Only tested:
   they were cut off.
 - That who is connected makes no difference to a game. Each random game is played twice, once with
   nobody cut off, and the two have to agree after every step.
-- The limit on games with nobody connected, against a model with a limit of two.
+- The limit on games with nobody connected, against a model with a limit of two, and with 1,001 games
+  on the built server.
 - Each event's places, ratings and amount for a feud. Every possible group is compared with a model
   (src/model.tests), which shares only the zoo's abilities and feuds with the server.
 - That the screens show the right things. The results and the advice are read back and compared with

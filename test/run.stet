@@ -77,6 +77,65 @@ fn time_out(port: net.Port) {
   _ = bob.read_until(" is given the ")
 }
 
+// Returns once the server has closed its side too, so that it knows that the player has gone.
+fn Player.hang_up(self) {
+  Net.shutdown(@socket)
+  while @socket.next() is not none {}
+}
+
+// Starts a game whose captains are then both cut off, and returns their resume lines.
+fn abandon(port: net.Port, room: Str) -> List<Text> {
+  var ann = join(port, room, "Ann"), bob = join(port, room, "Bob")
+  ann.say("start")
+  lines = [ann.read_resume_line(), bob.read_resume_line()].list()
+  ann.hang_up()
+  bob.hang_up()
+  lines
+}
+
+fn Player.read_resume_line(edit self) -> Text {
+  _ = @read_until("connect again and type:\n")
+  @read_until("\n")
+}
+
+// Types a line on a new connection, and hangs up once the first line of the reply has come.
+fn expect_reply(port: net.Port, line: Str, expected: Str) {
+  var player = Player { socket: net.connect("127.0.0.1", port) }
+  _ = player.read_until("`help`.\n")
+  player.say(line)
+  reply = player.read_until("\n")
+  if not reply.ends_with(expected) { panic("{line} got {reply}") }
+  player.hang_up()
+}
+
+// Of 1,001 games with nobody connected, only the one that has been so for longest ends.
+fn pass_the_limit(port: net.Port) {
+  var ann = join(port, "safari", "Ann"), bob = join(port, "safari", "Bob")
+  ann.say("start")
+  _ = ann.read_resume_line()
+
+  var resumes = Map<Int, List<Text>>()
+  for number in 1..=1000 { resumes[number] = abandon(port, "g{number}") }
+  expect_reply(port, resumes[1][0], " is back.")
+  resumes[1001] = abandon(port, "g1001")
+
+  for number, lines in resumes {
+    expected = if number == 2 {
+      "That code is wrong, or the game is over. Goodbye!"
+    } else {
+      " is back."
+    }
+
+    for line in lines { expect_reply(port, line, expected) }
+  }
+
+  expect_reply(port, "join g2 Cat", "Cat joins g2.")
+  ann.say("leave")
+  _ = bob.read_until("Ann has left the game.\n")
+  bob.say("status")
+  _ = bob.read_until("Your turn")
+}
+
 fn with_server<E>(port: net.Port, pick_time: Str, scenario: fn() fails E) {
   program = Env.get("PROGRAM") else panic("PROGRAM isn't set")
   command = exec.any_program(program, ["--listen", "127.0.0.1:{port}", "--pick-time", pick_time])
@@ -100,4 +159,5 @@ fn main() {
   })
 
   with_server(port, "1s", () => time_out(port))
+  with_server(port, "1h", () => pass_the_limit(port))
 }
