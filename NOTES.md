@@ -1,24 +1,7 @@
 # Notes
 
 ## Open questions
-SPEC.md is a brief, so these were decided here. The owner may want other answers.
-
-- **What does a captain who times out get if nothing on their wish list is left?** The available
-  animal with the highest speed + strength + swimming, and the first by name in a tie. That uses no
-  secret, so it gives nothing away.
-- **May a timeout give a wish away?** Yes, that one wish. Everyone sees the animal, so if it isn't the
-  best all-rounder, they can work out that it was the highest one left on the list. The list itself
-  is never shown.
-- **What does a feud do?** It only matters between teammates who enter the same event.
-- **What is the "best" lineup?** The one that earns that captain the most points, which isn't always
-  the one that takes the most from a rival.
-- **Should a pick that's too late count for the next turn?** It does, if that turn is the same
-  captain's, as it is where the order reverses. They get the timeout's animal and then the one they
-  typed. Picks could instead be refused for a moment after a timeout.
-- **Is the server open to strangers?** It's built as if not. Anyone can join and start a waiting
-  game, or join and leave it so fast that a captain on a slow line falls behind and is disconnected.
-  A captain in a waiting game is never disconnected for silence, so enough of them fill the server.
-  A public one would want passwords for games, and limits on pace and on waiting.
+None.
 
 ## Rules that must always hold
 1. No animal is drafted twice, and nobody picks out of turn.
@@ -40,14 +23,22 @@ SPEC.md is a brief, so these were decided here. The owner may want other answers
 - A game has six animals for each captain and four to spare, drawn at random. The seats are shuffled.
 - Every event is known to someone. Two captains share none, and with three or four, each pair shares
   exactly one. Who knew what is shown with the program.
+- A feud matters only between teammates who enter the same event.
 - The first pick of a game gets twice the time. A captain is warned when ten seconds are left, if the
   limit is longer than that. A move counts until the server announces that time is up.
+- A pick that's too late counts for the next turn, if that turn is the same captain's, as it is where
+  the order reverses. They get the timeout's animal and then the one they typed.
+- With no wish left, a timeout gives the best all-rounder: the available animal with the highest
+  speed + strength + swimming, and the first by name in a tie.
 - A wish list can be set or replaced at any point in the draft. The others see that a captain timed
-  out and what they got, but aren't told whether it was a wish.
+  out and what they got, but aren't told whether it was a wish. That animal is public even though it
+  may give that one wish away, as it does if it isn't the best all-rounder.
 - Entering an animal in a second event takes it out of the first. A submitted lineup is final, and
   one that isn't submitted in time counts as it stands, even if it's empty.
-- Of equally good lineups, the one that's suggested differs least from the one submitted. Captains
-  with equal points share the win.
+- The best lineup is the one that earns that captain the most points, which isn't always the one that
+  takes the most from a rival. Of equally good lineups, the one that's suggested differs least from
+  the one submitted. Captains with equal points share the win.
+- The server is for people who trust each other, so it has no passwords and no limits on pace.
 - Any captain in a game can start it, and nobody can join after that.
 - A captain who is cut off keeps their seat and their clock. One who types `leave` or `quit` can't
   come back, and their turns time out at once. Before the start, either gives up the seat.

@@ -17,6 +17,16 @@ without a connection longest ends, with no results. Its codes are refused and it
 
 Each player connects with a line client, such as `nc 127.0.0.1 9000`.
 
+**The server is for people who trust each other,** so run it where only they can reach it. It has no
+passwords and no limits on pace. A stranger who reached it could:
+- see the waiting games and their captains' names, and join or start any of them.
+- join and leave a waiting game so fast that a captain on a slow line falls behind and is
+  disconnected. A rival can do the same in a started game, by resuming again and again.
+- fill the server with idle captains in waiting games, so that nobody can connect, even to resume.
+- start and abandon 1,000 games, which ends any game whose captains are all cut off, or finish enough
+  games to push out the results that are kept for the latest 4,000 captains.
+- take a captain's seat, if they can also read the network's traffic and so see a `resume` line.
+
 ## Playing
 | Type | To |
 |-|-|
