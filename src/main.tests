@@ -245,6 +245,19 @@ test "captains who are all cut off come back to their game, and play it out" wit
   })
 }
 
+test "captains who resume just as their old connections close both get their seats" with scenarios {
+  with_server(() => {
+    (ann, bob, animals) = seat_players()
+    _ = simulate(only: [], () => tasks.map([ann, bob], player => {
+      close(player.name)
+      send("{player.name}Phone", player.resume)
+    }))
+
+    expect send("{ann.name}Phone", "pick {animals[0]}").contains("{ann.name} picks the ")
+    expect send("{bob.name}Phone", "pick {animals[1]}").contains("{bob.name} picks the ")
+  })
+}
+
 test "a captain who is cut off gets the results when the last one connected leaves" with scenarios {
   with_server(() => {
     (ann, bob, animals) = seat_players()
