@@ -18,16 +18,22 @@ None.
 8. Short of that first limit, who is connected makes no difference to a game's picks, deadlines or
    results. It never ends a game in which someone is connected.
 9. Games that nobody comes back to can't pile up without bound.
+10. A computer never cheats. Its picks, guesses and lineup depend only on chance and on what a person
+    in its seat would have been shown by then. They never depend on my wish list, my entries or, until
+    the draft ends, my events.
+11. A computer never makes an illegal move, times out or keeps anyone waiting.
+12. All of these rules hold with computers at the table too.
 
 ## Other rules that a player would notice
 - A game has six animals for each captain and four to spare, drawn at random. The seats are shuffled.
 - Every event is known to someone. Two captains share none, and with three or four, each pair shares
   exactly one. Who knew what is shown with the program.
 - A feud matters only between teammates who enter the same event.
-- The first pick of a game gets twice the time. A captain is warned when ten seconds are left, if the
-  limit is longer than that. A move counts until the server announces that time is up.
-- A pick that's too late counts for the next turn, if that turn is the same captain's, as it is where
-  the order reverses. They get the timeout's animal and then the one they typed.
+- The first turn that belongs to a person gets twice the time. A captain is warned when ten seconds
+  are left, if the limit is longer than that. A move counts until the server announces that time is up.
+- A pick that's too late counts for that captain's next turn if it has already begun, as it has where
+  the order reverses or only computers pick in between. They get the timeout's animal and then the one
+  they typed.
 - With no wish left, a timeout gives the best all-rounder: the available animal with the highest
   speed + strength + swimming, and the first by name in a tie.
 - A wish list can be set or replaced at any point in the draft. The others see that a captain timed
@@ -39,11 +45,25 @@ None.
   takes the most from a rival. Of equally good lineups, the one that's suggested differs least from
   the one submitted. Captains with equal points share the win.
 - The server is for people who trust each other, so it has no passwords and no limits on pace.
-- Any captain in a game can start it, and nobody can join after that.
+- Any person in a game can start it, and nobody can join after that. Until then, any of them can add a
+  computer, under `join`'s rules for names and for a full game, or remove one, whoever added it.
+- A computer is "Robo (computer)" in the list of captains, `games` and the draft's order, and just
+  "Robo" elsewhere. Someone who's the only captain of a waiting game is told about `bot`.
+- A computer picks as soon as its turn comes, and submits as soon as the draft ends. Each of its first
+  three picks adds the most in a different one of its own events. Its last three prepare for the three
+  events that it guesses at the time, from its rivals' picks.
+- After who knew what, the program shows each computer's three guesses as the draft ended, in
+  alphabetical order. None is an event that it was dealt.
+- A computer has to play anyone sensibly. A *plain* captain picks the best for each of her events, then
+  all-rounders, and enters one animal in each event for the highest sum of marks. Of 200 games, a
+  computer wins at least 120 against one, with 1.3 guesses right on average, and wins or shares at
+  least 100 against three. It wins more than it loses against a *sly* captain, who drafts in the same
+  way but fields her best lineup against a plain one.
 - A captain who is cut off keeps their seat and their clock. One who types `leave` or `quit` can't
   come back, and their turns time out at once. Before the start, either gives up the seat.
 - A game that has started keeps its name until it's over, even with nobody connected. If all of its
-  captains type `leave` or `quit`, it ends at once. One that hasn't started goes with its last captain.
+  people type `leave` or `quit`, it ends at once. One that hasn't started goes with its last person.
+- A computer doesn't count as connected, has no `resume` line, and uses up none of the kept results.
 - After the judging, `resume` shows a captain who hadn't left their results and best lineup. The latest
   4,000 captains' are kept, which is at least 1,000 games.
 - `resume` closes the seat's old connection. A wrong code closes the new one. Nothing that a
