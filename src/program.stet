@@ -4,6 +4,7 @@ import ./draft { CaptainCount }
 import ./events { Event }
 
 pub const program_size = 6
+pub const hand_size = 3  // how many events each captain is dealt
 
 // Both kinds of list are in alphabetical order, so their order says nothing about the deal.
 pub type Program {
@@ -14,7 +15,7 @@ pub type Program {
 
 // The positions in the shuffled program that each seat knows. Everyone knows half, every event is
 // known to someone, and any two captains have as much in common as any other two.
-fn hands(captain_count: CaptainCount) -> List<[Size; 3]> {
+pub fn hands(captain_count: CaptainCount) -> List<[Size; hand_size]> {
   match captain_count {
     2 => [[0, 1, 2], [3, 4, 5]]
     3 => [[0, 1, 2], [2, 3, 4], [4, 5, 0]]
