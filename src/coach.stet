@@ -7,7 +7,7 @@ import ./judge
 import ./lineup { Lineup, Slot, Squad, is_legal, squad_size, whole_team }
 import ./program { program_size }
 
-const squad_count = Int(whole_team) + 1
+pub const squad_count = Int(whole_team) + 1
 
 // The squads for the first few events. `changes` counts how they differ from the submitted ones.
 data Plan { squads: List<Squad>, points: Int, changes: Int }
@@ -39,6 +39,13 @@ pub fn best_lineup(submitted: Lineup, rivals: [Lineup]) -> Lineup {
   }
 
   best
+}
+
+// Returns the lineup with the highest total in `worth`, which rates each squad in each event.
+pub fn lineup_worth_most(own: Lineup, worth: [List<Int>]) -> Lineup {
+  claim result.team == own.team and result.events == own.events
+
+  own.with_squads(best_squads(own, worth))
 }
 
 fn best_squads(submitted: Lineup, worth: [List<Int>]) -> List<Squad> {

@@ -6,7 +6,7 @@ import ./program { program_size }
 import ./zoo { Animal }
 
 // Returns what one mark earns against one rival's. A captain who entered nobody has no mark.
-fn points_against(mine: Int?, theirs: Int?) -> Int {
+pub fn points_against(mine: Int?, theirs: Int?) -> Int {
   claim 0 <= result <= 2
 
   my_mark = mine else return 0
