@@ -5,6 +5,7 @@ import ./coach
 import ./commands { Move, Refusal, refusal }
 import ./draft { Draft, Seat, picks_in_turns, team_size }
 import ./events { Event }
+import ./guess { Clues, Odds }
 import ./judge
 import ./lineup { Lineup, Slot, is_entered, is_fair_entry }
 import ./program { Program, program_size }
@@ -20,7 +21,7 @@ pub data Pace { pick_time: TimeLimit, lineup_time: TimeLimit }
 
 type Stage = drafting | lining_up | over
 
-data Captain { name: Text, has_left: Bool = false, has_submitted: Bool = false }
+data Captain { name: Text, is_computer: Bool, has_left: Bool = false, has_submitted: Bool = false }
 
 pub type Game {
   captains: List<Captain>,
@@ -31,6 +32,7 @@ pub type Game {
   deadline: MonotonicTime,  // for this pick, or for the lineups
   needs_warning: Bool = false,
   stage: Stage = :drafting,
+  given: List<Animal> = [],    // the animals that came from timeouts
   lineups: List<Lineup> = [],  // for each seat, once the draft is over
 }
   claim @captains.size == @draft.captain_count and @program.known.size == @draft.captain_count
@@ -92,22 +94,24 @@ spec fn are_all_done(captains: [Captain]) -> Bool {
   every captain in captains { captain.has_submitted or captain.has_left }
 }
 
-// `names` is in the order of the seats.
+// `names` is in the order of the seats. A computer makes its moves by `play`, as a person does.
 pub fn Game.new(
   names: [Text],
   take draft: Draft,
   take program: Program,
   pace: Pace,
   now: MonotonicTime,
+  computers: [Int] = [],
 ) -> Game {
   require names.size == draft.captain_count, program.known.size == draft.captain_count
   claim result.draft.has_wishes_of(draft) and result.can_go_on()
   claim every captain in result.captains { not (captain.has_left or captain.has_submitted) }
   claim result.pace == pace and result.draft.turn == draft.turn
-  claim if draft.turn == 0 { result.deadline == now + pace.pick_time * 2 }
+  claim every seat, captain in result.captains { captain.is_computer == computers.has(seat) }
+  claim result.has_full_time(now)
 
   var game = Game {
-    captains: names.map(name => Captain { name }),
+    captains: seat_captains(names, computers),
     mail: List.filled(names.size, Text()),
     draft,
     program,
@@ -118,6 +122,13 @@ pub fn Game.new(
   game.open_draft()
   game.continue_draft(now)
   game
+}
+
+fn seat_captains(names: [Text], computers: [Int]) -> List<Captain> {
+  List.filled_by(names.size, seat => Captain {
+    name: names[seat],
+    is_computer: computers.has(seat),
+  })
 }
 
 pub fn Game.is_over(self) -> Bool { @stage is :over }
@@ -280,8 +291,25 @@ spec fn Game.has_fair_clock(self, before: Game, now: MonotonicTime) -> Bool {
 }
 
 spec fn Game.has_full_time(self, now: MonotonicTime) -> Bool {
-  @deadline == now + if @draft.picker() is none { @pace.lineup_time } else { @pace.pick_time }
+  @deadline
+    == now
+      + if @draft.picker() is none {
+        @pace.lineup_time
+      } else if @is_first_turn_of_a_person() {
+        @pace.pick_time * 2
+      } else {
+        @pace.pick_time
+      }
 }
+
+// The first round goes in the order of the seats.
+spec fn Game.is_first_turn_of_a_person(self) -> Bool {
+  @captains.get(@draft.turn) is some(picker)
+    and not picker.is_computer
+    and every earlier in 0..@draft.turn { @captains[earlier].is_computer }
+}
+
+fn Game.first_person(self) -> Int? { @captains.find_where(captain => not captain.is_computer) }
 
 fn Game.start_clock(edit self, allowed: Duration, now: MonotonicTime) {
   @deadline = now + allowed
@@ -311,19 +339,32 @@ pub fn Game.animals(self) -> Text { screens.animal_table(@draft.available, @draf
 
 pub fn Game.status(self, seat: Seat, now: MonotonicTime) -> Text {
   if @draft.picker() is some(picker) { return @briefing(seat) + @draft_prompt(seat, picker, now) }
-  screens.revealed_program(@names(), @program)
+  @revealed_program()
     + screens.ratings(@lineups[seat])
     + screens.lineup_table(@lineups[seat])
     + @lineup_prompt(seat, now)
 }
 
+// What the captain at `seat` has been shown of the draft. It never has the rest of the program.
+pub fn Game.clues(self, seat: Seat) -> Clues {
+  Clues {
+    seat,
+    known: @program.known[seat],
+    pool: @draft.pool,
+    available: @draft.available,
+    teams: @draft.teams,
+    given: @given,
+  }
+}
+
 // The draft
 
 fn Game.open_draft(edit self) {
-  @tell_all(screens.draft_opening(@names()))
+  listed = @captains.map(captain => screens.listed_name(captain.name, captain.is_computer))
+  @tell_all(screens.draft_opening(listed))
 
-  // The first captain is briefed when their turn begins.
-  @tell_each(@seats().map(seat => if seat == 0 { "" } else { @briefing(seat) }))
+  // The first person is briefed when their turn begins.
+  @tell_each(@seats().map(seat => if @first_person() == seat { "" } else { @briefing(seat) }))
 }
 
 fn Game.pick(edit self, seat: Seat, animal: Animal, now: MonotonicTime) fails Refusal {
@@ -358,7 +399,7 @@ fn Game.wishes(self, seat: Seat) -> Text {
 
 // Begins the next turn that has someone to take it, or else ends the draft.
 fn Game.continue_draft(edit self, now: MonotonicTime) {
-  claim @draft.turn >= old @draft.turn and if @draft.turn > 0 { @has_full_time(now) }
+  claim @draft.turn >= old @draft.turn and @has_full_time(now)
   claim @can_go_on() and @has_drafted_only(old @draft, none)
   claim if (old @draft).picker() is some(seat) and @captains[seat].has_left {
     has_timed_out(old @draft, @draft, seat)
@@ -379,7 +420,7 @@ fn Game.time_out(edit self, seat: Seat, now: MonotonicTime) {
 }
 
 fn Game.move_on(edit self, now: MonotonicTime) {
-  claim if @draft.turn > 0 { @has_full_time(now) }
+  claim @has_full_time(now)
   claim @can_go_on() or (@draft.picker() is some(picker) and @captains[picker].has_left)
 
   if @draft.picker() is some(picker) { return @begin_turn(picker, now) }
@@ -392,15 +433,21 @@ fn Game.begin_turn(edit self, picker: Seat, now: MonotonicTime) {
   claim every seat in 0..@mail.size {
     before = (old @mail)[seat]
     @mail[seat]
-      == if seat == picker {
+      == if @captains[picker].is_computer {
+        before
+      } else if seat == picker {
         before + @briefing(seat) + @draft_prompt(seat, picker, now)
       } else {
         before + @draft_prompt(seat, picker, now)
       }
   }
 
-  // The first pick gets longer, since there's a lot to read.
-  @start_clock(if @draft.turn == 0 { @pace.pick_time * 2 } else { @pace.pick_time }, now)
+  // A person's pick gets longer if it's the first, since there's a lot to read.
+  is_first = @first_person() == @draft.turn
+  @start_clock(if is_first { @pace.pick_time * 2 } else { @pace.pick_time }, now)
+
+  // Nobody is asked to wait for a computer, whose pick comes at once.
+  if @captains[picker].is_computer { return }
   @tell(picker, @briefing(picker))
   @tell_each(@seats().map(seat => @draft_prompt(seat, picker, now)))
 }
@@ -426,7 +473,9 @@ fn Game.pick_for(edit self, seat: Seat) {
     _ = @draft.time_out(picker)
   }
 
-  @tell_all(screens.given(@names(), picks_in_turns(@draft.teams, first_turn, @draft.turn)))
+  picks = picks_in_turns(@draft.teams, first_turn, @draft.turn)
+  @given += picks.map(((_, animal)) => animal)
+  @tell_all(screens.given(@names(), picks))
 }
 
 // All that a captain needs to choose a pick, including the rivals' picks to draw conclusions from.
@@ -453,7 +502,15 @@ fn Game.reveal_program(edit self, now: MonotonicTime) {
   @stage = :lining_up
   @lineups = empty_lineups(@draft.teams, @program.events)
   @tell_all("\n== The teams ==\n{screens.teams(@names(), @draft.teams)}")
-  @tell_all(screens.revealed_program(@names(), @program))
+  @tell_all(@revealed_program())
+}
+
+// The clues don't change once the draft is over, so these are the guesses as it ended.
+fn Game.revealed_program(self) -> Text {
+  guesses = @seats()
+    .filter(seat => @captains[seat].is_computer)
+    .map(seat => screens.guessed(@captains[seat].name, Odds(@clues(seat)).guesses()))
+  screens.revealed_program(@names(), @program) + guesses.join("")
 }
 
 fn empty_lineups(teams: [List<Animal>], day: [Event]) -> List<Lineup> {

@@ -181,6 +181,61 @@ test "when the time for lineups is up, each counts as it stands" {
   expect news.contains("Ann wins!")
 }
 
+// Computers' seats, with their moves made by hand
+
+fn game_with_computers(names: [Text], computers: [Int]) -> Game {
+  var rng = random.new(1)
+  (opening, day) = (Draft(names.size, edit rng), Program(names.size, edit rng))
+  Game(names, opening, day, pace, Clock.monotonic(), computers)
+}
+
+test "the first person to pick gets the double time, and nobody is told to wait for a computer" {
+  var game = game_with_computers(["Robo", "Two", "Ann", "Bob"], [0, 1])
+  var news = game.take_mail(2)
+  expect news.ends_with("after each round:\n  Robo (computer), Two (computer), Ann, Bob\n")
+  while game.draft.picker() is some(seat) {
+    game.play(seat, :pick(game.draft.available[0]), Clock.monotonic())
+    news.add(game.take_mail(2))
+  }
+
+  expect news.contains("Your turn, round 1 of 6. You have 120 seconds")
+  expect news.count("You have 60 seconds") == 5 and news.count("Available:") == 6
+  expect game.take_mail(3).count("You have 60 seconds") == 6
+  expect news.count("Waiting for ") == news.count("Waiting for Bob to pick.")
+}
+
+test "a computer's guesses follow who knew what, and aren't shown before that" {
+  var game = game_with_computers(["Ann", "Robo"], [1])
+  while game.draft.picker() is some(seat) {
+    expect not (game.take_mail(0) + game.status(0, Clock.monotonic())).contains("guessed")
+    event = game.program.known[seat][game.draft.teams[seat].size % 3]
+    game.play(seat, :pick(guess.best_for(event, game.draft.available)[0]), Clock.monotonic())
+  }
+
+  for screen in [game.take_mail(0), game.say(0, "status")] {
+    expect screen.contains("""
+      Ann knew: dawdle, sand, tug
+      Robo knew: canal, freestyle, pillows
+      Robo guessed: dawdle, lifting, sand
+
+      """)
+  }
+}
+
+test "the clues say which animals came from timeouts" {
+  var game = new_game()
+  _ = game.say(0, "pick hare")
+  game.leave(1, Clock.monotonic())
+  expect game.clues(0).given == game.draft.teams[1] and game.draft.teams[1].size == 2
+}
+
+test "the widest order of the draft breaks between captains" {
+  name = "W".repeat(16)
+  var game = game_with_computers([name, name, name, name], [0, 1, 2])
+  expect game.take_mail(3)
+    .ends_with("  {name} (computer), {name} (computer),\n  {name} (computer), {name}\n")
+}
+
 // Whole games, played at random
 
 // The names are as long as they can be, to make the widest tables.

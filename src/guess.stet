@@ -43,7 +43,7 @@ pub type Odds { chances: List<F64>, unknown: List<Event> }
 
 pub fn Odds.of(self, event: Event) -> F64 { @chances[Int(event)] }
 
-// Returns the three likeliest events, in alphabetical order.
+// Returns the three likeliest events, in alphabetical order. A tie goes to the first by name.
 pub fn Odds.guesses(self) -> List<Event> {
   likeliest = @unknown.sorted_by(event => -@of(event))
   likeliest[..program_size - hand_size].sorted_by(event => Int(event))
@@ -69,7 +69,8 @@ pub fn Odds.new(clues: Clues) -> Odds {
     })
   }
 
-  Odds { chances: weights.map(weight => weight / total), unknown }
+  // Events that want the same skills are equally likely, so a rounding error mustn't part them.
+  Odds { chances: weights.map(weight => (weight / total).round_to(12)), unknown }
 }
 
 // For each seat, pick and event, returns how likely that pick is from a captain who knows the

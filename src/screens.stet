@@ -8,6 +8,8 @@ import ./lineup { Lineup, Slot }
 import ./program { Program }
 import ./zoo { Animal }
 
+const max_width = 80
+
 pub const welcome = """
   Welcome to Picking Teams at the Zoo!
   Type `join GAME NAME` to play, as in `join safari Ann`, or `rules` or `help`.
@@ -66,7 +68,30 @@ pub fn roll_call(captains: [Text]) -> Text {
 }
 
 pub fn draft_opening(captains: [Text]) -> Text {
-  "\n== The draft ==\nThe order, which reverses after each round:\n  {captains.join(", ")}\n"
+  "\n== The draft ==\nThe order, which reverses after each round:\n{captain_list("  ", captains)}"
+}
+
+// How a captain appears in a list of a game's captains.
+pub fn listed_name(name: Str, is_computer: Bool) -> Text {
+  if is_computer { "{name} (computer)" } else { name }
+}
+
+// A list that's too wide goes on to another line, and breaks only between captains.
+pub fn captain_list(label: Str, captains: [Text]) -> Text {
+  var text = "", line = label.text()
+  for at, captain in captains {
+    entry = if at + 1 < captains.size { "{captain}," } else { captain }
+    if at == 0 {
+      line.add(entry)
+    } else if line.size + 1 + entry.size <= max_width {
+      line.add(" {entry}")
+    } else {
+      text.add("{line}\n")
+      line = " ".repeat(label.size) + entry
+    }
+  }
+
+  "{text}{line}\n"
 }
 
 pub fn picks_so_far(captains: [Text], picks: [List<Animal>], reader: Seat) -> Text {
@@ -104,6 +129,10 @@ pub fn revealed_program(captains: [Text], day: Program) -> Text {
   }
 
   text
+}
+
+pub fn guessed(computer: Str, guesses: [Event]) -> Text {
+  "{computer} guessed: {guesses.map(event => event.name).join(", ")}\n"
 }
 
 pub fn teams(captains: [Text], picks: [List<Animal>]) -> Text {
@@ -218,7 +247,7 @@ pub fn with_abilities(animal: Animal) -> Text {
 
 pub fn labeled(label: Str, listed: [Animal]) -> Text {
   line = "{label} {if listed.is_empty() { "nobody" } else { names(listed) }}"
-  wrapping.at_spaces(line, 80.0, part => F64(part.size)).join("\n") + "\n"
+  wrapping.at_spaces(line, F64(max_width), part => F64(part.size)).join("\n") + "\n"
 }
 
 // Rounds up to whole seconds.

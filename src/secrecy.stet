@@ -13,6 +13,7 @@ pub spec fn look_alike(one: Game, other: Game, me: Seat) -> Bool {
     and one.pace == other.pace
     and one.deadline == other.deadline
     and one.needs_warning == other.needs_warning
+    and one.given == other.given
     and one.draft.pool == other.draft.pool
     and one.mail[me] == other.mail[me]
     and one.program.known[me] == other.program.known[me]
@@ -73,16 +74,17 @@ pub proof fn start_keeps_secrets(
   pace: Pace,
   me: Seat,
   now: MonotonicTime,
+  computers: [Int],
 ) {
   require me < names.size, names.size == opening.captain_count, opening.turn == 0
   require day.known.size == names.size, other_day.known.size == names.size
   require day.known[me] == other_day.known[me]
-  claim if Game(names, opening, day, pace, now) returns one
-      and Game(names, opening, other_day, pace, now) returns other {
+  claim if Game(names, opening, day, pace, now, computers) returns one
+      and Game(names, opening, other_day, pace, now, computers) returns other {
     look_alike(one, other, me)
   }
 
-  captains = names.map(name => Captain { name })
+  captains = seat_captains(names, computers)
   mail = List.filled(names.size, Text())
   a = Game { captains, mail, draft: opening, program: day, pace, deadline: now }
   b = Game { ..a, program: other_day }
