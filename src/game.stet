@@ -357,6 +357,17 @@ pub fn Game.clues(self, seat: Seat) -> Clues {
   }
 }
 
+// Returns each seat's team and the program, with nobody entered, or none until they're revealed.
+pub fn Game.blank_lineups(self) -> List<Lineup>? {
+  if @stage is :drafting { none } else { empty_lineups(@draft.teams, @program.events) }
+}
+
+// Returns a computer whose turn it is, or that has yet to submit.
+pub fn Game.awaited_computer(self) -> Seat? {
+  if @is_over() { return none }
+  @awaited_seats().first_where(seat => @captains[seat].is_computer)
+}
+
 // The draft
 
 fn Game.open_draft(edit self) {

@@ -1,0 +1,151 @@
+import random
+import tasks
+import ./draft { CaptainCount, Draft }
+import ./events { Event }
+import ./game { Pace }
+import ./program { Program }
+import ./zoo { Animal }
+
+// A game whose computers move after each step, as they do in the lobby. Its captains are P0 and so
+// on, and `news` is all that the person at `me` has been told.
+data Match { game: Game, computers: List<Computer?>, day: Program, me: Seat, news: Text = "" }
+
+fn Match.new(opening: Draft, day: Program, computers: [Computer?], me: Seat) -> Match {
+  names = List.filled_by(computers.size, seat => "P{seat}")
+  seats = List.filled_by(computers.size, seat => seat).filter(seat => computers[seat] is not none)
+  pace = Pace { pick_time: 60s, lineup_time: 4m }
+  game = Game(names, opening, day, pace, Clock.monotonic(), seats)
+  var started = Match { game, computers: computers.list(), day, me }
+  started.catch_up()
+  started
+}
+
+fn Match.catch_up(edit self) {
+  move_computers(edit @game, @computers, Clock.monotonic())
+  @news.add(@game.take_mail(@me))
+}
+
+fn Match.play(edit self, seat: Seat, move: Move) {
+  @game.play(seat, move, Clock.monotonic()) catch refused { panic("{refused.message}") }
+  @catch_up()
+}
+
+fn Match.is_drafting(self) -> Bool { @game.blank_lineups() is none }
+
+fn Match.lines_with(self, part: Str) -> List<Text> {
+  @news.lines().filter(line => line.contains(part)).map(line => line.text())
+}
+
+// One person, and computers in all of the other seats.
+fn computers_against(me: Seat, count: CaptainCount, edit rng: random.Rng) -> List<Computer?> {
+  List.filled_by(count, seat => if seat == me {
+    none
+  } else {
+    Computer { luck: rng.below(1 << 40) }
+  })
+}
+
+test "computers never keep a person waiting or time out, whatever the people do" (
+  count: CaptainCount,
+  seed: u32,
+) {
+  set_time_limit(120s)
+  var rng = random.stream(seed, 2)
+  me: Seat = rng.below(count)
+  computers =
+    computers_against(me, count, edit rng).map(seat => if rng.chance(0.7) { seat } else { none })
+  var playing = Match(Draft(count, edit rng), Program(count, edit rng), computers, me)
+  while not playing.game.is_over() {
+    seat: Seat = rng.below(count)
+    if computers[seat] is not none { continue }
+    now = Clock.monotonic()
+    move: Move = match rng.below(4) {
+      0 => :submit
+      1 => :wish(rng.sample(Animal.all, 5))
+      else => :pick(Animal.all[rng.below(30)])
+    }
+
+    playing.game.play(seat, move, now) catch _ {}
+    playing.catch_up()
+    if seat != me and rng.chance(0.02) { playing.game.leave(seat, now) }
+    playing.catch_up()
+    _ = tasks.sleep(10s)
+    playing.game.tick(Clock.monotonic())
+    playing.catch_up()
+  }
+
+  expect playing.news.count("== Your best lineup ==") == 1
+  for seat, computer in computers {
+    if computer is none { continue }
+    expect playing.news.count("P{seat} picks the ") == 6
+    expect playing.news.count("P{seat} has submitted a lineup.") == 1
+    expect playing.news.count("P{seat} guessed: ") == 1
+    expect not playing.lines_with("Waiting for").any(line => line.contains("P{seat}"))
+    expect not playing.news.contains("P{seat} ran out of time")
+  }
+}
+
+// Returns another program, of which the captain at `seat` knows the same events.
+fn with_same_hand(day: Program, seat: Seat, edit rng: random.Rng) -> Program {
+  loop {
+    other = Program(day.known.size, edit rng)
+    if other.known[seat] == day.known[seat] and other.events != day.events { return other }
+  }
+}
+
+// Returns the rows of the results that are about one captain, without the event and the points.
+fn Match.entries_of(self, seat: Seat) -> List<Text> {
+  results = @news.cut_text("== The results ==").1 else panic("the game is over")
+  results.cut_text("Final points:").0.lines().filter_map(row => {
+    words = (try row.cut_text(" P{seat} ").1).words().list()
+    words[..words.size - 1].join(" ")
+  })
+}
+
+// The people make the same picks in both games.
+test "a computer's picks, guesses and lineup don't depend on the people's secrets" (
+  count: CaptainCount,
+  seed: u32,
+) {
+  set_time_limit(120s)
+  is_same_program = each(true, false)
+  var rng = random.stream(seed, 2), computers = List<Computer?>()
+  robo: Seat = rng.below(count)
+  for seat in 0..count {
+    computers.push(if seat == robo { Computer { luck: seed } } else { none })
+  }
+
+  (opening, day) = (Draft(count, edit rng), Program(count, edit rng))
+  other_day = if is_same_program { day } else { with_same_hand(day, robo, edit rng) }
+  var pair =
+    [day, other_day].map(each_day => Match(opening, each_day, computers, (robo + 1) % count))
+
+  while pair[0].is_drafting() {
+    clues = pair[0].game.clues(robo)
+    turn = clues.teams.sum(team => team.size)
+    seat: Seat = if (turn / count) % 2 == 0 { turn % count } else { count - 1 - turn % count }
+    animal = clues.available[rng.below(clues.available.size)]
+    for edit playing in pair {
+      playing.play(seat, :wish(rng.sample(Animal.all, rng.below(10))))
+      playing.play(seat, :pick(animal))
+    }
+  }
+
+  expect pair[0].lines_with(" picks the ") == pair[1].lines_with(" picks the ")
+  expect pair[0].lines_with(" guessed: ") == pair[1].lines_with(" guessed: ")
+  if not is_same_program { return }
+
+  for edit playing in pair {
+    for seat, team in playing.game.clues(robo).teams {
+      if seat == robo { continue }
+      for animal in team {
+        playing.play(seat, :enter(day.events[rng.below(6)], [animal]))
+      }
+
+      playing.play(seat, :submit)
+    }
+  }
+
+  expect pair[0].entries_of(robo).size == 6
+  expect pair[0].entries_of(robo) == pair[1].entries_of(robo)
+}
