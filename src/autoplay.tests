@@ -1,8 +1,12 @@
 import random
 import tasks
+import ./coach
 import ./draft { CaptainCount, Draft }
 import ./events { Event }
 import ./game { Pace }
+import ./judge
+import ./lineup { Lineup }
+import ./model
 import ./program { Program }
 import ./zoo { Animal }
 
@@ -31,6 +35,11 @@ fn Match.play(edit self, seat: Seat, move: Move) {
 }
 
 fn Match.is_drafting(self) -> Bool { @game.blank_lineups() is none }
+
+fn Match.picker(self) -> Seat {
+  (count, turn) = (@computers.size, @game.clues(@me).teams.sum(team => team.size))
+  if (turn / count) % 2 == 0 { turn % count } else { count - 1 - turn % count }
+}
 
 fn Match.lines_with(self, part: Str) -> List<Text> {
   @news.lines().filter(line => line.contains(part)).map(line => line.text())
@@ -122,8 +131,7 @@ test "a computer's picks, guesses and lineup don't depend on the people's secret
 
   while pair[0].is_drafting() {
     clues = pair[0].game.clues(robo)
-    turn = clues.teams.sum(team => team.size)
-    seat: Seat = if (turn / count) % 2 == 0 { turn % count } else { count - 1 - turn % count }
+    seat = pair[0].picker()
     animal = clues.available[rng.below(clues.available.size)]
     for edit playing in pair {
       playing.play(seat, :wish(rng.sample(Animal.all, rng.below(10))))
@@ -148,4 +156,125 @@ test "a computer's picks, guesses and lineup don't depend on the people's secret
 
   expect pair[0].entries_of(robo).size == 6
   expect pair[0].entries_of(robo) == pair[1].entries_of(robo)
+}
+
+// How well a computer plays
+
+// A sly captain expects a plain lineup, and a wily one expects the best answer to her plain one.
+// A wild one does everything at random.
+type Style = plain | sly | wily | wild
+
+// An all-rounder is what the triathlon asks for, and the animals are in order of name.
+fn plain_pick(known: [Event], picks_made: Int, available: [Animal]) -> Animal {
+  event = known.sorted_by(each_event => each_event.name).get(picks_made) else Event.triathlon
+  available.sorted_by(animal => -model.rating(event, animal))[0]
+}
+
+// Tries every way to put one of the animals in each event, and returns the highest sum of marks.
+fn best_spread(animals: [Animal], day: [Event]) -> (Int, List<Animal>) {
+  event = day.first() else return (0, [])
+  spreads = animals.map(animal => {
+    (sum, rest) = best_spread(animals.filter(other => other != animal), day[1..])
+    (sum + model.rating(event, animal), [animal] + rest)
+  })
+
+  spreads.max_by(spread => spread.0) else panic("there's an animal for each event")
+}
+
+fn plain_lineup(take blank: Lineup) -> Lineup {
+  for slot, animal in best_spread(blank.team, blank.events).1 {
+    blank.enter(blank.events[slot], [animal]) catch _ { panic("every event has a place") }
+  }
+
+  blank
+}
+
+fn lineup_for(style: Style, blanks: [Lineup], seat: Int, edit rng: random.Rng) -> Lineup {
+  var own = plain_lineup(blanks[seat])
+  match style {
+    :plain => {}
+    :sly | :wily => {
+      expected = judge.rivals_of(blanks, seat).map(rival => {
+        if style is :sly {
+          plain_lineup(rival)
+        } else {
+          coach.best_lineup(plain_lineup(rival), [own])
+        }
+      })
+
+      own = coach.best_lineup(own, expected)
+    }
+    :wild => for animal in copy own.team {
+      slot = rng.below(6)
+      own.enter(own.events[slot], own.entrants(slot) + [animal]) catch :too_many {}
+    }
+  }
+
+  own
+}
+
+data Tally { wins: Int = 0, shares: Int = 0, losses: Int = 0, right_guesses: Int = 0 }
+
+// Plays 200 drawn games of one computer against people of one style, and reads how it did.
+fn play_series(style: Style, count: CaptainCount, seed: Int) -> Tally {
+  var rng = random.stream(seed, 2), tally = Tally {}
+  for _ in 0..200 {
+    robo: Seat = rng.below(count)
+    var computers: List<Computer?> = List.filled_by(count, _ => none)
+    computers[robo] = Computer { luck: rng.below(1 << 40) }
+    var playing =
+      Match(Draft(count, edit rng), Program(count, edit rng), computers, (robo + 1) % count)
+    playing.play_as(style, edit rng)
+
+    guessed = playing.lines_with("P{robo} guessed: ")[0]
+    tally.right_guesses += playing.day.events.count(event => guessed.contains(" {event.name}"))
+    if playing.news.contains("\nP{robo} wins!") {
+      tally.wins += 1
+    } else if playing.lines_with("A tie: ").any(line => line.contains("P{robo}")) {
+      tally.shares += 1
+    } else {
+      tally.losses += 1
+    }
+  }
+
+  tally
+}
+
+fn Match.play_as(edit self, style: Style, edit rng: random.Rng) {
+  while @is_drafting() {
+    clues = @game.clues(@picker())
+    animal = if style is :wild {
+      clues.available[rng.below(clues.available.size)]
+    } else {
+      plain_pick(clues.known, clues.teams[clues.seat].size, clues.available)
+    }
+
+    @play(clues.seat, :pick(animal))
+  }
+
+  blanks = @game.blank_lineups() else panic("the draft is over")
+  for seat in 0..blanks.size {
+    if @computers[seat] is not none { continue }
+    chosen = lineup_for(style, blanks, seat, edit rng)
+    for slot, event in chosen.events { @play(seat, :enter(event, chosen.entrants(slot))) }
+    @play(seat, :submit)
+  }
+}
+
+test "a computer wins 120 of 200 games against a plain captain, and guesses 1.3 events" {
+  set_time_limit(120s)
+  tally = play_series(:plain, 2, 1)
+  expect tally.wins >= 120 and tally.right_guesses >= 260
+}
+
+test "a computer wins or shares 100 of 200 games against three plain captains" {
+  set_time_limit(120s)
+  tally = play_series(:plain, 4, 1)
+  expect tally.wins + tally.shares >= 100
+}
+
+test "a computer wins more often than it loses against a sly, a wily or a wild captain" {
+  set_time_limit(120s)
+  tally = play_series(each(:sly, :wily, :wild), 2, 1)
+  expect tally.wins > tally.losses
 }
