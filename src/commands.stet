@@ -16,6 +16,8 @@ pub type Command =
   | events
   | games
   | join(room: Text, name: Text)
+  | bot(name: Text)
+  | unbot(name: Text)
   | start
   | resume(room: Text, code: Text)
   | leave
@@ -61,6 +63,10 @@ pub fn parse(line: [u8]) -> Command? fails Refusal {
     ["games"] => :games
     ["join", room, _] => :join(parse_name(room), parse_name(typed.words().list()[2]))
     ["join", ..] => fail refusal("Type `join GAME NAME`, as in `join safari Ann`.")
+    ["bot", _] => :bot(parse_name(typed.words().list()[1]))
+    ["bot", ..] => fail refusal("Type `bot NAME`, as in `bot Robo`.")
+    ["unbot", _] => :unbot(typed.words().list()[1])
+    ["unbot", ..] => fail refusal("Type `unbot NAME`, as in `unbot Robo`.")
     ["start"] => :start
     ["resume", room, code] => :resume(room, code)
     ["resume", ..] => fail refusal("Type `resume GAME CODE`, as you were told when the game began.")
@@ -150,3 +156,7 @@ expect parse("join safari") fails Refusal { .. }
 expect parse("join safari Ann:") fails Refusal { .. }
 expect parse("join safari {"a".repeat(17)}") fails Refusal { .. }
 expect parse("join safari Ann\rBob") fails Refusal { .. }
+expect parse("BOT Robo") == :bot("Robo")
+expect parse("bot") fails Refusal { message: "Type `bot NAME`, as in `bot Robo`." }
+expect parse("bot R2-D2") fails Refusal { message: "A name is up to 16 letters and digits." }
+expect parse("unbot R2-D2") == :unbot("R2-D2")

@@ -5,7 +5,9 @@ import random
 import sha256
 import shared_state { KeyQueue, Queue, SharedState, Table, Tx, Visitor }
 import tasks
+import ./autoplay
 import ./commands { Command, Move, Refusal, refusal }
+import ./computer { Computer }
 import ./draft { CaptainCount, Draft, Seat, max_captains }
 import ./events { Event }
 import ./game { Game, Pace }
@@ -28,8 +30,13 @@ pub data Outbox { text: Text = "", is_last: Bool = false }
 data Client { outbox: Outbox = Outbox {}, room: Text? = none }
 
 // A captain who has lost their connection has no `client`, and one who has left has no `code`
-// either.
-data Captain { name: Text, client: ClientId?, code: Text? = none }
+// either. A computer never has them, so it keeps no room open and is kept no report.
+data Captain {
+  name: Text,
+  client: ClientId? = none,
+  code: Text? = none,
+  computer: Computer? = none,
+}
 
 // A room lasts while one of its captains is connected or has a code to come back with, until its
 // game is over or too many are unattended. Once there's a game, the captains are in the order of
@@ -105,6 +112,8 @@ fn Lobby.run(edit self, edit tx: Tx, id: ClientId, command: Command) fails Refus
     :events => @tell(edit tx, id, screens.event_table(Event.all))
     :games => @tell(edit tx, id, @open_games())
     :join(room, name) => @join(edit tx, id, room, name)
+    :bot(name) => @add_computer(edit tx, id, name)
+    :unbot(name) => @remove_computer(edit tx, id, name)
     :start => @start(edit tx, id)
     :resume(room, code) => @resume(edit tx, id, room, code)
     :play(move) => @play(edit tx, id, move)
@@ -139,7 +148,7 @@ fn Lobby.open_games(self) -> Text {
 
   var text = "Waiting for captains:\n"
   for name in open.first_items(max_games_listed) {
-    text.add("  {name}: {@rooms.at(name).names().join(", ")}\n")
+    text.add(screens.captain_list("  {name}: ", @rooms.at(name).listed_names()))
   }
 
   if open.size > max_games_listed { text.add("  and {open.size - max_games_listed} more\n") }
@@ -148,40 +157,66 @@ fn Lobby.open_games(self) -> Text {
 
 fn Lobby.join(edit self, edit tx: Tx, id: ClientId, room_name: Str, name: Str) fails Refusal {
   if @is_in_room(id) { fail refusal(already_in_a_game) }
+  @add_captain(edit tx, room_name, Captain { name, client: id })
+  @clients.at_to_edit(id).room = room_name
+}
 
+fn Lobby.add_computer(edit self, edit tx: Tx, id: ClientId, name: Str) fails Refusal {
+  room_name = @waiting_room_of(id)
+  @add_captain(edit tx, room_name, Captain { name, computer: Computer { luck: new_seed() } })
+}
+
+fn Lobby.add_captain(edit self, edit tx: Tx, room_name: Str, newcomer: Captain) fails Refusal {
   if @rooms.get(room_name) is some(room) {
     if room.game is not none { fail refusal("That game has already started.") }
     if room.captains.size == max_captains { fail refusal("That game is full.") }
-    if room.captains.any(captain => captain.name.equals_no_case_ascii(name)) {
-      fail refusal("That game already has a captain called {name}.")
+    if room.captains.any(captain => captain.is_called(newcomer.name)) {
+      fail refusal("That game already has a captain called {newcomer.name}.")
     }
   }
 
-  @rooms.get_or_insert(room_name, Room {}).captains.push(Captain { name, client: id })
-  @clients.at_to_edit(id).room = room_name
-  @tell_room(edit tx, room_name, "{name} joins {room_name}.\n{@rooms.at(room_name).roll_call()}")
+  @rooms.get_or_insert(room_name, Room {}).captains.push(newcomer)
+  news = "{newcomer.listed_name()} joins {room_name}.\n"
+  @tell_room(edit tx, room_name, news + @rooms.at(room_name).roll_call())
+}
+
+fn Lobby.remove_computer(edit self, edit tx: Tx, id: ClientId, name: Str) fails Refusal {
+  room_name = @waiting_room_of(id)
+  seat = @rooms.at(room_name).captains
+      .find_where(captain => captain.is_computer() and captain.is_called(name))
+    else fail refusal("There's no computer captain called {name}.")
+  @remove_captain(edit tx, room_name, seat)
+}
+
+// This is only for a game that hasn't started.
+fn Lobby.remove_captain(edit self, edit tx: Tx, room_name: Str, seat: Seat) {
+  name = @rooms.at_to_edit(room_name).captains.remove(seat).name
+  @tell_room(edit tx, room_name, "{name} leaves.\n{@rooms.at(room_name).roll_call()}")
 }
 
 fn Lobby.start(edit self, edit tx: Tx, id: ClientId) fails Refusal {
-  room_name = @room_of(id)
+  room_name = @waiting_room_of(id)
   edit room = @rooms.at_to_edit(room_name)
-  if room.game is not none { fail refusal("The game has already started.") }
   count = CaptainCount.of(room.captains.size) else fail refusal("It takes two captains to start.")
 
   // The program has a generator of its own, so that nothing public is a clue to it.
-  var public = new_generator(), secret = new_generator()
+  var public = random.new(new_seed()), secret = random.new(new_seed())
   public.shuffle(edit room.captains)
   (draft, day) = (Draft(count, edit public), Program(count, edit secret))
-  room.game = Game(room.names(), draft, day, @pace, Clock.monotonic())
-  for seat in 0..count { @issue_code(edit tx, room_name, seat) }
-  @deliver_mail(edit tx, room_name)
+  computers = List.filled_by(count, seat => seat).filter(seat => room.captains[seat].is_computer())
+  room.game = Game(room.names(), draft, day, @pace, Clock.monotonic(), computers)
+  for seat in 0..count {
+    if not computers.has(seat) { @issue_code(edit tx, room_name, seat) }
+  }
+
+  @finish_step(edit tx, room_name)
 }
 
 fn Lobby.issue_code(edit self, edit tx: Tx, room_name: Str, seat: Seat) {
   code = codec.hex(Random.bytes(16))
   edit captain = @rooms.at_to_edit(room_name).captains[seat]
   captain.code = code
-  id = captain.client else panic("until a game starts, all of its captains are connected")
+  id = captain.client else panic("until a game starts, all of its people are connected")
   @tell(edit tx, id, "If you're cut off, connect again and type:\n  resume {room_name} {code}\n")
 }
 
@@ -203,7 +238,7 @@ fn Lobby.resume(edit self, edit tx: Tx, id: ClientId, room_name: Str, code: Str)
   @tell(edit tx, id, @game_in(room_name).status(seat, Clock.monotonic()))
 }
 
-fn new_generator() -> random.Rng { random.new(Random.below(Int.max_value())) }
+fn new_seed() -> Int { Random.below(Int.max_value()) }
 
 fn Lobby.play(edit self, edit tx: Tx, id: ClientId, move: Move) fails Refusal {
   room_name = @room_of(id)
@@ -211,7 +246,7 @@ fn Lobby.play(edit self, edit tx: Tx, id: ClientId, move: Move) fails Refusal {
   seat = room.seat_of(id)
   edit game = room.game else fail refusal("The game hasn't started.\n{room.roll_call().trim_end()}")
   game.play(seat, move, Clock.monotonic())
-  @deliver_mail(edit tx, room_name)
+  @finish_step(edit tx, room_name)
 }
 
 type Departure = left | lost_connection
@@ -225,16 +260,12 @@ fn Lobby.depart(edit self, edit tx: Tx, id: ClientId, departure: Departure) {
   if room.is_deserted() { return @close_room(room_name) }
 
   name = room.captains[seat].name
-  edit game = room.game else {
-    _ = room.captains.remove(seat)
-    return @tell_room(edit tx, room_name, "{name} leaves.\n{room.roll_call()}")
-  }
-
+  edit game = room.game else return @remove_captain(edit tx, room_name, seat)
   match departure {
     :lost_connection => @tell_room(edit tx, room_name, "{name} was cut off, and may come back.\n")
     :left => {
       game.leave(seat, Clock.monotonic())
-      @deliver_mail(edit tx, room_name)
+      @finish_step(edit tx, room_name)
     }
   }
 
@@ -266,6 +297,13 @@ pub fn Lobby.due_rooms(self, now: MonotonicTime) -> List<Text> {
 pub fn Lobby.tick(edit self, edit tx: Tx, room_name: Str) {
   if @rooms.get(room_name)?.game is none { return }
   @game_in(room_name).tick(Clock.monotonic())
+  @finish_step(edit tx, room_name)
+}
+
+// This follows every change to a game, so that it's never left waiting for a computer.
+fn Lobby.finish_step(edit self, edit tx: Tx, room_name: Str) {
+  computers = @rooms.at(room_name).captains.map(captain => captain.computer)
+  autoplay.move_computers(edit @game_in(room_name), computers, Clock.monotonic())
   @deliver_mail(edit tx, room_name)
 }
 
@@ -311,6 +349,18 @@ fn Lobby.room_of(self, id: ClientId) -> Text fails Refusal {
   @clients.at(id).room else fail refusal(not_in_a_game)
 }
 
+fn Lobby.waiting_room_of(self, id: ClientId) -> Text fails Refusal {
+  room_name = @room_of(id)
+  if @rooms.at(room_name).game is not none { fail refusal("The game has already started.") }
+  room_name
+}
+
+fn Captain.is_computer(self) -> Bool { @computer is not none }
+
+fn Captain.is_called(self, name: Str) -> Bool { @name.equals_no_case_ascii(name) }
+
+fn Captain.listed_name(self) -> Text { screens.listed_name(@name, @is_computer()) }
+
 fn Room.clients(self) -> List<ClientId> { @captains.filter_map(captain => captain.client) }
 
 // True if nobody is here, and nobody can come back.
@@ -320,7 +370,9 @@ fn Room.is_deserted(self) -> Bool {
 
 fn Room.names(self) -> List<Text> { @captains.map(captain => captain.name) }
 
-fn Room.roll_call(self) -> Text { screens.roll_call(@names()) }
+fn Room.listed_names(self) -> List<Text> { @captains.map(captain => captain.listed_name()) }
+
+fn Room.roll_call(self) -> Text { screens.roll_call(@listed_names()) }
 
 fn Room.seat_of(self, id: ClientId) -> Seat {
   @captains.find_where(captain => captain.client == id) else panic("a client's room lists it")

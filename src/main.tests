@@ -330,6 +330,111 @@ test "nobody waits for a captain who has left" with scenarios {
   })
 }
 
+test "computers are added and removed until the start, under the rules for joining" with scenarios {
+  with_server(() => {
+    for line in ["bot Robo", "unbot Robo"] {
+      expect send("ann", line).contains("You aren't in a game.")
+    }
+
+    expect send("ann", "join safari Ann").contains("`bot NAME`")
+    expect send("ann", "bot Robo") == """
+      Robo (computer) joins safari.
+      Captains: Ann, Robo (computer)
+      Anyone can type `start` when everyone is here.
+
+      """
+    expect send("bob", "games").ends_with("  safari: Ann, Robo (computer)\n")
+    expect send("ann", "bot ann") == "That game already has a captain called ann.\n"
+    expect send("bob", "join safari ROBO") == "That game already has a captain called ROBO.\n"
+    expect send("ann", "unbot Ann") == "There's no computer captain called Ann.\n"
+
+    for line in ["bot Two", "bot Three"] { _ = send("ann", line) }
+    expect send("ann", "bot Four") == "That game is full.\n"
+    expect send("bob", "join safari Bob") == "That game is full.\n"
+    expect send("ann", "unbot two")
+      .starts_with("Two leaves.\nCaptains: Ann, Robo (computer), Three (computer)\n")
+    expect send("bob", "join safari Bob").starts_with("Bob joins safari.\n")
+
+    expect send("ann", "start").contains(" Robo (computer)")
+    for line in ["bot Four", "unbot Robo"] {
+      expect send("ann", line) == "The game has already started.\n"
+    }
+  })
+}
+
+test "anyone can remove a computer, and everyone is told" with scenarios {
+  with_server(() => {
+    for line in ["join safari Ann", "bot Robo"] { _ = send("ann", line) }
+    _ = send("bob", "join safari Bob")
+    expect send("bob", "unbot Robo").starts_with("Robo leaves.\nCaptains: Ann, Bob\n")
+    expect receive("ann").contains("Robo leaves.\nCaptains: Ann, Bob\n")
+    _ = send("bob", "leave")
+    expect receive("ann").contains("`bot NAME`")
+  })
+}
+
+test "of the people and computers that ask for the last seat at once, one gets it" with scenarios {
+  with_server(() => {
+    for line in ["join safari Ann", "bot Robo"] { _ = send("ann", line) }
+    _ = send("bob", "join safari Bob")
+    lines = [("ann", "bot Two"), ("bob", "bot Three"), ("cat", "join safari Cat")]
+    replies = simulate(only: [], () => tasks.map(lines, ((who, line)) => send(who, line)))
+    expect replies.count(reply => reply.contains("That game is full.\n")) == 2
+  })
+}
+
+// Ann starts games with Robo until the seats are in this order. Returns what she's told.
+fn start_in_order(order: Str) -> Text {
+  for _ in 0..30 {
+    for line in ["leave", "join safari Ann", "bot Robo"] { _ = send("ann", line) }
+    opening = send("ann", "start")
+    if opening.contains("after each round:\n  {order}\n") { return opening }
+  }
+
+  panic("the seats were never in that order")
+}
+
+// Has a player pick the first animal that's listed, and returns the reply.
+fn pick_any(who: Str) -> Text {
+  listing = send(who, "animals").cut_text("feuds with\n").1 else panic("there's no table")
+  send(who, "pick {listing.words().list()[0]}")
+}
+
+// Returns the items of the list on the line that begins with `label`.
+fn listed_after(screen: Str, label: Str) -> List<Text> {
+  rest = screen.cut_text("\n{label}").1 else panic("there's no {label}")
+  rest.cut('\n').0.replace(",", "").words().map(word => word.text())
+}
+
+test "one person plays a whole game against a computer, and never waits" with scenarios {
+  with_server(() => {
+    var news = start_in_order(each("Ann, Robo (computer)", "Robo (computer), Ann"))
+    expect news.count("resume safari") == 1
+    for round in 1..=6 {
+      time = if round == 1 { 120 } else { 60 }
+      expect news.ends_with("round {round} of 6. You have {time} seconds to `pick ANIMAL`.\n")
+      news.add(pick_any("ann"))
+    }
+
+    expect news.count("Robo picks the ") == 6 and not news.contains("Waiting for")
+    expect news.ends_with("Robo has submitted a lineup.\n")
+    (known, guesses) = (listed_after(news, "Robo knew:"), listed_after(news, "Robo guessed:"))
+    expect guesses.size == 3 and guesses.is_sorted() and not guesses.any(name => known.has(name))
+
+    status = send("ann", "status")
+    expect listed_after(status, "Robo guessed:") == guesses and status.count("Robo") == 2
+
+    results = send("ann", "submit")
+    rows = results.lines().filter_map(row => try row.cut_text(" Robo  ").1)[..6].list()
+    entered = rows.count(row => not row.trim().starts_with("-"))
+    expect results.lines()
+      .map(line => line.words().list().join(" "))
+      .join("\n")
+      .contains("Final points:\nRobo {2 * entered}\nAnn 0\nRobo wins!")
+    expect results.contains("== Your best lineup ==")
+  })
+}
+
 test "a captain who stops reading is sent away, and doesn't hold up the others" with scenarios {
   with_server(() => {
     _ = send("ann", "join safari Ann")

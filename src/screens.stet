@@ -20,6 +20,8 @@ pub const help = """
   Finding a game:
     games                   list the games that are waiting for captains
     join GAME NAME          join a game, or open a new one, as captain NAME
+    bot NAME                add a computer captain, before the start
+    unbot NAME              remove one
     start                   begin, once 2 to 4 captains have joined
     resume GAME CODE        get your seat back, after a lost connection
   In the draft:
@@ -59,12 +61,12 @@ pub const rules = """
 
 pub fn roll_call(captains: [Text]) -> Text {
   next = if captains.size < min_captains {
-    "Waiting for someone else to join."
+    "Type `bot NAME` to add a computer captain.\nWaiting for someone else to join."
   } else {
     "Anyone can type `start` when everyone is here."
   }
 
-  "Captains: {captains.join(", ")}\n{next}\n"
+  "{captain_list("Captains: ", captains)}{next}\n"
 }
 
 pub fn draft_opening(captains: [Text]) -> Text {
