@@ -5,7 +5,7 @@ import clock { FakeRandom }
 // Returns a line that a player might type, and that often suits the state that they're in.
 fn random_line(state: Lobby, edit rng: random.Rng) -> Text {
   room_name = if rng.chance(0.8) { "safari" } else { "jungle" }
-  match rng.below(20) {
+  match rng.below(22) {
     0..=3 => "join {room_name} P{rng.below(6)}"
     4 => "start"
     5 => if rng.chance(0.5) { "leave" } else { "quit" }
@@ -14,6 +14,8 @@ fn random_line(state: Lobby, edit rng: random.Rng) -> Text {
       "resume {room_name} {rng.choice(codes) else "0"}"
     }
     8 | 9 => ["games", "animals", "status", "teams", "submit"][rng.below(5)]
+    10 => "bot P{rng.below(6)}"
+    11 => "unbot P{rng.below(6)}"
     else => "pick {Animal.all[rng.below(30)].name}"
   }
 }
@@ -39,6 +41,8 @@ test "clients and rooms always agree on who is where" (seed: u64) {
       room = state.rooms.at(name)
       expect not room.clients().is_empty()
         or (room.game is not none and room.captains.any(captain => captain.code is not none))
+      expect room.captains.size <= 4 and Set.of(room.names()).size == room.captains.size
+      expect room.game?.awaited_computer() is none
       for id in room.clients() { seated.push((id, name)) }
     }
 
@@ -94,6 +98,21 @@ test "only the latest 4,000 reports are kept, and each needs its own game and co
   expect state.find_report("safari", "1") == "for 1"
   expect state.find_report("safari", "4000") == "for 4000"
   expect state.find_report("jungle", "4000") is none
+}
+
+test "computers use up none of the kept results" {
+  var state = Lobby { pace: Pace { pick_time: 1s, lineup_time: 1s } }, tx = Tx.for_test()
+  id = state.connect(edit tx)
+  for line in ["join safari Ann", "bot One", "bot Two", "bot Three", "start"] {
+    state.handle_line(edit tx, id, line)
+  }
+
+  for _ in 0..7 {
+    _ = tasks.sleep(2s)
+    state.tick(edit tx, "safari")
+  }
+
+  expect state.rooms.is_empty() and state.reports.size() == 1
 }
 
 // The limit on games with nobody connected
@@ -191,16 +210,26 @@ test "a game that's judged takes up no place under the limit" {
 // Whole games, with the clock running and captains who leave, are cut off and resume
 
 // The first players are the captains of safari, called P0 and so on. The last two are outsiders.
-type World { state: Lobby, ids: List<ClientId> = [], codes: List<Text> = [] }
+// The captains after the first `people` are computers, whose players are outsiders with wrong
+// codes.
+type World { state: Lobby, people: Int, ids: List<ClientId> = [], codes: List<Text> = [] }
 
 type Action = say(player: Int, line: Text) | cut_off(Int) | resume(Int) | tick
 
-fn World.new(count: CaptainCount, public_seed: Int, secret_seed: Int) -> World {
-  var world = World { state: Lobby { pace: Pace { pick_time: 30s, lineup_time: 2m } } }
+// A test that calls this runs once with only people, and once with some computers.
+fn each_mix(count: CaptainCount, seed: u32) -> Int { each(count, 1 + Int(seed) % (count - 1)) }
+
+fn World.new(count: CaptainCount, people: Int, public_seed: Int, secret_seed: Int) -> World {
+  var world = World { state: Lobby { pace: Pace { pick_time: 30s, lineup_time: 2m } }, people }
   var tx = Tx.for_test()
   for _ in 0..count + 2 { world.ids.push(world.state.connect(edit tx)) }
-  for at in 0..count {
+  for at in 0..people {
     world.state.handle_line(edit tx, world.ids[at], "join safari P{at}")
+  }
+
+  for at in people..count {
+    Random.below.answer_next(public_seed + at)
+    world.state.handle_line(edit tx, world.ids[0], "bot P{at}")
   }
 
   Random.below.answer_next(public_seed)
@@ -208,7 +237,8 @@ fn World.new(count: CaptainCount, public_seed: Int, secret_seed: Int) -> World {
   world.state.handle_line(edit tx, world.ids[0], "start")
   for at in 0..count {
     code = world.state.rooms.at("safari").captains[world.seat_of(at)].code
-    world.codes.push(code else panic("the game has started"))
+    expect (code is none) == (at >= people)
+    world.codes.push(code else "f".repeat(32))
   }
 
   world
@@ -278,7 +308,8 @@ fn picks_in(sent: [Text]) -> List<Pick> {
 }
 
 // Returns the last action's picks, given the teams from before it. If nobody was connected to be
-// told of them, they were timeouts, and are read from the game's own screen of the teams.
+// told of them, they were timeouts or a computer's, and are read from the game's own screen of the
+// teams.
 fn World.latest_picks(self, sent: [Text], teams: [List<Animal>]) -> List<Pick> {
   room = @state.rooms.get("safari") else return picks_in(sent)
   if not room.clients().is_empty() { return picks_in(sent) }
@@ -294,11 +325,9 @@ fn World.latest_picks(self, sent: [Text], teams: [List<Animal>]) -> List<Pick> {
   }
 
   draft.picks_in_turns(drafted, teams.sum(team => team.size), drafted.sum(team => team.size))
-    .map(((seat, animal)) => Pick {
-      player: room.captains[seat].name[1..].to_int()
-        else panic("a captain's name is P and a number"),
-      animal,
-      is_timeout: true,
+    .map(((seat, animal)) => {
+      player = room.captains[seat].name[1..].to_int() else panic("a name is P and a number")
+      Pick { player, animal, is_timeout: player < @people }
     })
 }
 
@@ -336,6 +365,10 @@ fn random_entry(team: [Animal], edit rng: random.Rng) -> Text {
 
 type Presence = seated | cut_off | gone
 
+fn World.presence_at_start(self) -> List<Presence> {
+  List.filled_by(@ids.size, player => if player < @people { :seated } else { :gone })
+}
+
 fn track_presence(edit presence: List<Presence>, action: Action) {
   match action {
     :cut_off(player) if presence[player] is :seated => presence[player] = :cut_off
@@ -350,12 +383,13 @@ test "a timeout gives the highest available animal on the list that its captain 
   seed: u32,
 ) {
   set_time_limit(120s)
-  var rng = random.stream(seed, 1), world = World(count, seed, seed)
-  _ = world.act(:tick)
+  var rng = random.stream(seed, 1), world = World(count, each_mix(count, seed), seed, seed)
+  opening_picks = picks_in(world.act(:tick))
   listed = world.act(:say(0, "animals"))[0]
   var available = Animal.all.filter(animal => listed.contains("\n  {animal.name} "))
   var teams = List.filled(count + 2, List<Animal>()), wishes = List.filled(count, List<Animal>())
-  var presence = List.filled(count, Presence.seated) + [Presence.gone, :gone]
+  for pick in opening_picks { teams[pick.player].push(pick.animal) }
+  var presence = world.presence_at_start()
   while world.is_playing() and available.size > 4 {
     action = random_action(teams, edit rng)
     track_presence(edit presence, action)
@@ -368,7 +402,9 @@ test "a timeout gives the highest available animal on the list that its captain 
 
     sent = world.act(action)
     for pick in world.latest_picks(sent, teams) {
-      if pick.is_timeout {
+      if pick.player >= world.people {
+        expect not pick.is_timeout and available.has(pick.animal)
+      } else if pick.is_timeout {
         expect action is :tick or presence[pick.player] is :gone
         all_rounders =
           available.sorted_by(animal => -(animal.speed + animal.strength + animal.swimming))
@@ -386,7 +422,7 @@ test "a timeout gives the highest available animal on the list that its captain 
 }
 
 test "a connection that was replaced can't take its seat back as it closes" {
-  var world = World(2, 1, 1), tx = Tx.for_test()
+  var world = World(2, 2, 1, 1), tx = Tx.for_test()
   laptop = world.state.connect(edit tx)
   for id in [laptop, world.ids[0]] {
     world.state.handle_line(edit tx, id, "resume safari {world.codes[0]}")
@@ -404,9 +440,9 @@ test "wherever a captain is at the judging, their code gets them their own resul
   seed: u32,
 ) {
   set_time_limit(120s)
-  var rng = random.stream(seed, 1), world = World(count, seed, seed)
+  var rng = random.stream(seed, 1), world = World(count, each_mix(count, seed), seed, seed)
   var teams = List.filled(count + 2, List<Animal>()), last_sent = List<Text>()
-  var presence = List.filled(count, Presence.seated) + [Presence.gone, :gone]
+  var presence = world.presence_at_start()
   while world.is_playing() {
     action = random_action(teams, edit rng)
     track_presence(edit presence, action)
@@ -443,10 +479,11 @@ test "who is connected makes no difference to a game, or to what its codes give"
 ) {
   set_time_limit(120s)
   var rng = random.stream(seed, 1)
-  var steady = World(count, seed, seed), flaky = World(count, seed, seed)
-  var teams = List.filled(count + 2, List<Animal>())
-  var presence = List.filled(count, Presence.seated) + [Presence.gone, :gone]
-  (_, _) = (steady.act(:tick), flaky.act(:tick))
+  people = each_mix(count, seed)
+  var steady = World(count, people, seed, seed), flaky = World(count, people, seed, seed)
+  var teams = List.filled(count + 2, List<Animal>()), presence = steady.presence_at_start()
+  for pick in picks_in(steady.act(:tick)) { teams[pick.player].push(pick.animal) }
+  _ = flaky.act(:tick)
   while steady.is_playing() {
     var action = random_action(teams, edit rng)
     if rng.chance(0.1) { action = :cut_off(rng.below(count)) }
@@ -489,14 +526,17 @@ test "nothing that a captain or an outsider is sent depends on a secret" (
 ) {
   set_time_limit(120s)
   secret = each(Secret.all)
-  var rng = random.stream(seed, 1), one = World(count, seed, seed)
+
+  // A computer's picks follow its events, as they're meant to, so those differ only among people.
+  people = if secret is :events { count } else { each_mix(count, seed) }
+  var rng = random.stream(seed, 1), one = World(count, people, seed, seed)
   other_seed = if secret is :events {
     seed_with_same_hand(count, seed, one.seat_of(0))
   } else {
     Int(seed)
   }
 
-  var other = World(count, seed, other_seed)
+  var other = World(count, people, seed, other_seed)
   var teams = List.filled(count + 2, List<Animal>()), is_revealed = false
   while one.is_playing() {
     action = random_action(teams, edit rng)

@@ -435,6 +435,52 @@ test "one person plays a whole game against a computer, and never waits" with sc
   })
 }
 
+test "a late pick counts for the next turn, which has begun once the computer has picked"
+    with scenarios {
+  with_server(() => {
+    _ = start_in_order("Ann, Robo (computer)")
+    wait(121s)
+    news = receive("ann")
+    expect news.contains("Ann is given the ") and news.count("Robo picks the ") == 2
+    expect news.ends_with("round 2 of 6. You have 60 seconds to `pick ANIMAL`.\n")
+    expect pick_any("ann").contains("Your turn, round 3 of 6.")
+  })
+}
+
+test "with a computer and a person who has left, nobody waits, and the last to leave ends it"
+    with scenarios {
+  with_server(() => {
+    for line in ["join safari Ann", "bot Robo"] { _ = send("ann", line) }
+    for line in ["join safari Bob", "start", "leave"] { _ = send("bob", line) }
+    for _ in 0..each(0, 3, 6) { expect pick_any("ann").starts_with("Ann picks the ") }
+
+    expect send("cat", "join safari Cat").ends_with("That game has already started.\n")
+    _ = send("ann", each("leave", "quit"))
+    expect send("cat", "join safari Cat").starts_with("Cat joins safari.\nCaptains: Cat\n")
+  })
+}
+
+test "a waiting game goes with its last person, whatever computers it has" with scenarios {
+  with_server(() => {
+    for line in ["join safari Ann", "bot Robo", "bot Two"] { _ = send("ann", line) }
+    if each(true, false) { _ = send("ann", "leave") } else { close("ann") }
+    expect send("cat", "join safari Cat").contains("Cat joins safari.\nCaptains: Cat\n")
+  })
+}
+
+test "a person who is cut off from a computer comes back to their turn, or to the results"
+    with scenarios {
+  with_server(() => {
+    resume = resume_line(start_in_order("Robo (computer), Ann"))
+    close("ann")
+    wait(130s)
+    expect send("ann", resume).contains("Your turn, round 2 of 6.")
+    close("ann")
+    wait(9m)
+    expect send("ann", resume).contains("Robo wins!")
+  })
+}
+
 test "a captain who stops reading is sent away, and doesn't hold up the others" with scenarios {
   with_server(() => {
     _ = send("ann", "join safari Ann")
