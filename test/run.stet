@@ -136,6 +136,56 @@ fn pass_the_limit(port: net.Port) {
   _ = bob.read_until("Your turn")
 }
 
+// Starts a game of one person and some computers.
+fn start_alone(port: net.Port, room: Str, computers: Int) -> Player {
+  var player = join(port, room, "Ann")
+  for number in 0..computers { _ = player.ask("bot Robo{number}", "(computer) joins") }
+  player.say("start")
+  player
+}
+
+// Types a line and returns the reply up to `marker`, which has to come within a second.
+fn Player.ask(edit self, line: Str, marker: Str) -> Text {
+  @say(line)
+  @read_promptly(marker)
+}
+
+fn Player.read_promptly(edit self, marker: Str) -> Text {
+  since = Clock.monotonic()
+  reply = @read_until(marker)
+  waited = Clock.monotonic() - since
+  if waited > 1s { panic("it took {waited} to get {marker}") }
+  reply
+}
+
+fn play_three_computers(port: net.Port, room: Str) {
+  var player = start_alone(port, room, 3)
+  var screen = player.read_promptly("Your turn")
+  for round in 1..=6 {
+    listing = screen.cut_text("feuds with\n").1 else panic("there's no table of animals")
+    next = if round < 6 { "Your turn" } else { "has submitted a lineup." }
+    screen = player.ask("pick {listing.words().list()[0]}", next)
+  }
+
+  _ = player.ask("submit", "== Your best lineup ==")
+}
+
+// Computers don't count as connected, so the first of 1,001 such games ends.
+fn pass_the_limit_with_computers(port: net.Port) {
+  resumes = List.filled_by(1001, at => {
+    var player = start_alone(port, "g{at + 1}", 1)
+    line = player.read_resume_line()
+    player.hang_up()
+    line
+  })
+
+  expect_reply(port, resumes[0], "That code is wrong, or the game is over. Goodbye!")
+  expect_reply(port, "join g1 Cat", "Cat joins g1.")
+  var ann = Player { socket: net.connect("127.0.0.1", port) }
+  _ = ann.ask(resumes[1], "Ann is back.")
+  _ = ann.read_until("Your turn, round 1 of 6.")
+}
+
 fn with_server<E>(port: net.Port, pick_time: Str, scenario: fn() fails E) {
   program = Env.get("PROGRAM") else panic("PROGRAM isn't set")
   command = exec.any_program(program, ["--listen", "127.0.0.1:{port}", "--pick-time", pick_time])
@@ -158,6 +208,11 @@ fn main() {
     _ = tasks.map_index(4 * game_count, at => play(port, "game{at / 4}", at % 4))
   })
 
+  with_server(port, "60s", () => {
+    _ = tasks.map_index(game_count, at => play_three_computers(port, "game{at}"))
+  })
+
   with_server(port, "1s", () => time_out(port))
   with_server(port, "1h", () => pass_the_limit(port))
+  with_server(port, "1h", () => pass_the_limit_with_computers(port))
 }
