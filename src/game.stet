@@ -475,6 +475,9 @@ fn Game.pick_for(edit self, seat: Seat) {
         + screens.given(@names(), picks_in_turns(@draft.teams, old @draft.turn, @draft.turn))
   }
 
+  claim @given
+    == old @given + animals_in(picks_in_turns(@draft.teams, old @draft.turn, @draft.turn))
+
   first_turn = @draft.turn
   _ = @draft.time_out(seat)
   while @draft.picker() is some(picker) and @captains[picker].has_left {
@@ -485,9 +488,11 @@ fn Game.pick_for(edit self, seat: Seat) {
   }
 
   picks = picks_in_turns(@draft.teams, first_turn, @draft.turn)
-  @given += picks.map(((_, animal)) => animal)
+  @given += animals_in(picks)
   @tell_all(screens.given(@names(), picks))
 }
+
+fn animals_in(picks: [(Seat, Animal)]) -> List<Animal> { picks.map(((_, animal)) => animal) }
 
 // All that a captain needs to choose a pick, including the rivals' picks to draw conclusions from.
 fn Game.briefing(self, seat: Seat) -> Text {
@@ -518,10 +523,19 @@ fn Game.reveal_program(edit self, now: MonotonicTime) {
 
 // The clues don't change once the draft is over, so these are the guesses as it ended.
 fn Game.revealed_program(self) -> Text {
-  guesses = @seats()
-    .filter(seat => @captains[seat].is_computer)
-    .map(seat => screens.guessed(@captains[seat].name, Odds(@clues(seat)).guesses()))
-  screens.revealed_program(@names(), @program) + guesses.join("")
+  screens.revealed_program(@names(), @program)
+    + show_guesses(@captains, @seats().map(seat => @clues(seat)))
+}
+
+fn show_guesses(captains: [Captain], clues: [Clues]) -> Text {
+  var text = ""
+  for seat, captain in captains {
+    if captain.is_computer {
+      text.add(screens.guessed(captain.name, Odds(clues[seat]).guesses()))
+    }
+  }
+
+  text
 }
 
 fn empty_lineups(teams: [List<Animal>], day: [Event]) -> List<Lineup> {
