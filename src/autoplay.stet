@@ -1,10 +1,12 @@
 // Makes the computers' moves. They go through `Game.play`, so they're checked and announced like a
 // person's, and all that's proved of a game holds for them too.
-import ./commands { Move }
+import ./commands { Refusal }
 import ./computer { Computer }
 import ./draft { Seat }
-import ./game { Game }
+import ./game { Game, look_alike, queries_keep_secrets }
+import ./lineup { Lineup }
 import ./program { program_size }
+import ./zoo { Animal }
 
 // Goes on until the game is over or waits only for people. `computers` has an entry for each seat.
 pub fn move_computers(edit game: Game, computers: [Computer?], now: MonotonicTime) {
@@ -12,16 +14,56 @@ pub fn move_computers(edit game: Game, computers: [Computer?], now: MonotonicTim
 
   while game.awaited_computer() is some(seat) {
     computer = computers[seat] else panic("the game and its room agree on who is a computer")
-    for move in choose_moves(game, seat, computer) {
-      game.play(seat, move, now) catch _ { panic("a computer's moves are legal") }
+    move_computer(edit game, seat, computer, now) catch _ { panic("no move is refused") }
+  }
+}
+
+fn move_computer(edit game: Game, seat: Seat, computer: Computer, now: MonotonicTime)
+    fails Refusal {
+  proved require game.waits_for(seat)
+
+  // A computer never makes an illegal move.
+  claim succeeds
+
+  match choose(game, seat, computer) {
+    :pick(animal) => game.play(seat, :pick(animal), now)
+    :lineup(chosen) => {
+      for slot in 0..program_size {
+        invariant game.waits_for(seat) and game.has_team_and_events_of(seat, chosen)
+
+        proof lineup.entrants_are_fair(chosen, slot)
+        game.play(seat, :enter(chosen.events[slot], chosen.entrants(slot)), now)
+      }
+
+      game.play(seat, :submit, now)
     }
   }
 }
 
-// Returns a pick, or a whole lineup and its submission.
-fn choose_moves(game: Game, seat: Seat, computer: Computer) -> List<Move> {
-  blanks = game.blank_lineups() else return [:pick(computer.choose_pick(game.clues(seat)))]
-  chosen = computer.choose_lineup(blanks, seat)
-  List.filled_by(program_size, slot => Move.enter(chosen.events[slot], chosen.entrants(slot)))
-    + [Move.submit]
+type Choice = pick(Animal) | lineup(Lineup)
+
+fn choose(game: Game, seat: Seat, computer: Computer) -> Choice {
+  claim if game.waits_for(seat) and result is :lineup(chosen) {
+    game.has_team_and_events_of(seat, chosen)
+  }
+
+  blanks = game.blank_lineups() else return :pick(computer.choose_pick(game.clues(seat)))
+  :lineup(computer.choose_lineup(blanks, seat))
+}
+
+// Whatever else differs between two games, a computer with the same luck makes the same moves in
+// both if a person in its seat couldn't tell them apart. Its guesses come from the same clues.
+pub proof fn computer_never_cheats(
+  one: Game,
+  other: Game,
+  seat: Seat,
+  computer: Computer,
+  now: MonotonicTime,
+) {
+  require look_alike(one, other, seat)
+  claim if choose(one, seat, computer) returns a and choose(other, seat, computer) returns b {
+    a == b
+  }
+
+  queries_keep_secrets(one, other, seat, now)
 }

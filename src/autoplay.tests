@@ -1,14 +1,13 @@
 import random
 import tasks
 import ./coach
+import ./commands { Move }
 import ./draft { CaptainCount, Draft }
 import ./events { Event }
 import ./game { Pace }
 import ./judge
-import ./lineup { Lineup }
 import ./model
 import ./program { Program }
-import ./zoo { Animal }
 
 // A game whose computers move after each step, as they do in the lobby. Its captains are P0 and so
 // on, and `news` is all that the person at `me` has been told.

@@ -326,6 +326,10 @@ fn Game.awaited_seats(self) -> List<Seat> {
 
 fn yet_to_submit(captains: [Captain]) -> List<Seat> {
   claim result.is_empty() == are_all_done(captains)
+  claim every seat in result { seat < captains.size }
+  claim every seat, captain in captains {
+    (any listed in result { listed == seat }) == not (captain.has_submitted or captain.has_left)
+  }
 
   var seats = List<Seat>()
   for seat, captain in captains {
@@ -359,13 +363,43 @@ pub fn Game.clues(self, seat: Seat) -> Clues {
 
 // Returns each seat's team and the program, with nobody entered, or none until they're revealed.
 pub fn Game.blank_lineups(self) -> List<Lineup>? {
+  claim if result is some(blanks) {
+    blanks.size == @captains.size
+      and every seat, blank in blanks { @has_team_and_events_of(seat, blank) }
+  }
+
   if @stage is :drafting { none } else { empty_lineups(@draft.teams, @program.events) }
 }
 
 // Returns a computer whose turn it is, or that has yet to submit.
 pub fn Game.awaited_computer(self) -> Seat? {
-  if @is_over() { return none }
-  @awaited_seats().first_where(seat => @captains[seat].is_computer)
+  claim if result is some(seat) { @waits_for(seat) and @captains[seat].is_computer }
+  claim if result is none {
+    every seat, captain in @captains { not (captain.is_computer and @waits_for(seat)) }
+  }
+
+  match @stage {
+    :drafting => if @draft.picker() is some(picker) and @captains[picker].is_computer {
+      picker
+    } else {
+      none
+    }
+    :lining_up => yet_to_submit(@captains).first_where(seat => @captains[seat].is_computer)
+    :over => none
+  }
+}
+
+pub spec fn Game.waits_for(self, seat: Int) -> Bool {
+  match @stage {
+    :drafting => @draft.picker() == seat
+    :lining_up =>
+      @captains.get(seat) is some(captain) and not (captain.has_submitted or captain.has_left)
+    :over => false
+  }
+}
+
+pub spec fn Game.has_team_and_events_of(self, seat: Seat, other: Lineup) -> Bool {
+  @lineups.get(seat) is some(own) and own.team == other.team and own.events == other.events
 }
 
 // The draft

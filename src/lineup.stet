@@ -180,3 +180,16 @@ pub proof fn enters_at_most_one_event(lineup: Lineup, animal: Animal, slot: Slot
     not lineup.entrants(other).has(animal)
   }
 }
+
+// What one lineup has in an event can be entered in any other for the same team and program.
+pub proof fn entrants_are_fair(lineup: Lineup, slot: Slot) {
+  claim is_fair_entry(lineup, lineup.events[slot], lineup.entrants(slot))
+
+  count_members(lineup.team, lineup.squads[slot], lineup.entrants(slot))
+}
+
+proof fn count_members(team: [Animal], squad: Squad, animals: [Animal]) {
+  require team.size == team_size
+  require every at in 0..team_size { includes(squad, at) == animals.has(team[at]) }
+  claim team.count(animal => animals.has(animal)) == squad_size(squad)
+}
