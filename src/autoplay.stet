@@ -3,7 +3,7 @@
 import ./commands { Refusal }
 import ./computer { Computer }
 import ./draft { Seat }
-import ./game { Game, look_alike, queries_keep_secrets }
+import ./game { Game, look_alike }
 import ./lineup { Lineup }
 import ./program { program_size }
 import ./zoo { Animal }
@@ -53,17 +53,9 @@ fn choose(game: Game, seat: Seat, computer: Computer) -> Choice {
 
 // Whatever else differs between two games, a computer with the same luck makes the same moves in
 // both if a person in its seat couldn't tell them apart. Its guesses come from the same clues.
-pub proof fn computer_never_cheats(
-  one: Game,
-  other: Game,
-  seat: Seat,
-  computer: Computer,
-  now: MonotonicTime,
-) {
+pub proof fn computer_never_cheats(one: Game, other: Game, seat: Seat, computer: Computer) {
   require look_alike(one, other, seat)
   claim if choose(one, seat, computer) returns a and choose(other, seat, computer) returns b {
     a == b
   }
-
-  queries_keep_secrets(one, other, seat, now)
 }

@@ -307,6 +307,7 @@ proof fn tick_keeps_secrets(one: Game, other: Game, me: Seat, now: MonotonicTime
     return
   }
 
+  // Everyone is told that time is up before the game goes on.
   call_time_keeps_secrets(one, other, me)
   if after_call_time(one) returns a and after_call_time(other) returns b {
     if a.draft.picker() is some(seat) {
