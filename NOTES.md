@@ -53,7 +53,10 @@ None.
   three picks adds the most in a different one of its own events. Its last three prepare for the three
   events that it guesses at the time, from its rivals' picks.
 - After who knew what, the program shows each computer's three guesses as the draft ended, in
-  alphabetical order. None is an event that it was dealt.
+  alphabetical order. None is an event that it was dealt. Of equally likely events, such as lifting
+  and tug, it guesses the first by name. A timeout that gives a best all-rounder is no clue to it.
+- Nobody is told to wait for a computer. A list of captains that's wider than 80 columns goes on to
+  another line.
 - A computer has to play anyone sensibly. A *plain* captain picks the best for each of her events, then
   all-rounders, and enters one animal in each event for the highest sum of marks. Of 200 games, a
   computer wins at least 120 against one, with 1.3 guesses right on average, and wins or shares at
@@ -65,7 +68,7 @@ None.
   people type `leave` or `quit`, it ends at once. One that hasn't started goes with its last person.
 - A computer doesn't count as connected, has no `resume` line, and uses up none of the kept results.
 - After the judging, `resume` shows a captain who hadn't left their results and best lineup. The latest
-  4,000 captains' are kept, which is at least 1,000 games.
+  4,000 people's are kept, which is at least 1,000 games.
 - `resume` closes the seat's old connection. A wrong code closes the new one. Nothing that a
   connection types counts once the server has said goodbye to it.
 - Input is plain ASCII, in lines of up to 1,024 bytes. Case doesn't matter, and any start of an

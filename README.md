@@ -1,7 +1,8 @@
 # Picking Teams at the Zoo
 
 A drafting game for two to four captains, played line by line over TCP. Each captain knows half of
-the sports day's program, and has to guess the rest from the others' picks.
+the sports day's program, and has to guess the rest from the others' picks. Computer captains can
+fill any seats, so one person is enough.
 
 ## Running it
 
@@ -13,24 +14,25 @@ memory, so they end when the server stops. Nothing is encrypted.
 
 At most 1,000 games go on with nobody connected. When there would be one more, the one that has been
 without a connection longest ends, with no results. Its codes are refused and its name is free. A
-`resume` starts a game's count afresh.
+`resume` starts a game's count afresh. Computers don't count as connected.
 
 Each player connects with a line client, such as `nc 127.0.0.1 9000`.
 
 **The server is for people who trust each other,** so run it where only they can reach it. It has no
 passwords and no limits on pace. A stranger who reached it could:
-- see the waiting games and their captains' names, and join or start any of them.
+- see the waiting games and their captains' names, and join, start or add computers to any of them.
 - join and leave a waiting game so fast that a captain on a slow line falls behind and is
   disconnected. A rival can do the same in a started game, by resuming again and again.
 - fill the server with idle captains in waiting games, so that nobody can connect, even to resume.
-- start and abandon 1,000 games, which ends any game whose captains are all cut off, or finish enough
-  games to push out the results that are kept for the latest 4,000 captains.
+- start and abandon 1,000 games, which ends any game whose people are all cut off, or finish enough
+  games to push out the results that are kept for the latest 4,000 people.
 - take a captain's seat, if they can also read the network's traffic and so see a `resume` line.
 
 ## Playing
 | Type | To |
 |-|-|
 | `join safari Ann` | open or join the game `safari`, as Ann. `games` lists those that are waiting |
+| `bot Robo` | add a computer captain called Robo, before the start. `unbot Robo` removes it |
 | `start` | begin, once two to four captains have joined |
 | `pick otter` | take an available animal on your turn, until everyone has six |
 | `wish sloth koala` | say what you want if you run out of time, with your favorite first |
@@ -52,10 +54,23 @@ If you're cut off, connect again and type the `resume` line that you were given 
 The game and its clocks go on meanwhile, even if nobody is connected. If it has been judged, that
 line shows you the results and your best lineup.
 
+### Computer captains
+A computer counts toward the two to four captains, and knows only what a person in its seat would.
+It picks and submits at once. Its first three picks are the best available for its own three events,
+in any order. It guesses the other three from its rivals' picks, and each of its last three picks is
+the best available for one of those guesses. When the program is revealed, a line such as
+`Robo guessed: dawdle, egg, tug` shows what the picks gave away.
+
+For its lineup, it allows for rivals who put one animal in each event, for those who expect that of
+it, and for those who think further ahead, and it leaves some of the choice to chance.
+
+Computers never keep a game alive. It ends when the last of its people leaves.
+
 ## What's proved, and what's tested
 The proofs are about one game of two to four captains, and about calls that don't panic. They stop
-at the lobby, which is trusted to give the game the right seat, command and time, and to send each
-seat's mail to its own captain.
+at the lobby, which is trusted to give the game the right seat, command and time, to send each
+seat's mail to its own captain, and to have the computers move after each step. A computer moves
+just as a person does, so "captain" below means either.
 
 Proved:
 - **Picks.** No animal is drafted twice, and each of a game's animals stays available until someone
@@ -80,11 +95,17 @@ Proved:
   they weren't dealt until the draft ends, on a rival's lineup until the judging, or on a rival's wish
   list. The one exception is the animal that a timeout gives, which is public like any pick. This
   covers the start, every move, leaving, the clock, and the screens for `animals` and `resume`
-  (src/secrecy.stet). It says nothing of how long a reply takes, or of guessing the random deal.
+  (src/secrecy.stet). It says nothing of how long a reply takes, or of guessing the random deal. A
+  computer's picks show something of its events, as anyone's do.
+- **Computers.** A computer's picks and lineup, and the clues for its guesses, are the same in any two
+  games that look alike from its seat, given the same luck. So they don't depend on a rival's wish
+  list or lineup or, until the draft ends, on the events that it wasn't dealt. None of its moves is
+  refused, and once the computers have moved, the game waits for none of them.
 - **Going on.** A game never waits for a captain who has left, and a tick of the clock after the
-  deadline always moves it on. Each turn gets its full time as it begins, and so do the lineups, and
-  nothing then moves that deadline. The lineups are judged early only if everyone has submitted or
-  left, which only a captain's own move or departure can do for them.
+  deadline always moves it on. Each turn gets its full time as it begins, which is double for the
+  first turn that belongs to a person. So do the lineups, and nothing then moves that deadline. The
+  lineups are judged early only if everyone has submitted or left, which only a captain's own move
+  or departure can do for them.
 
 Only tested:
 - That the lobby keeps the secrets too, and the resume codes. Two lobbies that differ in a secret are
@@ -105,11 +126,18 @@ Only tested:
 - That of equally good lineups, the one that's suggested is closest to the one submitted.
 - The deal of the program, and that the animals are listed by name.
 - That the server ticks each game's clock, so that a silent, slow or absent captain doesn't stop it.
-- A hundred games of four at once, on the built server (test/run.stet).
+- That the lobby has the computers move at once, so that they never time out, and that they keep no
+  game alive. The lobby's random games are played with and without computers.
+- Which animals a computer picks, what it guesses, and how well it plays. In 200 drawn games against
+  a plain captain (see NOTES.md) it won 170, and guessed 2.1 events right on average. It won or shared
+  174 against three of them, and won 115 and lost 21 against a sly one (src/autoplay.tests).
+- A hundred games of four at once, on the built server (test/run.stet), and a hundred with three
+  computers each, in which no reply may take over a second.
 
-Checked at run time: that a seat is in the game, that a timeout is for the seat whose turn it is, and
-that the draft is over before the program is revealed or the lineups are judged. If a check fails,
-that command or tick changes nothing.
+Checked at run time: that a seat is in the game, that a timeout is for the seat whose turn it is,
+that the lobby has a computer for each computer's seat, and that the draft is over before the
+program is revealed or the lineups are judged. If a check fails, that command or tick changes
+nothing.
 
 ## The code
 | In src/ | |
@@ -117,6 +145,8 @@ that command or tick changes nothing.
 | zoo, events, program | the animals, the events, and who knows which are on |
 | draft, lineup, judge, coach | the rules: picks, entries, points and the best lineup |
 | game | one game from start to finish, and who is told what |
+| guess, tactics, computer | a computer's guesses, lineup and picks, from only what its seat is shown |
+| autoplay | makes the computers' moves in a game |
 | secrecy, secrecy_lemmas | what it means that a game keeps its secrets, and the steps of the proof |
 | commands, screens | what players type and read |
 | lobby, talk, timekeeper, main | the shared state, each connection, the clocks and the options |
