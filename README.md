@@ -69,8 +69,8 @@ Computers never keep a game alive. It ends when the last of its people leaves.
 ## What's proved, and what's tested
 The proofs are about one game of two to four captains, and about calls that don't panic. They stop
 at the lobby, which is trusted to give the game the right seat, command and time, to send each
-seat's mail to its own captain, and to have the computers move after each step. A computer moves
-just as a person does, so "captain" below means either.
+seat's mail to its own captain, to give each computer luck of its own, and to have the computers move
+after each step. A computer moves just as a person does, so "captain" below means either.
 
 Proved:
 - **Picks.** No animal is drafted twice, and each of a game's animals stays available until someone

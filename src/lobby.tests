@@ -216,7 +216,7 @@ type World { state: Lobby, people: Int, ids: List<ClientId> = [], codes: List<Te
 
 type Action = say(player: Int, line: Text) | cut_off(Int) | resume(Int) | tick
 
-// A test that calls this runs once with only people, and once with some computers.
+// Returns how many captains are people. The test runs once with all of them, and once with fewer.
 fn each_mix(count: CaptainCount, seed: u32) -> Int { each(count, 1 + Int(seed) % (count - 1)) }
 
 fn World.new(count: CaptainCount, people: Int, public_seed: Int, secret_seed: Int) -> World {
