@@ -1,7 +1,11 @@
 # Notes
 
 ## Open questions
-None.
+- **How long may a silent captain's pause hold up other people?** The ticket for `pause` gives it no
+  end, but then a captain who pauses and never comes back stops the game for the others, against
+  rule 6. Ending it when they're cut off would break rule 8, and miss those who walk away. So a pause
+  that holds up another person ends after 5 minutes of its captain's silence. The 5 minutes is my
+  choice, and is `max_silence` in src/game.stet.
 
 ## Rules that must always hold
 1. No animal is drafted twice, and nobody picks out of turn.
@@ -23,6 +27,8 @@ None.
     the draft ends, my events.
 11. A computer never makes an illegal move, times out or keeps anyone waiting.
 12. All of these rules hold with computers at the table too.
+13. A pause uses up nobody's time and adds none: the clock goes on from exactly where it stopped.
+14. `pause` and `unpause` change no team, wish list or lineup, and no other game's clock.
 
 ## Other rules that a player would notice
 - A game has six animals for each captain and four to spare, drawn at random. The seats are shuffled.
@@ -34,6 +40,14 @@ None.
 - A pick that's too late counts for that captain's next turn if it has already begun, as it has where
   the order reverses or only computers pick in between. They get the timeout's animal and then the one
   they typed.
+- A pause ends by itself, just as by `unpause`, once its captain has typed nothing for 5 minutes, if
+  the game has another person who hasn't left, even one who is cut off or has submitted. Any line from
+  their seat starts the 5 minutes again, even a blank or refused one, unless it's too long. `resume`
+  doesn't, and being cut off doesn't end a pause. A captain can pause any number of times.
+- With no other person left in the game, a pause has no limit. If its captain is cut off, the game
+  keeps its name until they come back or the limit on games with nobody connected ends it.
+- A warning is given once for each turn or for the lineups, however they're paused. A pause that comes
+  after the deadline, but before the server has announced it, stops the clock at 0 seconds.
 - With no wish left, a timeout gives the best all-rounder: the available animal with the highest
   speed + strength + swimming, and the first by name in a tie.
 - A wish list can be set or replaced at any point in the draft. The others see that a captain timed
