@@ -33,6 +33,8 @@ pub type Move =
   | wish(List<Animal>)
   | enter(event: Event, animals: List<Animal>)
   | submit
+  | pause
+  | unpause
 
 // Returns none for a blank line. Case doesn't matter, and commas count as spaces.
 pub fn parse(line: [u8]) -> Command? fails Refusal {
@@ -84,6 +86,8 @@ pub fn parse(line: [u8]) -> Command? fails Refusal {
     ["clear", event] => :play(:enter(parse_event(event), []))
     ["clear", ..] => fail refusal("Type `clear EVENT`, as in `clear tug`.")
     ["submit"] => :play(:submit)
+    ["pause"] => :play(:pause)
+    ["unpause"] => :play(:unpause)
     else => fail refusal("That isn't a command. Type `help` for the list.")
   }
 }

@@ -21,6 +21,23 @@ pub data Pace { pick_time: TimeLimit, lineup_time: TimeLimit }
 
 type Stage = drafting | lining_up | over
 
+// The clock for this pick, or for the lineups.
+type Countdown = running(deadline: MonotonicTime) | paused(Pause)
+
+data Pause { seat: Seat, time_left: Duration }
+
+// This is negative once the deadline has passed.
+fn Countdown.time_left(self, now: MonotonicTime) -> Duration {
+  match self {
+    :running(deadline) => deadline - now
+    :paused(pause) => pause.time_left
+  }
+}
+
+fn Countdown.pauser(self) -> Seat? {
+  if self is :paused(pause) { pause.seat } else { none }
+}
+
 data Captain { name: Text, is_computer: Bool, has_left: Bool = false, has_submitted: Bool = false }
 
 pub type Game {
@@ -29,7 +46,7 @@ pub type Game {
   draft: Draft,
   program: Program,
   pace: Pace,
-  deadline: MonotonicTime,  // for this pick, or for the lineups
+  countdown: Countdown,
   needs_warning: Bool = false,
   stage: Stage = :drafting,
   given: List<Animal> = [],    // the animals that came from timeouts
@@ -116,7 +133,7 @@ pub fn Game.new(
     draft,
     program,
     pace,
-    deadline: now,
+    countdown: :running(now),
   }
 
   game.open_draft()
@@ -186,12 +203,12 @@ pub fn Game.play(edit self, seat: Seat, move: Move, now: MonotonicTime) fails Re
     (other == seat and move is :submit) or @captains[other] == before
   }
 
-  claim move is :pick(_) or @deadline == old @deadline
+  claim move is :pick(_) or carries_on(old @countdown, @countdown, now)
   claim @has_fair_clock(old self, now)
 
-  // Only a pick or a submission is news to the others.
+  // Only a pick, a submission or a pause is news to the others.
   claim every other, before in old @mail {
-    other == seat or move is (:pick(_) | :submit) or @mail[other] == before
+    other == seat or move is (:pick(_) | :submit | :pause | :unpause) or @mail[other] == before
   }
 
   match move {
@@ -202,6 +219,8 @@ pub fn Game.play(edit self, seat: Seat, move: Move, now: MonotonicTime) fails Re
     :wish(animals) => @wish(seat, animals)
     :enter(event, animals) => @enter(seat, event, animals)
     :submit => @submit(seat, now)
+    :pause => @pause(seat, now)
+    :unpause => @unpause(seat, now)
   }
 }
 
@@ -217,6 +236,7 @@ pub fn Game.leave(edit self, seat: Seat, now: MonotonicTime) {
     has_timed_out(old @draft, @draft, seat)
   }
 
+  @end_pause(seat, now)
   @record_departure(seat)
   match @stage {
     :drafting => if @draft.picker() == seat { @continue_draft(now) }
@@ -232,19 +252,20 @@ fn Game.record_departure(edit self, seat: Seat) {
 
 // True if `tick` has something to do.
 pub fn Game.is_due(self, now: MonotonicTime) -> Bool {
-  claim if now >= @deadline { result }
+  claim if @countdown.has_run_out(now) { result }
 
-  now >= if @needs_warning { @deadline - warning_time } else { @deadline }
+  :running(deadline) = @countdown else return false
+  now >= if @needs_warning { deadline - warning_time } else { deadline }
 }
 
 // Warns the captains whose time is nearly up, or goes on without those whose time is up.
 pub fn Game.tick(edit self, now: MonotonicTime) {
   claim never uses Draft.pick except [Draft.time_out]
   claim @has_fair_clock(old self, now)
-  claim if now < old @deadline { @draft == old @draft and @stage == old @stage }
+  claim if not (old @countdown).has_run_out(now) { @draft == old @draft and @stage == old @stage }
 
   // Once time is up, the game goes on, whatever the captains have or haven't done.
-  claim if now >= old @deadline and not (old self).is_over() {
+  claim if (old @countdown).has_run_out(now) and not (old self).is_over() {
     if (old @draft).picker() is some(seat) {
       has_timed_out(old @draft, @draft, seat)
         and @has_drafted_only(old @draft, seat)
@@ -255,7 +276,7 @@ pub fn Game.tick(edit self, now: MonotonicTime) {
   }
 
   if @is_over() or not @is_due(now) { return }
-  if now < @deadline { return @warn(now) }
+  if @countdown.time_left(now) > 0s { return @warn(now) }
   @call_time()
   if @draft.picker() is some(picker) { @time_out(picker, now) } else { @judge_contests() }
 }
@@ -285,21 +306,41 @@ spec fn Game.has_drafted_only(self, before: Draft, picker: Seat?) -> Bool {
   }
 }
 
-// True if a turn or the lineups got their full time as they began, and no other deadline has moved.
+// True if a turn or the lineups got their full time as they began, and otherwise the clock has
+// neither gained nor lost any.
 spec fn Game.has_fair_clock(self, before: Game, now: MonotonicTime) -> Bool {
-  if @draft.turn == before.draft.turn { @deadline == before.deadline } else { @has_full_time(now) }
+  if @draft.turn == before.draft.turn {
+    carries_on(before.countdown, @countdown, now)
+  } else {
+    @has_full_time(now)
+  }
+}
+
+// A pause keeps the time that was left as it began, and gives back exactly that as it ends.
+spec fn carries_on(before: Countdown, after: Countdown, now: MonotonicTime) -> Bool {
+  match (before, after) {
+    (:running(deadline), :running(next)) => next == deadline
+    (:running(deadline), :paused(pause)) => pause.time_left == deadline - now
+    (:paused(pause), :paused(next)) => next.time_left == pause.time_left
+    (:paused(pause), :running(deadline)) => deadline == now + pause.time_left
+  }
+}
+
+spec fn Countdown.has_run_out(self, now: MonotonicTime) -> Bool {
+  self is :running(deadline) and now >= deadline
 }
 
 spec fn Game.has_full_time(self, now: MonotonicTime) -> Bool {
-  @deadline
-    == now
-      + if @draft.picker() is none {
-        @pace.lineup_time
-      } else if @is_first_turn_of_a_person() {
-        @pace.pick_time * 2
-      } else {
-        @pace.pick_time
-      }
+  @countdown is :running(deadline)
+    and deadline
+      == now
+        + if @draft.picker() is none {
+          @pace.lineup_time
+        } else if @is_first_turn_of_a_person() {
+          @pace.pick_time * 2
+        } else {
+          @pace.pick_time
+        }
 }
 
 // The first round goes in the order of the seats.
@@ -312,11 +353,13 @@ spec fn Game.is_first_turn_of_a_person(self) -> Bool {
 fn Game.first_person(self) -> Int? { @captains.find_where(captain => not captain.is_computer) }
 
 fn Game.start_clock(edit self, allowed: Duration, now: MonotonicTime) {
-  @deadline = now + allowed
+  @countdown = :running(now + allowed)
   @needs_warning = allowed > warning_time
 }
 
-fn Game.time_left(self, now: MonotonicTime) -> Text { screens.seconds(max(@deadline - now, 0s)) }
+fn Game.time_left(self, now: MonotonicTime) -> Text {
+  screens.seconds(max(@countdown.time_left(now), 0s))
+}
 
 // Returns the captains who still have to pick or to submit.
 fn Game.awaited_seats(self) -> List<Seat> {
@@ -342,6 +385,12 @@ fn yet_to_submit(captains: [Captain]) -> List<Seat> {
 pub fn Game.animals(self) -> Text { screens.animal_table(@draft.available, @draft.pool) }
 
 pub fn Game.status(self, seat: Seat, now: MonotonicTime) -> Text {
+  screen = @stage_screen(seat, now)
+  pauser = @countdown.pauser() else return screen
+  screen + "{@captains[pauser].name} has paused the clock.\n"
+}
+
+fn Game.stage_screen(self, seat: Seat, now: MonotonicTime) -> Text {
   if @draft.picker() is some(picker) { return @briefing(seat) + @draft_prompt(seat, picker, now) }
   @revealed_program()
     + screens.ratings(@lineups[seat])
@@ -402,6 +451,31 @@ pub spec fn Game.has_team_and_events_of(self, seat: Seat, other: Lineup) -> Bool
   @lineups.get(seat) is some(own) and own.team == other.team and own.events == other.events
 }
 
+// Pauses
+
+fn Game.pause(edit self, seat: Seat, now: MonotonicTime) fails Refusal {
+  if @is_over() or not @awaited_seats().has(seat) {
+    fail refusal("The game isn't waiting for you.")
+  }
+
+  if @countdown is :paused(_) { fail refusal("The clock is already paused.") }
+  @countdown = :paused(Pause { seat, time_left: @countdown.time_left(now) })
+  @tell_all("{@captains[seat].name} pauses the clock.\n")
+}
+
+fn Game.unpause(edit self, seat: Seat, now: MonotonicTime) fails Refusal {
+  if @countdown.pauser() != seat { fail refusal("You haven't paused the clock.") }
+  @end_pause(seat, now)
+  @tell(seat, "You have {@time_left(now)}.\n")
+}
+
+// Does nothing unless this captain has paused the clock.
+fn Game.end_pause(edit self, seat: Seat, now: MonotonicTime) {
+  if @countdown.pauser() != seat { return }
+  @countdown = :running(now + @countdown.time_left(now))
+  @tell_all("{@captains[seat].name}'s pause is over.\n")
+}
+
 // The draft
 
 fn Game.open_draft(edit self) {
@@ -413,11 +487,11 @@ fn Game.open_draft(edit self) {
 }
 
 fn Game.pick(edit self, seat: Seat, animal: Animal, now: MonotonicTime) fails Refusal {
-  @record_pick(seat, animal)
+  @record_pick(seat, animal, now)
   @continue_draft(now)
 }
 
-fn Game.record_pick(edit self, seat: Seat, animal: Animal) fails Refusal {
+fn Game.record_pick(edit self, seat: Seat, animal: Animal, now: MonotonicTime) fails Refusal {
   claim succeeds == ((old @draft).picker() == seat and (old @draft).available.has(animal))
   claim if fails { identical(self, old self) }
 
@@ -429,6 +503,7 @@ fn Game.record_pick(edit self, seat: Seat, animal: Animal) fails Refusal {
     })
   }
 
+  @end_pause(seat, now)
   @tell_all("{@captains[seat].name} picks the {screens.with_abilities(animal)}.\n")
 }
 
@@ -626,6 +701,7 @@ fn Game.submit(edit self, seat: Seat, now: MonotonicTime) fails Refusal {
   }
 
   @check_lineup_is_open(seat)
+  @end_pause(seat, now)
   @record_submission(seat, now)
   @judge_if_ready()
 }

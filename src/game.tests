@@ -1,4 +1,5 @@
 import random
+import tasks
 import ./commands
 import ./draft { CaptainCount }
 import ./model
@@ -179,6 +180,113 @@ test "when the time for lineups is up, each counts as it stands" {
   news = game.take_mail(1)
   expect news.starts_with("Ann ran out of time.\n\n== The results ==")
   expect news.contains("Ann wins!")
+}
+
+// Pauses
+
+// Lets time pass, with a tick each second, and returns what Ann is told meanwhile.
+fn Game.wait(edit self, duration: Duration) -> Text {
+  _ = @take_mail(0)
+  for _ in 0..duration / 1s {
+    _ = tasks.sleep(1s)
+    @tick(Clock.monotonic())
+  }
+
+  @take_mail(0)
+}
+
+test "a pause stops the clock, which then goes on from where it stopped" {
+  var game = new_game()
+  _ = game.wait(20s)
+  _ = game.take_mail(1)
+  expect game.say(0, "pause") == "Ann pauses the clock.\n"
+  expect game.wait(2m) == ""
+  expect game.take_mail(1) == "Ann pauses the clock.\n"
+  expect game.say(0, "status")
+    .ends_with("You have 100 seconds to `pick ANIMAL`.\nAnn has paused the clock.\n")
+  expect game.say(1, "status").ends_with("Waiting for Ann to pick.\nAnn has paused the clock.\n")
+
+  expect game.say(0, "unpause") == "Ann's pause is over.\nYou have 100 seconds.\n"
+  expect game.take_mail(1) == "Ann's pause is over.\n"
+  expect not game.say(0, "status").contains("paused")
+  expect game.wait(89s) == ""
+  expect game.wait(1s) == "Hurry! You have 10 seconds.\n"
+  expect game.wait(9s) == ""
+  expect game.wait(1s).starts_with("Ann ran out of time.\n")
+}
+
+test "only a captain who is awaited can pause, and only they can unpause" {
+  var game = new_game()
+  expect game.say(1, "pause") == "The game isn't waiting for you."
+  expect game.say(0, "unpause") == "You haven't paused the clock."
+  _ = game.say(0, "pause")
+  expect game.say(0, "pause") == "The clock is already paused."
+  expect game.say(1, "pause") == "The game isn't waiting for you."
+  expect game.say(1, "unpause") == "You haven't paused the clock."
+  expect game.say(0, "unpause") == "Ann's pause is over.\nYou have 120 seconds.\n"
+}
+
+test "a pick ends a pause, but a wish or a refused pick doesn't" {
+  var game = new_game()
+  for line in ["pause", "wish hare", "pick zebra", "submit"] { _ = game.say(0, line) }
+  expect game.say(1, "pick bear") == "It's Ann's turn."
+  expect game.say(0, "status").ends_with("Ann has paused the clock.\n")
+  for news in [game.say(0, "pick bear"), game.take_mail(1)] {
+    expect news.starts_with("Ann's pause is over.\nAnn picks the bear (")
+  }
+
+  expect game.say(1, "status").ends_with("You have 60 seconds to `pick ANIMAL`.\n")
+  expect game.wait(59s) == ""
+  expect game.wait(1s).starts_with("Bob ran out of time.\n")
+}
+
+test "a warning from before a pause isn't given again" {
+  var game = new_game()
+  expect game.wait(115s) == "Hurry! You have 10 seconds.\n"
+  _ = game.say(0, "pause")
+  expect game.wait(30s) == ""
+  expect game.say(0, "unpause") == "Ann's pause is over.\nYou have 5 seconds.\n"
+  expect game.wait(4s) == ""
+  expect game.wait(1s).starts_with("Ann ran out of time.\n")
+}
+
+test "a pause between the deadline and its tick counts, and adds no time" {
+  var game = new_game()
+  _ = tasks.sleep(120s + each(0ms, 200ms))
+  expect game.say(0, "pause") == "Ann pauses the clock.\n"
+  expect game.wait(30s) == ""
+  expect game.say(0, "unpause") == "Ann's pause is over.\nYou have 0 seconds.\n"
+  game.tick(Clock.monotonic())
+  expect game.take_mail(0).starts_with("Ann ran out of time.\n")
+}
+
+test "the lineups share one pause, which only its own captain's submission ends" {
+  var game = drafted_game()
+  _ = game.wait(40s)
+  _ = game.say(0, "pause")
+  expect game.wait(30s) == ""
+  expect game.say(1, "pause") == "The clock is already paused."
+  expect game.say(1, "enter tug hippo").starts_with("Your lineup:\n")
+  expect game.say(1, "submit") == "Bob has submitted a lineup.\nWaiting for Ann.\n"
+  expect game.say(1, "pause") == "The game isn't waiting for you."
+  expect game.say(0, "status").ends_with("""
+    You have 200 seconds, and after that your lineup counts as it stands.
+    Ann has paused the clock.
+
+    """)
+  for news in [game.say(0, "submit"), game.take_mail(1)] {
+    expect news.starts_with("Ann's pause is over.\nAnn has submitted a lineup.\n\n== The results")
+  }
+}
+
+test "a captain who leaves on their turn ends their pause, and the next turn has its full time" {
+  var game = new_game()
+  _ = game.say(0, "pause")
+  _ = game.take_mail(1)
+  game.leave(0, Clock.monotonic())
+  news = game.take_mail(1)
+  expect news.starts_with("Ann's pause is over.\nAnn has left the game.\nAnn is given the ")
+  expect news.ends_with("You have 60 seconds to `pick ANIMAL`.\n")
 }
 
 // Computers' seats, with their moves made by hand

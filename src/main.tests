@@ -481,6 +481,72 @@ test "a person who is cut off from a computer comes back to their turn, or to th
   })
 }
 
+test "before a game starts, `pause` and `unpause` are refused as `pick` is" with scenarios {
+  with_server(() => {
+    line = each("pause", "unpause")
+    _ = receive("ann")
+    expect send("ann", line)
+      == "You aren't in a game. Type `join GAME NAME`, as in `join safari Ann`.\n"
+    _ = send("ann", "join safari Ann")
+    expect send("ann", line).starts_with("The game hasn't started.\nCaptains: Ann\n")
+    expect send("ann", "help").contains("\n  {line} ")
+  })
+}
+
+test "`resume` shows a pause, and the clock goes on when its captain leaves" with scenarios {
+  with_server(() => {
+    (ann, bob, animals) = seat_players()
+    play_turns(ann.name, bob.name, animals, 0, 12)
+    wait(40s)
+    _ = send(ann.name, "pause")
+    wait(10s)
+    screen = send("phone", bob.resume)
+    expect screen.contains("You have 200 seconds")
+    expect screen.ends_with("\n{ann.name} has paused the clock.\n")
+
+    _ = send(ann.name, each("leave", "quit"))
+    expect receive("phone") == "{ann.name}'s pause is over.\n{ann.name} has left the game.\n"
+    wait(199s)
+    expect receive("phone") == "Hurry! You have 10 seconds.\n"
+    wait(1s)
+    expect receive("phone").starts_with("{bob.name} ran out of time.\n\n== The results ==")
+  })
+}
+
+test "a person can pause each turn against a computer, and other games go on" with scenarios {
+  with_server(() => {
+    (cat, _, _) = start_game("jungle")
+    since = checkpoint()
+    _ = start_in_order("Ann, Robo (computer)")
+    wait(90s - (checkpoint().at - since.at) * 1ms)
+    expect send("ann", "pause") == "Ann pauses the clock.\n"
+    expect send(cat, "status").ends_with("You have 30 seconds to `pick ANIMAL`.\n")
+    wait(29s)
+    expect receive(cat) == "Hurry! You have 10 seconds.\n"
+    wait(1s)
+    expect receive(cat).starts_with("{cat} ran out of time.\n")
+
+    news = pick_any("ann")
+    expect news.starts_with("Ann's pause is over.\nAnn picks the ")
+    expect news.ends_with("round 2 of 6. You have 60 seconds to `pick ANIMAL`.\n")
+    expect send("ann", "pause") == "Ann pauses the clock.\n"
+  })
+}
+
+test "of two captains who pause at once, one does, and only that one can unpause" with scenarios {
+  with_server(() => {
+    (first, second, animals) = start_game()
+    play_turns(first, second, animals, 0, 12)
+    _ = receive(second)
+    players = [first, second]
+    replies = simulate(only: [], () => tasks.map(players, who => send(who, "pause")))
+    expect replies.count(reply => reply.contains("The clock is already paused.\n")) == 1
+    (pauser, other) = if replies[0].contains("already") { (second, first) } else { (first, second) }
+    expect send(other, "unpause") == "You haven't paused the clock.\n"
+    expect send(pauser, "unpause").starts_with("{pauser}'s pause is over.\n")
+  })
+}
+
 test "a captain who stops reading is sent away, and doesn't hold up the others" with scenarios {
   with_server(() => {
     _ = send("ann", "join safari Ann")

@@ -32,6 +32,9 @@ pub const help = """
     enter EVENT ANIMAL...   choose an event's entrants, in secret
     clear EVENT             take everyone out of an event
     submit                  hand in your lineup, for good
+  When the game is waiting for you:
+    pause                   stop the clock, while you step away
+    unpause                 start it again, as picking or submitting also does
   At any time:
     status                  where your game stands, and what you know
     teams                   every captain's animals

@@ -11,7 +11,7 @@ pub spec fn look_alike(one: Game, other: Game, me: Seat) -> Bool {
     and one.captains == other.captains
     and one.stage == other.stage
     and one.pace == other.pace
-    and one.deadline == other.deadline
+    and one.countdown == other.countdown
     and one.needs_warning == other.needs_warning
     and one.given == other.given
     and one.draft.pool == other.draft.pool
@@ -86,7 +86,7 @@ pub proof fn start_keeps_secrets(
 
   captains = seat_captains(names, computers)
   mail = List.filled(names.size, Text())
-  a = Game { captains, mail, draft: opening, program: day, pace, deadline: now }
+  a = Game { captains, mail, draft: opening, program: day, pace, countdown: :running(now) }
   b = Game { ..a, program: other_day }
   open_draft_keeps_secrets(a, b, me)
   if after_open_draft(a) returns one and after_open_draft(b) returns other {
@@ -110,7 +110,8 @@ pub spec fn stay_alike(one: Game, other: Game, me: Seat) -> Bool {
   look_alike(one, other, me) or not reveal_the_same(one, other)
 }
 
-// Unless a rival picks or submits, a captain can't even tell that they made a move.
+// Unless a rival picks, submits, pauses or unpauses, a captain can't even tell that they made a
+// move.
 pub proof fn private_move_is_unseen(
   game: Game,
   me: Seat,
@@ -118,7 +119,7 @@ pub proof fn private_move_is_unseen(
   move: Move,
   now: MonotonicTime,
 ) {
-  require me < game.captains.size, rival != me, move is not (:pick(_) | :submit)
+  require me < game.captains.size, rival != me, move is not (:pick(_) | :submit | :pause | :unpause)
   claim if after_play(game, rival, move, now) returns next { look_alike(game, next, me) }
 
   if move is :wish(animals) { wish_is_unseen(game, me, rival, animals) }

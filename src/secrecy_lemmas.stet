@@ -15,20 +15,28 @@ proof fn open_draft_keeps_secrets(one: Game, other: Game, me: Seat) {
   }
 }
 
-fn after_record_pick(take game: Game, seat: Seat, animal: Animal) -> Game fails Refusal {
-  game.record_pick(seat, animal)
+fn after_record_pick(take game: Game, seat: Seat, animal: Animal, now: MonotonicTime) -> Game
+    fails Refusal {
+  game.record_pick(seat, animal, now)
   game
 }
 
-proof fn record_pick_keeps_secrets(one: Game, other: Game, me: Seat, seat: Seat, animal: Animal) {
+proof fn record_pick_keeps_secrets(
+  one: Game,
+  other: Game,
+  me: Seat,
+  seat: Seat,
+  animal: Animal,
+  now: MonotonicTime,
+) {
   require look_alike(one, other, me)
-  claim if after_record_pick(one, seat, animal) returns a
-      and after_record_pick(other, seat, animal) returns b {
+  claim if after_record_pick(one, seat, animal, now) returns a
+      and after_record_pick(other, seat, animal, now) returns b {
     look_alike(a, b, me)
   }
 
-  claim if after_record_pick(one, seat, animal) fails a
-      and after_record_pick(other, seat, animal) fails b {
+  claim if after_record_pick(one, seat, animal, now) fails a
+      and after_record_pick(other, seat, animal, now) fails b {
     a == b
   }
 }
@@ -91,7 +99,7 @@ proof fn reveal_program_keeps_secrets(one: Game, other: Game, me: Seat, now: Mon
       and after_reveal_program(other, now) returns b
       and reveal_the_same(a, b) {
     prove one.program == other.program
-    prove a.deadline == b.deadline
+    prove a.countdown == b.countdown
     prove a.lineups == b.lineups
     prove a.mail[me] == b.mail[me]
   }
@@ -302,7 +310,7 @@ proof fn tick_keeps_secrets(one: Game, other: Game, me: Seat, now: MonotonicTime
   }
 
   if one.is_over() or not one.is_due(now) { return }
-  if now < one.deadline {
+  if one.countdown.time_left(now) > 0s {
     warn_keeps_secrets(one, other, me, now)
     return
   }
@@ -352,14 +360,14 @@ proof fn pick_keeps_secrets(
     stay_alike(a, b, me)
   }
 
-  record_pick_keeps_secrets(one, other, me, seat, animal)
-  if after_record_pick(one, seat, animal) returns a
-      and after_record_pick(other, seat, animal) returns b {
+  record_pick_keeps_secrets(one, other, me, seat, animal, now)
+  if after_record_pick(one, seat, animal, now) returns a
+      and after_record_pick(other, seat, animal, now) returns b {
     continue_draft_keeps_secrets(a, b, me, now)
   }
 
-  if after_record_pick(one, seat, animal) fails a
-      and after_record_pick(other, seat, animal) fails b {
+  if after_record_pick(one, seat, animal, now) fails a
+      and after_record_pick(other, seat, animal, now) fails b {
     tell_keeps_secrets(one, other, me, seat, a.message, b.message)
   }
 
