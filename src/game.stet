@@ -13,6 +13,7 @@ import ./screens
 import ./zoo { Animal }
 
 const warning_time = 10s
+const max_silence = 5m  // from a captain whose pause holds up another person
 
 pub type TimeLimit = Duration where it >= 1s
 
@@ -24,7 +25,8 @@ type Stage = drafting | lining_up | over
 // The clock for this pick, or for the lineups.
 type Countdown = running(deadline: MonotonicTime) | paused(Pause)
 
-data Pause { seat: Seat, time_left: Duration }
+// `heard_at` is when its captain last typed a line.
+data Pause { seat: Seat, time_left: Duration, heard_at: MonotonicTime }
 
 // This is negative once the deadline has passed.
 fn Countdown.time_left(self, now: MonotonicTime) -> Duration {
@@ -254,11 +256,14 @@ fn Game.record_departure(edit self, seat: Seat) {
 pub fn Game.is_due(self, now: MonotonicTime) -> Bool {
   claim if @countdown.has_run_out(now) { result }
 
-  :running(deadline) = @countdown else return false
-  now >= if @needs_warning { deadline - warning_time } else { deadline }
+  match @countdown {
+    :running(deadline) => now >= if @needs_warning { deadline - warning_time } else { deadline }
+    :paused(pause) => now >= pause.heard_at + max_silence and @has_person_besides(pause.seat)
+  }
 }
 
-// Warns the captains whose time is nearly up, or goes on without those whose time is up.
+// Warns the captains whose time is nearly up, or goes on without those whose time is up. It also
+// ends a pause by which a silent captain would stop the game for the others.
 pub fn Game.tick(edit self, now: MonotonicTime) {
   claim never uses Draft.pick except [Draft.time_out]
   claim @has_fair_clock(old self, now)
@@ -276,6 +281,7 @@ pub fn Game.tick(edit self, now: MonotonicTime) {
   }
 
   if @is_over() or not @is_due(now) { return }
+  if @countdown.pauser() is some(pauser) { return @restart_clock(pauser, now) }
   if @countdown.time_left(now) > 0s { return @warn(now) }
   @call_time()
   if @draft.picker() is some(picker) { @time_out(picker, now) } else { @judge_contests() }
@@ -459,12 +465,16 @@ fn Game.pause(edit self, seat: Seat, now: MonotonicTime) fails Refusal {
   }
 
   if @countdown is :paused(_) { fail refusal("The clock is already paused.") }
-  @countdown = :paused(Pause { seat, time_left: @countdown.time_left(now) })
+  @countdown = :paused(Pause { seat, time_left: @countdown.time_left(now), heard_at: now })
   @tell_all("{@captains[seat].name} pauses the clock.\n")
 }
 
 fn Game.unpause(edit self, seat: Seat, now: MonotonicTime) fails Refusal {
   if @countdown.pauser() != seat { fail refusal("You haven't paused the clock.") }
+  @restart_clock(seat, now)
+}
+
+fn Game.restart_clock(edit self, seat: Seat, now: MonotonicTime) {
   @end_pause(seat, now)
   @tell(seat, "You have {@time_left(now)}.\n")
 }
@@ -474,6 +484,21 @@ fn Game.end_pause(edit self, seat: Seat, now: MonotonicTime) {
   if @countdown.pauser() != seat { return }
   @countdown = :running(now + @countdown.time_left(now))
   @tell_all("{@captains[seat].name}'s pause is over.\n")
+}
+
+// Notes that a captain has typed a line, and so hasn't gone silent.
+pub fn Game.hear_from(edit self, seat: Seat, now: MonotonicTime) {
+  if @countdown is :paused(pause) and pause.seat == seat {
+    @countdown = :paused(Pause { ..pause, heard_at: now })
+  }
+}
+
+fn Game.has_person_besides(self, seat: Seat) -> Bool {
+  for other, captain in @captains {
+    if other != seat and not (captain.is_computer or captain.has_left) { return true }
+  }
+
+  false
 }
 
 // The draft

@@ -96,11 +96,20 @@ pub fn Lobby.handle_line(edit self, edit tx: Tx, id: ClientId, line: [u8]) {
   // A line may already have been on its way when its client was told goodbye.
   if @clients.at(id).outbox.is_last { return }
 
+  @hear_from(id)
   {
     if commands.parse(line) is some(command) { @run(edit tx, id, command) }
   } catch refused {
     @tell(edit tx, id, "{refused.message}\n")
   }
+}
+
+// Any line counts, so the time at which a pause runs out says nothing of what was typed.
+fn Lobby.hear_from(edit self, id: ClientId) {
+  room_name = @clients.at(id).room else return
+  edit room = @rooms.at_to_edit(room_name)
+  seat = room.seat_of(id)
+  if edit room.game is some(game) { game.hear_from(seat, Clock.monotonic()) }
 }
 
 // A command that's refused has to fail before it changes anything.

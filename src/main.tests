@@ -547,6 +547,69 @@ test "of two captains who pause at once, one does, and only that one can unpause
   })
 }
 
+test "a captain who pauses, and goes silent or is cut off, doesn't stop the game" with scenarios {
+  with_server(() => {
+    (first, second, _) = start_game()
+    wait(20s)
+    _ = send(first, "pause")
+    if each(true, false) { close(first) }
+    wait(299s)
+    expect send(second, "status").ends_with("{first} has paused the clock.\n")
+    wait(2s)
+    expect receive(second) == "{first}'s pause is over.\n"
+    wait(97s)
+    expect receive(second) == ""
+    wait(2s)
+    expect receive(second).starts_with("{first} ran out of time.\n")
+  })
+}
+
+test "a silent captain's pause doesn't keep the results from one who submitted and was cut off"
+    with scenarios {
+  with_server(() => {
+    (ann, bob, animals) = seat_players()
+    play_turns(ann.name, bob.name, animals, 0, 12)
+    _ = send(ann.name, "pause")
+    _ = send(bob.name, "submit")
+    cut_off([bob])
+    wait(5m + 4m + 1s)
+    expect send(bob.name, bob.resume).contains("== The results ==")
+  })
+}
+
+test "a pause lasts while its captain keeps typing, whatever they type" with scenarios {
+  with_server(() => {
+    (first, _, _) = start_game()
+    for line in ["pause", "status", "help", "pick yeti", ""] {
+      _ = send(first, line)
+      wait(299s)
+      expect receive(first) == ""
+    }
+
+    wait(2s)
+    expect receive(first) == "{first}'s pause is over.\nYou have 120 seconds.\n"
+  })
+}
+
+test "a pause that holds up no other person has no limit" with scenarios {
+  with_server(() => {
+    resume = if each(true, false) {
+      resume_line(start_in_order("Ann, Robo (computer)"))
+    } else {
+      (first, second, _) = seat_players()
+      _ = send(second.name, "leave")
+      first.resume
+    }
+
+    for line in [resume, "pause"] { _ = send("phone", line) }
+    wait(10m)
+    close("phone")
+    wait(10m)
+    expect send("phone", resume).ends_with(" has paused the clock.\n")
+    expect send("phone", "unpause").ends_with("'s pause is over.\nYou have 120 seconds.\n")
+  })
+}
+
 test "a captain who stops reading is sent away, and doesn't hold up the others" with scenarios {
   with_server(() => {
     _ = send("ann", "join safari Ann")

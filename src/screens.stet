@@ -35,6 +35,7 @@ pub const help = """
   When the game is waiting for you:
     pause                   stop the clock, while you step away
     unpause                 start it again, as picking or submitting also does
+    If it holds up other people, a pause ends when you're silent for 5 minutes.
   At any time:
     status                  where your game stands, and what you know
     teams                   every captain's animals

@@ -33,13 +33,19 @@ pub spec fn reveal_the_same(one: Game, other: Game) -> Bool {
 }
 
 // All that the lobby can do to a game. Add a case for each new public method that changes one.
-pub type Step = play(seat: Seat, move: Move) | leave(Seat) | tick | take_mail(Seat)
+pub type Step =
+  | play(seat: Seat, move: Move)
+  | leave(Seat)
+  | hear_from(Seat)
+  | tick
+  | take_mail(Seat)
 
 // A refusal is told to the captain who made the move, so it's compared too.
 fn after(game: Game, step: Step, now: MonotonicTime) -> Game {
   match step {
     :play(seat, move) => after_play(game, seat, move, now)
     :leave(seat) => after_leave(game, seat, now)
+    :hear_from(seat) => after_hear_from(game, seat, now)
     :tick => after_tick(game, now)
     :take_mail(seat) => after_take_mail(game, seat)
   }
@@ -52,6 +58,11 @@ fn after_play(take game: Game, seat: Seat, move: Move, now: MonotonicTime) -> Ga
 
 fn after_leave(take game: Game, seat: Seat, now: MonotonicTime) -> Game {
   game.leave(seat, now)
+  game
+}
+
+fn after_hear_from(take game: Game, seat: Seat, now: MonotonicTime) -> Game {
+  game.hear_from(seat, now)
   game
 }
 
@@ -112,6 +123,7 @@ pub spec fn stay_alike(one: Game, other: Game, me: Seat) -> Bool {
 
 // Unless a rival picks, submits, pauses or unpauses, a captain can't even tell that they made a
 // move.
+// A pause that runs out shows when its captain last typed a line, but not whether it was a move.
 pub proof fn private_move_is_unseen(
   game: Game,
   me: Seat,
