@@ -355,7 +355,7 @@ fn random_game(count: CaptainCount, draft_seed: u64, program_seed: Int) -> Game 
 
 // Returns any kind of move, which is often allowed and often not.
 fn random_move(game: Game, seat: Seat, edit rng: random.Rng) -> Move {
-  match rng.below(20) {
+  match rng.below(22) {
     0 => :status
     1 => :teams
     2 => :show_wishes
@@ -366,6 +366,8 @@ fn random_move(game: Game, seat: Seat, edit rng: random.Rng) -> Move {
       team = game.draft.teams[seat]
       :enter(game.program.events[rng.below(6)], rng.sample(team, rng.below(min(team.size, 3) + 1)))
     }
+    14 => :pause
+    15 => :unpause
     else => :pick(game.draft.pool[rng.below(game.draft.pool.size)])
   }
 }
@@ -383,20 +385,22 @@ test "whatever captains do, the game ends, with each animal in at most one place
   seed: u64,
 ) {
   var game = random_game(count, seed, Int(seed % 1000)), rng = random.stream(seed, 1)
-  start = Clock.monotonic()
-  var now = start
+  var now = Clock.monotonic(), running_time = 0s
   while not game.is_over() {
     seat: Seat = rng.below(count)
     match rng.below(100) {
       0 => if not game.captains[seat].has_left { game.leave(seat, now) }
-      1..=20 => now += 5s
+      1..=20 => {
+        now += 5s
+        if game.countdown is :running(_) { running_time += 5s }
+      }
       else => if not game.captains[seat].has_left {
         game.attempt(seat, random_move(game, seat, edit rng), now)
       }
     }
 
     game.tick(now)
-    expect now - start <= 60s * (6 * count + 1) + 4m
+    expect running_time <= 60s * (6 * count + 1) + 4m
   }
 
   expect Set.of(game.draft.teams.flatten()).size == 6 * count

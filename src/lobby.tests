@@ -5,7 +5,7 @@ import clock { FakeRandom }
 // Returns a line that a player might type, and that often suits the state that they're in.
 fn random_line(state: Lobby, edit rng: random.Rng) -> Text {
   room_name = if rng.chance(0.8) { "safari" } else { "jungle" }
-  match rng.below(22) {
+  match rng.below(25) {
     0..=3 => "join {room_name} P{rng.below(6)}"
     4 => "start"
     5 => if rng.chance(0.5) { "leave" } else { "quit" }
@@ -16,6 +16,8 @@ fn random_line(state: Lobby, edit rng: random.Rng) -> Text {
     8 | 9 => ["games", "animals", "status", "teams", "submit"][rng.below(5)]
     10 => "bot P{rng.below(6)}"
     11 => "unbot P{rng.below(6)}"
+    12 | 13 => "pause"
+    14 => "unpause"
     else => "pick {Animal.all[rng.below(30)].name}"
   }
 }
@@ -51,14 +53,60 @@ test "clients and rooms always agree on who is where" (seed: u64) {
     expect seated.sorted() == ids.filter_map(id => (id, try state.clients.at(id).room)).sorted()
   }
 
-  // The clock ends the games that nobody comes back to, within 24 picks and the lineups.
+  // The clock ends the games that nobody comes back to, within a pause, 24 picks and the lineups.
+  // Only those that their last person has paused are left to the limit.
   for id in ids { state.disconnect(edit tx, id) }
-  for _ in 0..25 {
+  kept = state.rooms.keys_where((_, room) => {
+    room.is_paused() and room.captains.count(captain => captain.code is not none) == 1
+  })
+
+  _ = tasks.sleep(5m)
+  for _ in 0..26 {
     _ = tasks.sleep(5s)
     for name in state.due_rooms(Clock.monotonic()) { state.tick(edit tx, name) }
   }
 
-  expect state.rooms.is_empty() and state.clients.is_empty()
+  expect state.rooms.keys().sorted() == kept.sorted() and state.clients.is_empty()
+  expect state.unattended.keys().sorted() == kept.sorted()
+}
+
+fn Room.is_paused(self) -> Bool {
+  @game is some(game) and game.status(0, Clock.monotonic()).ends_with(" has paused the clock.\n")
+}
+
+// Returns each captain's `status`, without the line that says who has paused.
+fn Room.statuses(self) -> List<Text> {
+  game = @game else return []
+  List.filled_by(@captains.size, seat => {
+    screen = game.status(seat, Clock.monotonic())
+    screen.lines().filter(line => not line.ends_with(" has paused the clock.")).join("\n")
+  })
+}
+
+test "`pause` and `unpause` change no other game, and no team, list, lineup or time left" (
+  seed: u64,
+) {
+  set_time_limit(120s)
+  var state = Lobby { pace: Pace { pick_time: 5s, lineup_time: 30s } }, tx = Tx.for_test()
+  var rng = random.new(seed)
+  guests = state.start_for_two("safari") + state.start_for_two("jungle")
+  while state.rooms.size() == 2 {
+    at = rng.below(4)
+    guest = guests[at]
+    team = state.game_in(guest.room).clues(0).teams[at % 2]
+    id = guest.id else panic("everyone is connected")
+    state.handle_line(edit tx, id, random_wish(edit rng))
+    state.handle_line(edit tx, id, random_entry(team, edit rng))
+
+    other_name = if guest.room == "safari" { "jungle" } else { "safari" }
+    (shown, other) = (state.rooms.at(guest.room).statuses(), copy state.rooms.at(other_name))
+    state.handle_line(edit tx, id, if rng.chance(0.3) { "pause" } else { "unpause" })
+    expect state.rooms.at(guest.room).statuses() == shown and state.rooms.at(other_name) == other
+    expect not state.take_outbox(id).is_last
+
+    _ = tasks.sleep(rng.below(8000) * 1ms)
+    for name in state.due_rooms(Clock.monotonic()) { state.tick(edit tx, name) }
+  }
 }
 
 fn Lobby.snapshot(self) -> (List<Room>, List<Client>) {
@@ -156,6 +204,7 @@ test "the limit ends just the game that has been without a connection longest" (
     edit guest = guests[seat]
     if guest.id.take() is some(id) {
       guest.has_left = rng.chance(0.2)
+      if rng.chance(0.5) { state.handle_line(edit tx, id, "pause") }
       if guest.has_left { state.handle_line(edit tx, id, "leave") }
       state.disconnect(edit tx, id)
       last_used[name] = step
@@ -339,7 +388,7 @@ const other_lines: List<Text> = [
 // `teams` has each player's animals so far, so that many entries are accepted.
 fn random_action(teams: [List<Animal>], edit rng: random.Rng) -> Action {
   (player, captain) = (rng.below(teams.size), rng.below(teams.size - 2))
-  match rng.below(200) {
+  match rng.below(210) {
     0 => :say(player, if rng.chance(0.5) { "leave" } else { "quit" })
     1..=2 => :cut_off(captain)
     3..=16 => :resume(captain)
@@ -349,6 +398,8 @@ fn random_action(teams: [List<Animal>], edit rng: random.Rng) -> Action {
     50..=69 => :say(player, random_wish(edit rng))
     70..=109 => :say(player, random_entry(teams[player], edit rng))
     110..=139 => :say(player, "pick {Animal.all[rng.below(30)].name}")
+    140..=142 => :say(player, "pause")
+    143..=149 => :say(player, "unpause")
     else => :say(player, other_lines[rng.below(other_lines.size)])
   }
 }
@@ -492,7 +543,8 @@ test "who is connected makes no difference to a game, or to what its codes give"
     track_presence(edit presence, action)
     if action is :tick { _ = tasks.sleep(31s) }
 
-    sent = steady.act(if action is :cut_off(_) { :say(0, "") } else { action })
+    // An outsider's blank line does nothing, where a captain's would break their silence.
+    sent = steady.act(if action is :cut_off(_) { :say(count, "") } else { action })
     flaky_sent = flaky.act(action)
     for pick in picks_in(sent) { teams[pick.player].push(pick.animal) }
 

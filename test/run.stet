@@ -77,6 +77,16 @@ fn time_out(port: net.Port) {
   _ = bob.read_until(" is given the ")
 }
 
+// A pause outlasts the whole of a turn's time, and the turn then runs out.
+fn pause_a_turn(port: net.Port) {
+  var ann = start_alone(port, "doorbell", 1)
+  _ = ann.ask("pause", "Ann pauses the clock.\n")
+  _ = tasks.sleep(2500ms)
+  meanwhile = ann.ask("unpause", "Ann's pause is over.\n")
+  if meanwhile != "" { panic("the game went on: {meanwhile}") }
+  _ = ann.read_until("Ann ran out of time.\n")
+}
+
 // Returns once the server has closed its side too, so that it knows that the player has gone.
 fn Player.hang_up(self) {
   Net.shutdown(@socket)
@@ -213,6 +223,7 @@ fn main() {
   })
 
   with_server(port, "1s", () => time_out(port))
+  with_server(port, "1s", () => pause_a_turn(port))
   with_server(port, "1h", () => pass_the_limit(port))
   with_server(port, "1h", () => pass_the_limit_with_computers(port))
 }
