@@ -12,7 +12,12 @@ import ./zoo { Animal }
 pub fn move_computers(edit game: Game, computers: [Computer?], now: MonotonicTime) {
   claim game.awaited_computer() is none
 
+  // Computers never pause.
+  claim game.has_no_new_pause(old game)
+
   while game.awaited_computer() is some(seat) {
+    invariant game.has_no_new_pause(old game)
+
     computer = computers[seat] else panic("the game and its room agree on who is a computer")
     move_computer(edit game, seat, computer, now) catch _ { panic("no move is refused") }
   }
@@ -24,12 +29,14 @@ fn move_computer(edit game: Game, seat: Seat, computer: Computer, now: Monotonic
 
   // A computer never makes an illegal move.
   claim succeeds
+  claim game.has_no_new_pause(old game)
 
   match choose(game, seat, computer) {
     :pick(animal) => game.play(seat, :pick(animal), now)
     :lineup(chosen) => {
       for slot in 0..program_size {
         invariant game.waits_for(seat) and game.has_team_and_events_of(seat, chosen)
+        invariant game.has_no_new_pause(old game)
 
         proof lineup.entrants_are_fair(chosen, slot)
         game.play(seat, :enter(chosen.events[slot], chosen.entrants(slot)), now)

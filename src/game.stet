@@ -80,7 +80,8 @@ pub type Game {
     every seat, team in old @draft.teams { team.is_prefix_of(@draft.teams[seat]) }
   }
 
-  // The game never waits for a captain who has left, or for nobody.
+  // The game never waits for a captain who has left, or for nobody, and it's only ever paused by a
+  // captain that it waits for.
   claim every pub method {
     if (old self).can_go_on() { @can_go_on() }
   }
@@ -102,6 +103,7 @@ pub type Game {
   }
 
 spec fn Game.can_go_on(self) -> Bool {
+  if @has_stray_pause() { return false }
   match @stage {
     :drafting => @draft.picker() is some(picker) and not @captains[picker].has_left
     :lining_up => not are_all_done(@captains)
@@ -200,7 +202,26 @@ pub fn Game.play(edit self, seat: Seat, move: Move, now: MonotonicTime) fails Re
     succeeds == (old self).is_lineup_open(seat) and not @is_lineup_open(seat)
   }
 
-  // Nobody submits for another captain, and only a pick restarts the clock.
+  // A captain that the game waits for can stop a running clock, and no other can start it again.
+  claim if move is :pause and (old self).can_go_on() {
+    succeeds == ((old self).waits_for(seat) and (old self).pauser() is none)
+  }
+
+  claim if move is :unpause { succeeds == ((old self).pauser() == seat) }
+  claim if succeeds and (old self).can_go_on() {
+    match move {
+      :pause => @pauser() == seat
+      :unpause | :pick(_) | :submit => @has_ended_only_pause_of(seat, old self)
+      else => @countdown == old @countdown
+    }
+  }
+
+  claim move is :pause or @has_no_new_pause(old self)
+  claim if move is (:pause | :unpause) {
+    identical(self, Game { ..old self, countdown: @countdown, mail: @mail })
+  }
+
+  // Nobody submits for another captain, and only a pick resets the clock.
   claim every other, before in old @captains {
     (other == seat and move is :submit) or @captains[other] == before
   }
@@ -233,13 +254,13 @@ pub fn Game.leave(edit self, seat: Seat, now: MonotonicTime) {
   claim @captains
     == (old @captains).with_item_at(seat, Captain { ..(old @captains)[seat], has_left: true })
   claim @has_fair_clock(old self, now)
+  claim if (old self).can_go_on() { @has_ended_only_pause_of(seat, old self) }
   claim @has_drafted_only(old @draft, none)
   claim if old @stage is :drafting and (old @draft).picker() == seat {
     has_timed_out(old @draft, @draft, seat)
   }
 
-  @end_pause(seat, now)
-  @record_departure(seat)
+  @record_departure(seat, now)
   match @stage {
     :drafting => if @draft.picker() == seat { @continue_draft(now) }
     :lining_up => @judge_if_ready()
@@ -247,14 +268,15 @@ pub fn Game.leave(edit self, seat: Seat, now: MonotonicTime) {
   }
 }
 
-fn Game.record_departure(edit self, seat: Seat) {
+fn Game.record_departure(edit self, seat: Seat, now: MonotonicTime) {
+  @end_pause(seat, now)
   @captains[seat].has_left = true
   @tell_all("{@captains[seat].name} has left the game.\n")
 }
 
 // True if `tick` has something to do.
 pub fn Game.is_due(self, now: MonotonicTime) -> Bool {
-  claim if @countdown.has_run_out(now) { result }
+  claim if @countdown.has_run_out(now) or @is_held_up_in_silence(now) { result }
 
   match @countdown {
     :running(deadline) => now >= if @needs_warning { deadline - warning_time } else { deadline }
@@ -268,6 +290,13 @@ pub fn Game.tick(edit self, now: MonotonicTime) {
   claim never uses Draft.pick except [Draft.time_out]
   claim @has_fair_clock(old self, now)
   claim if not (old @countdown).has_run_out(now) { @draft == old @draft and @stage == old @stage }
+
+  // A silent captain can't stop the game for the others. Short of that, a pause stops everything.
+  claim if (old self).pauser() is none or (old self).is_held_up_in_silence(now) {
+    @pauser() is none
+  } else {
+    identical(self, old self)
+  }
 
   // Once time is up, the game goes on, whatever the captains have or haven't done.
   claim if (old @countdown).has_run_out(now) and not (old self).is_over() {
@@ -326,8 +355,9 @@ spec fn Game.has_fair_clock(self, before: Game, now: MonotonicTime) -> Bool {
 spec fn carries_on(before: Countdown, after: Countdown, now: MonotonicTime) -> Bool {
   match (before, after) {
     (:running(deadline), :running(next)) => next == deadline
-    (:running(deadline), :paused(pause)) => pause.time_left == deadline - now
-    (:paused(pause), :paused(next)) => next.time_left == pause.time_left
+    (:running(deadline), :paused(pause)) =>
+      pause.time_left == deadline - now and pause.heard_at == now
+    (:paused(pause), :paused(next)) => next == pause
     (:paused(pause), :running(deadline)) => deadline == now + pause.time_left
   }
 }
@@ -488,6 +518,13 @@ fn Game.end_pause(edit self, seat: Seat, now: MonotonicTime) {
 
 // Notes that a captain has typed a line, and so hasn't gone silent.
 pub fn Game.hear_from(edit self, seat: Seat, now: MonotonicTime) {
+  // Nobody can prolong another captain's pause.
+  claim identical(self, Game { ..old self, countdown: @countdown })
+  claim @countdown == match old @countdown {
+    :paused(pause) if pause.seat == seat => :paused(Pause { ..pause, heard_at: now })
+    else => old @countdown
+  }
+
   if @countdown is :paused(pause) and pause.seat == seat {
     @countdown = :paused(Pause { ..pause, heard_at: now })
   }
@@ -499,6 +536,29 @@ fn Game.has_person_besides(self, seat: Seat) -> Bool {
   }
 
   false
+}
+
+spec fn Game.pauser(self) -> Seat? {
+  if @countdown is :paused(pause) { pause.seat } else { none }
+}
+
+pub spec fn Game.has_no_new_pause(self, before: Game) -> Bool {
+  @pauser() is none or @pauser() == before.pauser()
+}
+
+spec fn Game.has_stray_pause(self) -> Bool { @pauser() is some(seat) and not @waits_for(seat) }
+
+spec fn Game.has_ended_only_pause_of(self, seat: Seat, before: Game) -> Bool {
+  @pauser() == if before.pauser() == seat { none } else { before.pauser() }
+}
+
+spec fn Game.is_held_up_in_silence(self, now: MonotonicTime) -> Bool {
+  not @is_over()
+    and @countdown is :paused(pause)
+    and now >= pause.heard_at + 5m
+    and any seat, captain in @captains {
+      seat != pause.seat and not captain.is_computer and not captain.has_left
+    }
 }
 
 // The draft
@@ -722,16 +782,19 @@ fn Game.submit(edit self, seat: Seat, now: MonotonicTime) fails Refusal {
   claim if fails {
     identical(self, old self)
   } else {
-    @captains[seat].has_submitted and @can_go_on()
+    @captains[seat].has_submitted and ((old self).has_stray_pause() or @can_go_on())
   }
 
+  claim carries_on(old @countdown, @countdown, now)
+  claim if succeeds { @has_ended_only_pause_of(seat, old self) }
+
   @check_lineup_is_open(seat)
-  @end_pause(seat, now)
   @record_submission(seat, now)
   @judge_if_ready()
 }
 
 fn Game.record_submission(edit self, seat: Seat, now: MonotonicTime) {
+  @end_pause(seat, now)
   @captains[seat].has_submitted = true
   @tell_all("{@captains[seat].name} has submitted a lineup.\n")
   if not @awaited_seats().is_empty() { @tell(seat, @lineup_prompt(seat, now)) }
@@ -752,7 +815,7 @@ fn Game.check_lineup_is_open(self, seat: Seat) fails Refusal {
 }
 
 fn Game.judge_if_ready(edit self) {
-  claim if old @stage is not :drafting { @can_go_on() }
+  claim if old @stage is not :drafting and not (old self).has_stray_pause() { @can_go_on() }
 
   if @awaited_seats().is_empty() { @judge_contests() }
 }

@@ -15,6 +15,49 @@ proof fn open_draft_keeps_secrets(one: Game, other: Game, me: Seat) {
   }
 }
 
+fn after_pause(take game: Game, seat: Seat, now: MonotonicTime) -> Game {
+  game.pause(seat, now) catch refused { game.tell(seat, refused.message) }
+  game
+}
+
+proof fn pause_keeps_secrets(one: Game, other: Game, me: Seat, seat: Seat, now: MonotonicTime) {
+  require look_alike(one, other, me)
+  claim if after_pause(one, seat, now) returns a and after_pause(other, seat, now) returns b {
+    look_alike(a, b, me)
+  }
+}
+
+fn after_restart_clock(take game: Game, seat: Seat, now: MonotonicTime) -> Game {
+  game.restart_clock(seat, now)
+  game
+}
+
+proof fn restart_clock_keeps_secrets(
+  one: Game,
+  other: Game,
+  me: Seat,
+  seat: Seat,
+  now: MonotonicTime,
+) {
+  require look_alike(one, other, me)
+  claim if after_restart_clock(one, seat, now) returns a
+      and after_restart_clock(other, seat, now) returns b {
+    look_alike(a, b, me)
+  }
+}
+
+fn after_unpause(take game: Game, seat: Seat, now: MonotonicTime) -> Game {
+  game.unpause(seat, now) catch refused { game.tell(seat, refused.message) }
+  game
+}
+
+proof fn unpause_keeps_secrets(one: Game, other: Game, me: Seat, seat: Seat, now: MonotonicTime) {
+  require look_alike(one, other, me)
+  claim if after_unpause(one, seat, now) returns a and after_unpause(other, seat, now) returns b {
+    look_alike(a, b, me)
+  }
+}
+
 fn after_record_pick(take game: Game, seat: Seat, animal: Animal, now: MonotonicTime) -> Game
     fails Refusal {
   game.record_pick(seat, animal, now)
@@ -176,15 +219,21 @@ proof fn record_submission_keeps_secrets(
   }
 }
 
-fn after_record_departure(take game: Game, seat: Seat) -> Game {
-  game.record_departure(seat)
+fn after_record_departure(take game: Game, seat: Seat, now: MonotonicTime) -> Game {
+  game.record_departure(seat, now)
   game
 }
 
-proof fn record_departure_keeps_secrets(one: Game, other: Game, me: Seat, seat: Seat) {
+proof fn record_departure_keeps_secrets(
+  one: Game,
+  other: Game,
+  me: Seat,
+  seat: Seat,
+  now: MonotonicTime,
+) {
   require look_alike(one, other, me)
-  claim if after_record_departure(one, seat) returns a
-      and after_record_departure(other, seat) returns b {
+  claim if after_record_departure(one, seat, now) returns a
+      and after_record_departure(other, seat, now) returns b {
     look_alike(a, b, me)
   }
 }
@@ -310,6 +359,11 @@ proof fn tick_keeps_secrets(one: Game, other: Game, me: Seat, now: MonotonicTime
   }
 
   if one.is_over() or not one.is_due(now) { return }
+  if one.pauser() is some(pauser) {
+    restart_clock_keeps_secrets(one, other, me, pauser, now)
+    return
+  }
+
   if one.countdown.time_left(now) > 0s {
     warn_keeps_secrets(one, other, me, now)
     return
@@ -334,8 +388,9 @@ proof fn leave_keeps_secrets(one: Game, other: Game, me: Seat, seat: Seat, now: 
     stay_alike(a, b, me)
   }
 
-  record_departure_keeps_secrets(one, other, me, seat)
-  if after_record_departure(one, seat) returns a and after_record_departure(other, seat) returns b {
+  record_departure_keeps_secrets(one, other, me, seat, now)
+  if after_record_departure(one, seat, now) returns a
+      and after_record_departure(other, seat, now) returns b {
     continue_draft_keeps_secrets(a, b, me, now)
     judge_if_ready_keeps_secrets(a, b, me)
   }
@@ -410,6 +465,8 @@ proof fn play_keeps_secrets(
   if move is :wish(animals) { wish_keeps_secrets(one, other, me, seat, animals) }
   if move is :enter(event, animals) { enter_keeps_secrets(one, other, me, seat, event, animals) }
   if move is :submit { submit_keeps_secrets(one, other, me, seat, now) }
+  if move is :pause { pause_keeps_secrets(one, other, me, seat, now) }
+  if move is :unpause { unpause_keeps_secrets(one, other, me, seat, now) }
   if move is :status and one.status(seat, now) returns a and other.status(seat, now) returns b {
     tell_keeps_secrets(one, other, me, seat, a, b)
   }
