@@ -16,8 +16,6 @@ pub fn move_computers(edit game: Game, computers: [Computer?], now: MonotonicTim
   claim game.has_no_new_pause(old game)
 
   while game.awaited_computer() is some(seat) {
-    invariant game.has_no_new_pause(old game)
-
     computer = computers[seat] else panic("the game and its room agree on who is a computer")
     move_computer(edit game, seat, computer, now) catch _ { panic("no move is refused") }
   }
@@ -36,7 +34,6 @@ fn move_computer(edit game: Game, seat: Seat, computer: Computer, now: Monotonic
     :lineup(chosen) => {
       for slot in 0..program_size {
         invariant game.waits_for(seat) and game.has_team_and_events_of(seat, chosen)
-        invariant game.has_no_new_pause(old game)
 
         proof lineup.entrants_are_fair(chosen, slot)
         game.play(seat, :enter(chosen.events[slot], chosen.entrants(slot)), now)

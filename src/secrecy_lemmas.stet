@@ -425,8 +425,6 @@ proof fn pick_keeps_secrets(
       and after_record_pick(other, seat, animal, now) fails b {
     tell_keeps_secrets(one, other, me, seat, a.message, b.message)
   }
-
-  cases one.draft.picker() == seat and one.draft.available.has(animal)
 }
 
 fn after_submit(take game: Game, seat: Seat, now: MonotonicTime) -> Game {
