@@ -23,7 +23,9 @@ passwords and no limits on pace. A stranger who reached it could:
 - see the waiting games and their captains' names, and join, start or add computers to any of them.
 - join and leave a waiting game so fast that a captain on a slow line falls behind and is
   disconnected. A rival can do the same in a started game, by resuming again and again.
-- fill the server with idle captains in waiting games, so that nobody can connect, even to resume.
+- keep a game that they're in paused for as long as they keep typing.
+- fill the server with idle captains in waiting or paused games, so that nobody can connect, even to
+  resume.
 - start and abandon 1,000 games, which ends any game whose people are all cut off, or finish enough
   games to push out the results that are kept for the latest 4,000 people.
 - take a captain's seat, if they can also read the network's traffic and so see a `resume` line.
@@ -38,6 +40,7 @@ passwords and no limits on pace. A stranger who reached it could:
 | `wish sloth koala` | say what you want if you run out of time, with your favorite first |
 | `enter tug bear rhino` | after the draft, secretly choose an event's entrants. `clear tug` undoes it |
 | `submit` | hand in your lineup |
+| `pause` | stop the clock while the game is waiting for you. `unpause` starts it again |
 | `status`, `teams`, `animals`, `events` | look around |
 | `rules`, `help`, `leave`, `quit` | |
 
@@ -51,8 +54,18 @@ If you enter nobody, you get nothing. After the results, you're shown the lineup
 earned you the most against what the others really fielded.
 
 If you're cut off, connect again and type the `resume` line that you were given at the start.
-The game and its clocks go on meanwhile, even if nobody is connected. If it has been judged, that
-line shows you the results and your best lineup.
+The game and its clocks go on meanwhile as if you were there, even if nobody is connected. If it has
+been judged, that line shows you the results and your best lineup.
+
+### Pausing
+You can `pause` on your turn in the draft, or after the draft until you submit. The lineups share one
+clock, so it stops for everyone. Nobody times out or is told to hurry meanwhile, and every other
+command works as usual. `status` and `resume` say who has paused. Your pause ends when you `unpause`,
+pick, submit or leave, and the clock goes on from where it stopped. No other captain can end it.
+
+While another person is still in the game, your pause also ends once you've typed nothing for five
+minutes, so that they aren't left waiting for good. Any line starts the five minutes again, and you
+can always pause again. If you're the only person, a pause has no limit.
 
 ### Computer captains
 A computer counts toward the two to four captains, and knows only what a person in its seat would.
@@ -96,16 +109,22 @@ Proved:
   list. The one exception is the animal that a timeout gives, which is public like any pick. This
   covers the start, every move, leaving, the clock, and the screens for `animals` and `resume`
   (src/secrecy.stet). It says nothing of how long a reply takes, or of guessing the random deal. A
-  computer's picks show something of its events, as anyone's do.
+  computer's picks show something of its events, as anyone's do, and a pause that runs out shows when
+  its captain last typed.
 - **Computers.** A computer's picks and lineup, and the clues for its guesses, are the same in any two
   games that look alike from its seat, given the same luck. So they don't depend on a rival's wish
   list or lineup or, until the draft ends, on the events that it wasn't dealt. None of its moves is
-  refused, and once the computers have moved, the game waits for none of them.
-- **Going on.** A game never waits for a captain who has left, and a tick of the clock after the
-  deadline always moves it on. Each turn gets its full time as it begins, which is double for the
-  first turn that belongs to a person. So do the lineups, and nothing then moves that deadline. The
-  lineups are judged early only if everyone has submitted or left, which only a captain's own move
-  or departure can do for them.
+  refused, it never pauses, and once the computers have moved, the game waits for none of them.
+- **Going on.** A game never waits for a captain who has left, and a tick of a running clock after
+  the deadline always moves it on. Each turn gets its full time as it begins, which is double for the
+  first turn that belongs to a person. So do the lineups, and only a pause then moves that deadline.
+  The lineups are judged early only if everyone has submitted or left, which only a captain's own
+  move or departure can do for them.
+- **Pauses.** `pause` stops the clock exactly when it's running and the game waits for that captain.
+  Nobody then times out or is warned. The pause ends exactly when that captain unpauses, picks, submits
+  or leaves, or at a tick once the game hasn't heard from them for five minutes while another person
+  hasn't left. Unless that ends the turn, the clock goes on with exactly the time that it had. `pause`
+  and `unpause` change nothing in the game but its clock and what captains are told.
 
 Only tested:
 - That the lobby keeps the secrets too, and the resume codes. Two lobbies that differ in a secret are
@@ -126,6 +145,8 @@ Only tested:
 - That of equally good lineups, the one that's suggested is closest to the one submitted.
 - The deal of the program, and that the animals are listed by name.
 - That the server ticks each game's clock, so that a silent, slow or absent captain doesn't stop it.
+- That a pause changes no other game, that a warning isn't repeated after one, and that the game
+  hears from a captain whenever they type a line.
 - That the lobby has the computers move at once, so that they never time out, and that they keep no
   game alive. The lobby's random games are played with and without computers.
 - Which animals a computer picks, what it guesses, and how well it plays. In 200 drawn games against

@@ -122,8 +122,7 @@ pub spec fn stay_alike(one: Game, other: Game, me: Seat) -> Bool {
 }
 
 // Unless a rival picks, submits, pauses or unpauses, a captain can't even tell that they made a
-// move.
-// A pause that runs out shows when its captain last typed a line, but not whether it was a move.
+// move. A pause that runs out shows when its captain last typed a line, but not what it was.
 pub proof fn private_move_is_unseen(
   game: Game,
   me: Seat,
