@@ -64,8 +64,9 @@ command works as usual. `status` and `resume` say who has paused. Your pause end
 pick, submit or leave, and the clock goes on from where it stopped. No other captain can end it.
 
 While another person is still in the game, your pause also ends once you've typed nothing for five
-minutes, so that they aren't left waiting for good. Any line starts the five minutes again, and you
-can always pause again. If you're the only person, a pause has no limit.
+minutes, so that they aren't left waiting for good. Any line starts the five minutes again, except
+`resume` or one that's too long, and you can always pause again. If you're the only person, a pause
+has no limit.
 
 ### Computer captains
 A computer counts toward the two to four captains, and knows only what a person in its seat would.
@@ -80,10 +81,13 @@ it, and for those who think further ahead, and it leaves some of the choice to c
 Computers never keep a game alive. It ends when the last of its people leaves.
 
 ## What's proved, and what's tested
-The proofs are about one game of two to four captains, and about calls that don't panic. They stop
-at the lobby, which is trusted to give the game the right seat, command and time, to send each
-seat's mail to its own captain, to give each computer luck of its own, and to have the computers move
-after each step. A computer moves just as a person does, so "captain" below means either.
+The proofs are about one game of two to four captains. They don't rule out an internal error, which
+cancels the command or the check of the clock that it happens in. A "captain" below is a person or a
+computer.
+
+The proofs don't cover the *lobby*, the code that connects players to their games. They assume that
+it gives the game the right captain, command and time, sends each message to the right captain,
+checks the clock, gives each computer its own random numbers, and has the computers move.
 
 Proved:
 - **Picks.** No animal is drafted twice, and each of a game's animals stays available until someone
@@ -92,7 +96,7 @@ Proved:
 - **Wish lists.** A `wish` line that's understood gives the animals that it names, in that order and
   each once. During the draft, that becomes the captain's list. Nothing else changes any list.
 - **Timeouts.** A timeout gives the highest available animal on that captain's own list, or else the
-  best all-rounder, and the first listed in a tie. A captain who hasn't left is picked for only once
+  best all-rounder (the first listed, in a tie). A captain who hasn't left is picked for only once
   the deadline has passed.
 - **Lineups.** An animal enters at most one event, only for the captain who drafted it, and no event
   gets more of a captain's animals than it has places. From the end of the draft until the captain
@@ -101,30 +105,30 @@ Proved:
   lineup, and a move that's refused changes nothing.
 - **Scoring.** A mark is the entrants' ratings, plus the event's amount for each pair that feuds.
   Points follow from the marks as described above, so in an event a higher mark earns more.
-- **Advice.** However a game reaches its results, each captain's mail ends with the advice for their
-  own lineup against exactly the others'. The suggested lineup is legal, and earns at least as much as
+- **Advice.** However a game reaches its results, the last thing that it tells each captain is their
+  own best lineup against what the others fielded. That lineup is legal, and earns at least as much as
   the submitted one and as any other legal lineup of that team.
-- **Secrecy.** Nothing that a game tells a captain, even in a refusal, depends on the events that
-  they weren't dealt until the draft ends, on a rival's lineup until the judging, or on a rival's wish
-  list. The one exception is the animal that a timeout gives, which is public like any pick. This
-  covers the start, every move, leaving, the clock, and the screens for `animals` and `resume`
-  (src/secrecy.stet). It says nothing of how long a reply takes, or of guessing the random deal. A
-  computer's picks show something of its events, as anyone's do, and a pause that runs out shows when
-  its captain last typed.
-- **Computers.** A computer's picks and lineup, and the clues for its guesses, are the same in any two
-  games that look alike from its seat, given the same luck. So they don't depend on a rival's wish
-  list or lineup or, until the draft ends, on the events that it wasn't dealt. None of its moves is
-  refused, it never pauses, and once the computers have moved, the game waits for none of them.
-- **Going on.** A game never waits for a captain who has left, and a tick of a running clock after
-  the deadline always moves it on. Each turn gets its full time as it begins, which is double for the
-  first turn that belongs to a person. So do the lineups, and only a pause then moves that deadline.
-  The lineups are judged early only if everyone has submitted or left, which only a captain's own
-  move or departure can do for them.
-- **Pauses.** `pause` stops the clock exactly when it's running and the game waits for that captain.
-  Nobody then times out or is warned. The pause ends exactly when that captain unpauses, picks, submits
-  or leaves, or at a tick once the game hasn't heard from them for five minutes while another person
-  hasn't left. Unless that ends the turn, the clock goes on with exactly the time that it had. `pause`
-  and `unpause` change nothing in the game but its clock and what captains are told.
+- **Secrecy.** A game keeps three things from a captain: the events that they weren't dealt until the
+  draft ends, a rival's lineup until the judging, and a rival's wish list always. Nothing that it tells
+  them depends on those, not even a refusal or the screen for `resume` (src/secrecy.stet). The one
+  exception is the animal that a timeout gives, which is public like any pick. The proof says nothing
+  of how long a reply takes, or of guessing the random deal. A computer's picks show something of its
+  events, as anyone's do, and a pause that runs out shows when its captain last typed.
+- **Computers.** A computer chooses its picks and lineup from only chance and what a person in its
+  seat would know, and its guesses have only the same clues. So none of them depends on a rival's wish
+  list or lineup or, until the draft ends, on the events that it wasn't dealt. That it then plays
+  what it chose isn't proved, but tests check that its moves don't depend on those secrets either.
+  None of its moves is refused. Once the computers have moved, the game waits for none of them, and
+  none has left the clock paused.
+- **Going on.** A game never waits for a captain who has left, and it moves on whenever its clock is
+  found to have run out. Each turn starts with its full time, and so do the lineups. The first turn
+  that belongs to a person gets double. Only a pause moves a deadline. The lineups are judged early
+  only if everyone has submitted or left, and nobody can submit or leave for another captain.
+- **Pauses.** `pause` works exactly when the clock is running and the game is waiting for that captain.
+  Nobody then times out or is warned. The pause ends when that captain unpauses, picks, submits or
+  leaves, or is found to have been silent for five minutes while another person is still in the game.
+  Nothing else ends it. Unless the turn is over, the clock goes on with exactly the time that it had.
+  `pause` and `unpause` change nothing in the game but its clock and what captains are told.
 
 Only tested:
 - That the lobby keeps the secrets too, and the resume codes. Two lobbies that differ in a secret are
@@ -140,13 +144,13 @@ Only tested:
   on the built server.
 - Each event's places, ratings and amount for a feud. Every possible group is compared with a model
   (src/model.tests), which shares only the zoo's abilities and feuds with the server.
-- That the screens show the right things. The results and the advice are read back and compared with
-  the model, which tries every lineup, for two, three and four captains.
+- That the screens show the right things, including who won. The results and the advice are read back
+  and compared with the model, which tries every lineup, for two, three and four captains.
 - That of equally good lineups, the one that's suggested is closest to the one submitted.
 - The deal of the program, and that the animals are listed by name.
-- That the server ticks each game's clock, so that a silent, slow or absent captain doesn't stop it.
-- That a pause changes no other game, that a warning isn't repeated after one, and that the game
-  hears from a captain whenever they type a line.
+- That the server checks each game's clock, so that a silent, slow or absent captain doesn't stop it.
+- That a pause changes no other game, that a warning isn't repeated after one, and that typing
+  starts a pause's five minutes again.
 - That the lobby has the computers move at once, so that they never time out, and that they keep no
   game alive. The lobby's random games are played with and without computers.
 - Which animals a computer picks, what it guesses, and how well it plays. In 200 drawn games against
@@ -157,8 +161,8 @@ Only tested:
 
 Checked at run time: that a seat is in the game, that a timeout is for the seat whose turn it is,
 that the lobby has a computer for each computer's seat, and that the draft is over before the
-program is revealed or the lineups are judged. If a check fails, that command or tick changes
-nothing.
+program is revealed or the lineups are judged. A failure is an internal error, and changes
+nothing in the game.
 
 ## The code
 | In src/ | |
