@@ -11,7 +11,14 @@ import ./program { Program }
 
 // A game whose computers move after each step, as they do in the lobby. Its captains are P0 and so
 // on, and `news` is all that the person at `me` has been told.
-data Match { game: Game, computers: List<Computer?>, day: Program, me: Seat, news: Text = "" }
+data Match {
+  game: Game,
+  computers: List<Computer?>,
+  day: Program,
+  me: Seat,
+  news: Text = "",
+  leavers: List<Int> = [],
+}
 
 fn Match.new(opening: Draft, day: Program, computers: [Computer?], me: Seat) -> Match {
   names = List.filled_by(computers.size, seat => "P{seat}")
@@ -30,6 +37,12 @@ fn Match.catch_up(edit self) {
 
 fn Match.play(edit self, seat: Seat, move: Move) {
   @game.play(seat, move, Clock.monotonic()) catch refused { panic("{refused.message}") }
+  @catch_up()
+}
+
+fn Match.leave(edit self, seat: Seat) {
+  @game.leave(seat, Clock.monotonic())
+  @leavers.push(seat)
   @catch_up()
 }
 
@@ -188,13 +201,21 @@ fn plain_lineup(take blank: Lineup) -> Lineup {
   blank
 }
 
-fn lineup_for(style: Style, blanks: [Lineup], seat: Int, edit rng: random.Rng) -> Lineup {
+fn lineup_for(
+  style: Style,
+  blanks: [Lineup],
+  leavers: [Int],
+  seat: Int,
+  edit rng: random.Rng,
+) -> Lineup {
   var own = plain_lineup(blanks[seat])
   match style {
     :plain => {}
     :sly | :wily => {
       expected = judge.rivals_of(blanks, seat).map(rival => {
-        if style is :sly {
+        if leavers.any(leaver => blanks[leaver] == rival) {
+          rival
+        } else if style is :sly {
           plain_lineup(rival)
         } else {
           coach.best_lineup(plain_lineup(rival), [own])
@@ -212,19 +233,29 @@ fn lineup_for(style: Style, blanks: [Lineup], seat: Int, edit rng: random.Rng) -
   own
 }
 
-data Tally { wins: Int = 0, shares: Int = 0, losses: Int = 0, right_guesses: Int = 0 }
+data Tally {
+  wins: Int = 0,
+  shares: Int = 0,
+  losses: Int = 0,
+  right_guesses: Int = 0,
+  empty_events: Int = 0,
+}
 
 // Plays 200 drawn games of one computer against people of one style, and reads how it did.
-fn play_series(style: Style, count: CaptainCount, seed: Int) -> Tally {
+// `leaving` is how many of the people leave at once.
+fn play_series(style: Style, count: CaptainCount, seed: Int, leaving: Size = 0) -> Tally {
   var rng = random.stream(seed, 2), tally = Tally {}
   for _ in 0..200 {
     robo: Seat = rng.below(count)
     var computers: List<Computer?> = List.filled_by(count, _ => none)
     computers[robo] = Computer { luck: rng.below(1 << 40) }
-    var playing =
-      Match(Draft(count, edit rng), Program(count, edit rng), computers, (robo + 1) % count)
+    var people = List.filled_by(count - 1, at => (robo + 1 + at) % count)
+    if leaving > 0 { rng.shuffle(edit people) }
+    var playing = Match(Draft(count, edit rng), Program(count, edit rng), computers, people[0])
+    for seat in people.last_items(leaving) { playing.leave(seat) }
     playing.play_as(style, edit rng)
 
+    tally.empty_events += playing.entries_of(robo).count(entry => entry == "- -")
     guessed = playing.lines_with("P{robo} guessed: ")[0]
     tally.right_guesses += playing.day.events.count(event => guessed.contains(" {event.name}"))
     if playing.news.contains("\nP{robo} wins!") {
@@ -253,8 +284,8 @@ fn Match.play_as(edit self, style: Style, edit rng: random.Rng) {
 
   blanks = @game.blank_lineups() else panic("the draft is over")
   for seat in 0..blanks.size {
-    if @computers[seat] is not none { continue }
-    chosen = lineup_for(style, blanks, seat, edit rng)
+    if @computers[seat] is not none or @leavers.has(seat) { continue }
+    chosen = lineup_for(style, blanks, @leavers, seat, edit rng)
     for slot, event in chosen.events { @play(seat, :enter(event, chosen.entrants(slot))) }
     @play(seat, :submit)
   }
@@ -275,5 +306,25 @@ test "a computer wins or shares 100 of 200 games against three plain captains" {
 test "a computer wins more often than it loses against a sly, a wily or a wild captain" {
   set_time_limit(120s)
   tally = play_series(each(:sly, :wily, :wild), 2, 1)
+  expect tally.wins > tally.losses
+}
+
+test "once two people have left, a computer enters every event and beats a plain captain" {
+  set_time_limit(120s)
+  tally = play_series(:plain, 4, 1, leaving: 2)
+  expect tally.empty_events == 0
+  expect tally.wins >= 100 and tally.losses <= 40
+}
+
+test "once one person has left, a computer beats a plain captain" {
+  set_time_limit(120s)
+  tally = play_series(:plain, 3, 1, leaving: 1)
+  expect tally.wins >= 100 and tally.losses <= 40
+}
+
+test "once the others have left, a computer wins more often than it loses against a sly captain" {
+  set_time_limit(120s)
+  leaving = each(1, 2)
+  tally = play_series(:sly, 2 + leaving, 1, leaving)
   expect tally.wins > tally.losses
 }
