@@ -172,6 +172,45 @@ test "a computer's picks, guesses and lineup don't depend on the people's secret
 
 // How well a computer plays
 
+// The people pick at random or time out, and each of `leaving` leaves at some point on the way.
+fn Match.draft_at_random(edit self, leaving: [Int], edit rng: random.Rng) {
+  while @is_drafting() {
+    clues = @game.clues(@picker())
+    is_last_chance = clues.teams[clues.seat].size == 5
+    if leaving.get(@leavers.size) is some(seat) and (is_last_chance or rng.chance(0.15)) {
+      @leave(seat)
+    } else if rng.chance(0.2) {
+      _ = tasks.sleep(2m)
+      @game.tick(Clock.monotonic())
+      @catch_up()
+    } else {
+      @play(clues.seat, :pick(clues.available[rng.below(clues.available.size)]))
+    }
+  }
+}
+
+// While an event is empty, some animal is on the bench or shares an event. Moving it there is sure
+// of 2 points from each leaver, and risks at most 2 to each other rival, or nothing from the bench.
+test "whoever leaves in the draft, and whenever, a computer passes up no sure gain" (seed: u32) {
+  set_time_limit(120s)
+  (count, leaver_count) = each((3, 1), (4, 1), (4, 2))
+  var rng = random.stream(seed, 2)
+  people = rng.sample(List.filled_by(count, seat => seat), 1 + leaver_count)
+  var computers = computers_against(people[0], count, edit rng)
+  for seat in people { computers[seat] = none }
+  var playing = Match(Draft(count, edit rng), Program(count, edit rng), computers, people[0])
+  playing.draft_at_random(people[1..], edit rng)
+  playing.play(people[0], :submit)
+
+  for seat, team in playing.game.clues(0).teams {
+    if people.has(seat) { continue }
+    entries = playing.entries_of(seat)
+    has_bench = team.any(animal => not entries.any(entry => entry.contains(animal.name)))
+    risk = if has_bench { 0 } else { 2 * (count - 1 - leaver_count) }
+    expect not entries.has("- -") or 2 * leaver_count <= risk
+  }
+}
+
 // A sly captain expects a plain lineup, and a wily one expects the best answer to her plain one.
 // A wild one does everything at random.
 type Style = plain | sly | wily | wild
