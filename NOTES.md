@@ -24,7 +24,7 @@
 9. Games that nobody comes back to can't pile up without bound.
 10. A computer never cheats. Its picks, guesses and lineup depend only on chance and on what a person
     in its seat would have been shown by then. They never depend on my wish list, my entries or, until
-    the draft ends, my events.
+    the draft ends, my events, or on who is connected.
 11. A computer never makes an illegal move, times out or keeps anyone waiting.
 12. All of these rules hold with computers at the table too.
 13. A pause uses up nobody's time and adds none: the clock goes on from exactly where it stopped.
@@ -76,6 +76,10 @@
   computer wins at least 120 against one, with 1.3 guesses right on average, and wins or shares at
   least 100 against three. It wins more than it loses against a *sly* captain, who drafts in the same
   way but fields her best lineup against a plain one.
+- A computer's lineup allows for captains who left in the draft fielding nobody. Someone who is only cut
+  off or timing out may still field a lineup. When one or two people leave at once, it wins at least
+  100 of 200 games against the plain captain who remains, and loses at most 40. It wins more than it
+  loses against a sly one. With two gone, it enters all six events.
 - A captain who is cut off keeps their seat and their clock. One who types `leave` or `quit` can't
   come back, and their turns time out at once. Before the start, either gives up the seat.
 - A game that has started keeps its name until it's over, even with nobody connected. If all of its

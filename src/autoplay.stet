@@ -52,7 +52,9 @@ fn choose(game: Game, seat: Seat, computer: Computer) -> Choice {
   }
 
   blanks = game.blank_lineups() else return :pick(computer.choose_pick(game.clues(seat)))
-  :lineup(computer.choose_lineup(blanks, seat))
+
+  // A computer chooses as soon as the draft ends, so nobody who has left has entered anything.
+  :lineup(computer.choose_lineup(blanks, game.leavers(), seat))
 }
 
 // Whatever else differs between two games, a computer with the same luck makes the same moves in

@@ -46,6 +46,12 @@ fn Match.leave(edit self, seat: Seat) {
   @catch_up()
 }
 
+fn Match.time_out(edit self) {
+  _ = tasks.sleep(2m)
+  @game.tick(Clock.monotonic())
+  @catch_up()
+}
+
 fn Match.is_drafting(self) -> Bool { @game.blank_lineups() is none }
 
 fn Match.picker(self) -> Seat {
@@ -180,9 +186,7 @@ fn Match.draft_at_random(edit self, leaving: [Int], edit rng: random.Rng) {
     if leaving.get(@leavers.size) is some(seat) and (is_last_chance or rng.chance(0.15)) {
       @leave(seat)
     } else if rng.chance(0.2) {
-      _ = tasks.sleep(2m)
-      @game.tick(Clock.monotonic())
-      @catch_up()
+      @time_out()
     } else {
       @play(clues.seat, :pick(clues.available[rng.below(clues.available.size)]))
     }
@@ -209,6 +213,14 @@ test "whoever leaves in the draft, and whenever, a computer passes up no sure ga
     risk = if has_bench { 0 } else { 2 * (count - 1 - leaver_count) }
     expect not entries.has("- -") or 2 * leaver_count <= risk
   }
+}
+
+test "a computer doesn't take a person who only times out for one who has left" {
+  var rng = random.new(1)
+  computers = computers_against(0, 3, edit rng)
+  var playing = Match(Draft(3, edit rng), Program(3, edit rng), computers, 0)
+  while playing.is_drafting() { playing.time_out() }
+  expect playing.game.leavers().is_empty()
 }
 
 // A sly captain expects a plain lineup, and a wily one expects the best answer to her plain one.

@@ -46,10 +46,10 @@ fn expected_gain(animal: Animal, picked: [Animal], odds: Odds) -> F64 {
   })
 }
 
-// `blanks` has each seat's team, with nobody entered.
-pub fn Computer.choose_lineup(self, blanks: [Lineup], seat: Seat) -> Lineup {
+// `blanks` has each seat's team, with nobody entered, and `leavers` left in the draft.
+pub fn Computer.choose_lineup(self, blanks: [Lineup], leavers: [Seat], seat: Seat) -> Lineup {
   claim result.team == blanks[seat].team and result.events == blanks[seat].events
 
   var rng = random.stream(@luck, 1)
-  tactics.choose_lineup(blanks, seat, edit rng)
+  tactics.choose_lineup(blanks, leavers, seat, edit rng)
 }

@@ -456,6 +456,9 @@ pub fn Game.blank_lineups(self) -> List<Lineup>? {
   if @stage is :drafting { none } else { empty_lineups(@draft.teams, @program.events) }
 }
 
+// Returns the seats of the captains who have left, which everyone has been told.
+pub fn Game.leavers(self) -> List<Seat> { @seats().filter(seat => @captains[seat].has_left) }
+
 // Returns a computer whose turn it is, or that has yet to submit.
 pub fn Game.awaited_computer(self) -> Seat? {
   claim if result is some(seat) { @waits_for(seat) and @captains[seat].is_computer }
