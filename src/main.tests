@@ -547,6 +547,31 @@ test "of two captains who pause at once, one does, and only that one can unpause
   })
 }
 
+const pause_limit = "Your pause ends if you type nothing for 5 minutes.\n"
+
+test "only the captain who pauses is told of the five minutes" with scenarios {
+  with_server(() => {
+    (ann, bob, _) = start_game()
+    expect send(bob, "pause") == "The game isn't waiting for you.\n"
+    expect send(ann, "pause") == "{ann} pauses the clock.\n{pause_limit}"
+    expect receive(bob) == "{ann} pauses the clock.\n"
+    expect send(ann, "pause") == "The clock is already paused.\n"
+  })
+}
+
+test "a pause has its five minutes if the rival is cut off or has submitted, but not if he left"
+    with scenarios {
+  with_server(() => {
+    (ann, bob, animals) = seat_players()
+    play_turns(ann.name, bob.name, animals, 0, 12)
+    line = each("", "submit", "leave")
+    if line == "" { cut_off([bob]) } else { _ = send(bob.name, line) }
+    _ = receive(ann.name)
+    expect send(ann.name, "pause")
+      == "{ann.name} pauses the clock.\n{if line == "leave" { "" } else { pause_limit }}"
+  })
+}
+
 test "a captain who pauses, and goes silent or is cut off, doesn't stop the game" with scenarios {
   with_server(() => {
     (first, second, _) = start_game()
