@@ -216,6 +216,19 @@ pub fn Game.play(edit self, seat: Seat, move: Move, now: MonotonicTime) fails Re
     }
   }
 
+  // A captain is told of the limit just when silence would end their pause, and nobody else is.
+  claim if succeeds and move is :pause {
+    every reader, before in old @mail {
+      announced = before + "{@captains[seat].name} pauses the clock.\n"
+      @mail[reader]
+        == if reader == seat and @is_held_up_in_silence(now + 5m) {
+          announced + "Your pause ends if you type nothing for 5 minutes.\n"
+        } else {
+          announced
+        }
+    }
+  }
+
   claim move is :pause or @has_no_new_pause(old self)
   claim if move is (:pause | :unpause) {
     identical(self, Game { ..old self, countdown: @countdown, mail: @mail })
