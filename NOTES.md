@@ -1,12 +1,5 @@
 # Notes
 
-## Open questions
-- **How long may a silent captain's pause hold up other people?** The ticket for `pause` gives it no
-  end, but then a captain who pauses and never comes back stops the game for the others, against
-  rule 6. Ending it when they're cut off would break rule 8, and miss those who walk away. So a pause
-  that holds up another person ends after 5 minutes of its captain's silence. The 5 minutes is my
-  choice, and is `max_silence` in src/game.stet.
-
 ## Rules that must always hold
 1. No animal is drafted twice, and nobody picks out of turn.
 2. An animal enters at most one event, and only for the captain who drafted it.
@@ -44,6 +37,8 @@
   the game has another person who hasn't left, even one who is cut off or has submitted. Any line from
   their seat starts the 5 minutes again, even a blank or refused one, unless it's too long. `resume`
   doesn't, and being cut off doesn't end a pause. A captain can pause any number of times.
+- When that limit applies, the captain who pauses is next told "Your pause ends if you type nothing for
+  5 minutes." Nobody else is. They aren't told if it lapses because the last other person leaves.
 - With no other person left in the game, a pause has no limit. If its captain is cut off, the game
   keeps its name until they come back or the limit on games with nobody connected ends it.
 - A warning is given once for each turn or for the lineups, however they're paused. A pause that comes

@@ -513,6 +513,9 @@ fn Game.pause(edit self, seat: Seat, now: MonotonicTime) fails Refusal {
   if @countdown is :paused(_) { fail refusal("The clock is already paused.") }
   @countdown = :paused(Pause { seat, time_left: @countdown.time_left(now), heard_at: now })
   @tell_all("{@captains[seat].name} pauses the clock.\n")
+  if @has_person_besides(seat) {
+    @tell(seat, "Your pause ends if you type nothing for 5 minutes.\n")
+  }
 }
 
 fn Game.unpause(edit self, seat: Seat, now: MonotonicTime) fails Refusal {

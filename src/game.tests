@@ -184,6 +184,8 @@ test "when the time for lineups is up, each counts as it stands" {
 
 // Pauses
 
+const pause_limit = "Your pause ends if you type nothing for 5 minutes.\n"
+
 // Lets time pass, with a tick each second, and returns what Ann is told meanwhile.
 fn Game.wait(edit self, duration: Duration) -> Text {
   _ = @take_mail(0)
@@ -199,7 +201,7 @@ test "a pause stops the clock, which then goes on from where it stopped" {
   var game = new_game()
   _ = game.wait(20s)
   _ = game.take_mail(1)
-  expect game.say(0, "pause") == "Ann pauses the clock.\n"
+  expect game.say(0, "pause") == "Ann pauses the clock.\n{pause_limit}"
   expect game.wait(2m) == ""
   expect game.take_mail(1) == "Ann pauses the clock.\n"
   expect game.say(0, "status")
@@ -253,7 +255,7 @@ test "a warning from before a pause isn't given again" {
 test "a pause between the deadline and its tick counts, and adds no time" {
   var game = new_game()
   _ = tasks.sleep(120s + each(0ms, 200ms))
-  expect game.say(0, "pause") == "Ann pauses the clock.\n"
+  expect game.say(0, "pause") == "Ann pauses the clock.\n{pause_limit}"
   expect game.wait(30s) == ""
   expect game.say(0, "unpause") == "Ann's pause is over.\nYou have 0 seconds.\n"
   game.tick(Clock.monotonic())
