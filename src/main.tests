@@ -275,6 +275,58 @@ test "a captain who is cut off gets the results when the last one connected leav
   })
 }
 
+test "a captain who submits and quits can come back to their seat, and for the results"
+    with scenarios {
+  with_server(() => {
+    resume = start_resumable_game()
+    wait(14m)
+    _ = send("ann", "submit")
+    for is_first in [true, false] {
+      _ = receive("bob")
+      reply = write_bytes("ann", "quit\n", 1s)
+      expect reply.bytes() == "For the results, connect again and type:\n{resume}\nGoodbye!\n"
+      expect reply.is_closed()
+      expect receive("bob") == "Ann was cut off, and may come back.\n"
+      close("ann")
+      if is_first { expect send("ann", resume).ends_with("Waiting for Bob.\n") }
+    }
+
+    _ = send("bob", each("submit", "leave", "quit"))
+    news = send("ann", resume)
+    expect news.contains("== The results ==") and news.contains("== Your best lineup ==")
+  })
+}
+
+test "a captain who quits without submitting, or submits and leaves, can't come back"
+    with scenarios {
+  with_server(() => {
+    resume = start_resumable_game()
+    wait(14m)
+    (first_line, last_line, reply) =
+      each(("status", "quit", "Goodbye!\n"), ("submit", "leave", "You've left the game.\n"))
+    _ = send("ann", first_line)
+    _ = receive("bob")
+    expect send("ann", last_line) == reply
+    expect receive("bob") == "Ann has left the game.\n"
+    expect send("phone", resume).ends_with(wrong_code)
+    _ = send("bob", "submit")
+    expect send("laptop", resume).ends_with(wrong_code)
+  })
+}
+
+test "two captains who both submit and quit at once can both get the results" with scenarios {
+  with_server(() => {
+    (ann, bob, animals) = seat_players()
+    play_turns(ann.name, bob.name, animals, 0, 12)
+    replies =
+      simulate(only: [], () => tasks.map([ann, bob], player => send(player.name, "submit\nquit")))
+    for at, player in [ann, bob] {
+      expect replies[at].contains(player.resume) != replies[at].contains("== The results ==")
+      expect send("{player.name}Phone", player.resume).contains("== Your best lineup ==")
+    }
+  })
+}
+
 test "with nobody connected, a timeout follows the wish list and the game is judged"
     with scenarios {
   with_options(["--pick-time", "2s", "--lineup-time", "2s"], () => {
