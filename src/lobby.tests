@@ -261,7 +261,13 @@ test "a game that's judged takes up no place under the limit" {
 // The first players are the captains of safari, called P0 and so on. The last two are outsiders.
 // The captains after the first `people` are computers, whose players are outsiders with wrong
 // codes.
-type World { state: Lobby, people: Int, ids: List<ClientId> = [], codes: List<Text> = [] }
+type World {
+  state: Lobby,
+  people: Int,
+  ids: List<ClientId> = [],
+  codes: List<Text> = [],
+  submitters: List<Int> = [],  // the players who were told that their `submit` counted
+}
 
 type Action = say(player: Int, line: Text) | cut_off(Int) | resume(Int) | tick
 
@@ -319,6 +325,7 @@ fn World.act(edit self, action: Action) -> List<Text> {
   for player in 0..@ids.size {
     outbox = @state.take_outbox(@ids[player])
     sent[player] = (sent[player] + outbox.text).replace(@codes.get(player) else "CODE", "CODE")
+    if sent[player].contains("P{player} has submitted") { @submitters.push(player) }
     if outbox.is_last { @reconnect(player) }
   }
 
@@ -420,10 +427,12 @@ fn World.presence_at_start(self) -> List<Presence> {
   List.filled_by(@ids.size, player => if player < @people { :seated } else { :gone })
 }
 
-fn track_presence(edit presence: List<Presence>, action: Action) {
+fn World.track_presence(self, edit presence: List<Presence>, action: Action) {
   match action {
     :cut_off(player) if presence[player] is :seated => presence[player] = :cut_off
     :resume(player) if presence[player] is :cut_off => presence[player] = :seated
+    :say(player, "quit") if presence[player] is :seated and @submitters.has(player) =>
+      presence[player] = :cut_off
     :say(player, "leave" | "quit") if presence[player] is :seated => presence[player] = :gone
     else => {}
   }
@@ -443,7 +452,7 @@ test "a timeout gives the highest available animal on the list that its captain 
   var presence = world.presence_at_start()
   while world.is_playing() and available.size > 4 {
     action = random_action(teams, edit rng)
-    track_presence(edit presence, action)
+    world.track_presence(edit presence, action)
     if action is :tick { _ = tasks.sleep(31s) }
     if action is :say(player, line) and presence[player] is :seated {
       if line.starts_with("wish ") and not line.contains("yeti") {
@@ -496,7 +505,7 @@ test "wherever a captain is at the judging, their code gets them their own resul
   var presence = world.presence_at_start()
   while world.is_playing() {
     action = random_action(teams, edit rng)
-    track_presence(edit presence, action)
+    world.track_presence(edit presence, action)
     if action is :tick { _ = tasks.sleep(31s) }
     last_sent = world.act(action)
     for pick in world.latest_picks(last_sent, teams) { teams[pick.player].push(pick.animal) }
@@ -522,6 +531,51 @@ test "wherever a captain is at the judging, their code gets them their own resul
   }
 }
 
+// Both worlds take the same actions, except that where a captain of `world` submits and then quits,
+// their twin is cut off.
+test "from `submit` until the judging, `quit` is being cut off, and the code keeps working" (
+  count: CaptainCount,
+  seed: u32,
+) {
+  set_time_limit(120s)
+  var rng = random.stream(seed, 1), world = World(count, each_mix(count, seed), seed, seed)
+  while not world.act(:tick)[0].contains("== The program ==") { _ = tasks.sleep(61s) }
+  var twin = copy world, presence = world.presence_at_start()
+  while world.is_playing() {
+    player = rng.below(world.people)
+    action: Action = match rng.below(20) {
+      0 => :say(player, "leave")
+      1 => :cut_off(player)
+      2 => :say(player, "pause")
+      3 | 4 => :tick
+      5..=9 => :resume(player)
+      10 => :say(player, "quit")
+      else => :say(player, if world.submitters.has(player) { "quit" } else { "submit" })
+    }
+
+    was_seated = presence[player] is :seated
+    world.track_presence(edit presence, action)
+    steps_out = action is :say(_, "quit") and was_seated and presence[player] is :cut_off
+    if action is :tick { _ = tasks.sleep(31s) }
+    (sent, twin_sent) =
+      (world.act(action), twin.act(if steps_out { :cut_off(player) } else { action }))
+    if steps_out {
+      expect sent[player]
+        == "For the results, connect again and type:\n  resume safari CODE\nGoodbye!\n"
+      expect sent[..player] == twin_sent[..player] and sent[player + 1..] == twin_sent[player + 1..]
+      expect world.state.take_outbox(world.ids[player]).text == screens.welcome
+    }
+
+    expect world.state.snapshot() == twin.state.snapshot()
+    expect world.state.unattended.keys() == twin.state.unattended.keys()
+  }
+
+  for player in 0..count {
+    reply = world.act(:resume(player))[player]
+    expect reply.contains("== Your best lineup ==") == (presence[player] is not :gone)
+  }
+}
+
 // Each captain of `steady` stays connected until they leave. Those of `flaky` type the same lines,
 // but are cut off far more often than they come back.
 test "who is connected makes no difference to a game, or to what its codes give" (
@@ -540,7 +594,7 @@ test "who is connected makes no difference to a game, or to what its codes give"
     if rng.chance(0.1) { action = :cut_off(rng.below(count)) }
     if rng.chance(0.01) { action = :say(rng.below(count), "leave") }
     if action is :say(player, _) and presence[player] is :cut_off { continue }
-    track_presence(edit presence, action)
+    steady.track_presence(edit presence, action)
     if action is :tick { _ = tasks.sleep(31s) }
 
     // An outsider's blank line does nothing, where a captain's would break their silence.
