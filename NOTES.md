@@ -22,6 +22,8 @@
 12. All of these rules hold with computers at the table too.
 13. A pause uses up nobody's time and adds none: the clock goes on from exactly where it stopped.
 14. `pause` and `unpause` change no team, wish list or lineup, and no other game's clock.
+15. If I've submitted and don't type `leave`, my `resume` line gives me my seat or my results, with only
+    rule 7's exceptions.
 
 ## Other rules that a player would notice
 - A game has six animals for each captain and four to spare, drawn at random. The seats are shuffled.
@@ -75,10 +77,12 @@
   off or timing out may still field a lineup. When one or two people leave at once, it wins at least
   100 of 200 games against the plain captain who remains, and loses at most 40. It wins more than it
   loses against a sly one. With two gone, it enters all six events.
-- A captain who is cut off keeps their seat and their clock. One who types `leave` or `quit` can't
-  come back, and their turns time out at once. Before the start, either gives up the seat.
+- A captain who is cut off keeps their seat and their clock. One who leaves, by `leave` or `quit`,
+  can't come back, and their turns time out at once. Before the start, either gives up the seat.
+- From a captain's `submit` until the judging, their `quit` counts in every way as being cut off, and
+  not as leaving. They're shown their `resume` line before the goodbye.
 - A game that has started keeps its name until it's over, even with nobody connected. If all of its
-  people type `leave` or `quit`, it ends at once. One that hasn't started goes with its last person.
+  people leave, it ends at once. One that hasn't started goes with its last person.
 - A computer doesn't count as connected, has no `resume` line, and uses up none of the kept results.
 - After the judging, `resume` shows a captain who hadn't left their results and best lineup. The latest
   4,000 people's are kept, which is at least 1,000 games.

@@ -154,6 +154,8 @@ fn seat_captains(names: [Text], computers: [Int]) -> List<Captain> {
 
 pub fn Game.is_over(self) -> Bool { @stage is :over }
 
+pub fn Game.has_submitted(self, seat: Seat) -> Bool { @captains[seat].has_submitted }
+
 // Returns what a captain has been told since the last call.
 pub fn Game.take_mail(edit self, seat: Seat) -> Text {
   // The other claims are about what's in the mail, and this is how it leaves the game.

@@ -131,10 +131,7 @@ fn Lobby.run(edit self, edit tx: Tx, id: ClientId, command: Command) fails Refus
       @depart(edit tx, id, :left)
       @tell(edit tx, id, "You've left the game.\n")
     }
-    :quit => {
-      if @is_in_room(id) { @depart(edit tx, id, :left) }
-      @dismiss(edit tx, id, "Goodbye!\n")
-    }
+    :quit => @quit(edit tx, id)
   }
 }
 
@@ -226,7 +223,11 @@ fn Lobby.issue_code(edit self, edit tx: Tx, room_name: Str, seat: Seat) {
   edit captain = @rooms.at_to_edit(room_name).captains[seat]
   captain.code = code
   id = captain.client else panic("until a game starts, all of its people are connected")
-  @tell(edit tx, id, "If you're cut off, connect again and type:\n  resume {room_name} {code}\n")
+  @tell(edit tx, id, "If you're cut off, {how_to_resume(room_name, code)}")
+}
+
+fn how_to_resume(room_name: Str, code: Str) -> Text {
+  "connect again and type:\n  resume {room_name} {code}\n"
 }
 
 fn Lobby.resume(edit self, edit tx: Tx, id: ClientId, room_name: Str, code: Str) fails Refusal {
@@ -256,6 +257,23 @@ fn Lobby.play(edit self, edit tx: Tx, id: ClientId, move: Move) fails Refusal {
   edit game = room.game else fail refusal("The game hasn't started.\n{room.roll_call().trim_end()}")
   game.play(seat, move, Clock.monotonic())
   @finish_step(edit tx, room_name)
+}
+
+// A captain who has submitted has only the results to wait for, and can come back for them.
+fn Lobby.quit(edit self, edit tx: Tx, id: ClientId) {
+  if @clients.at(id).room is some(room_name) {
+    room = @rooms.at(room_name)
+    seat = room.seat_of(id)
+    if room.game is some(game) and game.has_submitted(seat) {
+      code = room.captains[seat].code else panic("a seated captain has a code once the game starts")
+      @tell(edit tx, id, "For the results, {how_to_resume(room_name, code)}")
+      @depart(edit tx, id, :lost_connection)
+    } else {
+      @depart(edit tx, id, :left)
+    }
+  }
+
+  @dismiss(edit tx, id, "Goodbye!\n")
 }
 
 type Departure = left | lost_connection

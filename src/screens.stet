@@ -32,6 +32,7 @@ pub const help = """
     enter EVENT ANIMAL...   choose an event's entrants, in secret
     clear EVENT             take everyone out of an event
     submit                  hand in your lineup, for good
+    Once you've submitted, you can `quit`, and `resume` later for the results.
   When the game is waiting for you:
     pause                   stop the clock, while you step away
     unpause                 start it again, as picking or submitting also does

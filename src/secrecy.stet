@@ -143,5 +143,6 @@ pub proof fn queries_keep_secrets(one: Game, other: Game, me: Seat, now: Monoton
   claim one.animals() == other.animals()
   claim one.clues(me) == other.clues(me) and one.blank_lineups() == other.blank_lineups()
   claim one.awaited_computer() == other.awaited_computer() and one.leavers() == other.leavers()
+  claim one.has_submitted(me) == other.has_submitted(me)
   claim one.is_due(now) == other.is_due(now) and one.is_over() == other.is_over()
 }
