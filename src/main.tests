@@ -668,6 +668,47 @@ test "a pause lasts while its captain keeps typing, whatever they type" with sce
   })
 }
 
+// Returns at `duration` after `start`, which is the time of a checkpoint.
+fn wait_until(start: Int, duration: Duration) { wait(duration - (checkpoint().at - start) * 1ms) }
+
+test "a captain's `resume` starts their pause's five minutes again" with scenarios {
+  with_server(() => {
+    (bob, ann, _) = seat_players()
+    wait(20s)
+    paused_at = checkpoint().at
+    _ = send(bob.name, "pause")
+    close(bob.name)
+    wait_until(paused_at, 290s)
+    expect send(bob.name, bob.resume).ends_with("{bob.name} has paused the clock.\n")
+    _ = receive(ann.name)
+    wait_until(paused_at, 589.5s)
+    expect receive(ann.name) == ""
+    wait_until(paused_at, 590.5s)
+    expect receive(ann.name) == "{bob.name}'s pause is over.\n"
+    expect receive(bob.name) == "{bob.name}'s pause is over.\nYou have 100 seconds.\n"
+  })
+}
+
+test "a rival's `resume`, a wrong code and a late `resume` do nothing to a pause" with scenarios {
+  with_server(() => {
+    (bob, ann, _) = seat_players()
+    paused_at = checkpoint().at
+    _ = send(bob.name, "pause")
+    wait_until(paused_at, 290s)
+    expect send("phone", ann.resume).ends_with("{bob.name} has paused the clock.\n")
+    expect send("eve", "resume safari {"0".repeat(32)}").ends_with(wrong_code)
+    wait_until(paused_at, 299.5s)
+    expect receive("phone") == ""
+    wait_until(paused_at, 300.5s)
+    expect receive("phone") == "{bob.name}'s pause is over.\n"
+
+    wait_until(paused_at, 310.5s)
+    expect send("laptop", bob.resume).ends_with("You have 110 seconds to `pick ANIMAL`.\n")
+    wait_until(paused_at, 320.5s)
+    expect send("laptop", "status").ends_with("You have 100 seconds to `pick ANIMAL`.\n")
+  })
+}
+
 test "a pause that holds up no other person has no limit" with scenarios {
   with_server(() => {
     resume = if each(true, false) {
