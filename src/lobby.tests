@@ -576,6 +576,39 @@ test "from `submit` until the judging, `quit` is being cut off, and the code kee
   }
 }
 
+test "a pause ends five minutes after its captain's last line, on whichever connection" (
+  count: CaptainCount,
+  seed: u32,
+) {
+  set_time_limit(120s)
+  var rng = random.stream(seed, 1), world = World(count, count, seed, seed)
+  cue = each("Your turn", "== The program ==")
+  while not world.act(:tick)[0].contains(cue) { _ = tasks.sleep(61s) }
+  _ = world.act(:say(0, "pause"))
+
+  var presence = world.presence_at_start(), silence = 0s, is_over = false
+  for _ in 0..30 {
+    wait = if is_over { 1s } else { rng.below(10) * 10s }
+    _ = tasks.sleep(wait)
+    _ = world.act(:tick)
+    silence += wait
+    if silence >= 5m { is_over = true }
+
+    player = rng.below(count)
+    action: Action = match rng.below(5) {
+      0 => :cut_off(player)
+      1 | 2 => :resume(player)
+      3 => :say(rng.below(count + 2), "resume safari 0")
+      else => :say(player, ["", "status", "dance"][rng.below(3)])
+    }
+
+    world.track_presence(edit presence, action)
+    _ = world.act(action)
+    if action is (:say(0, _) | :resume(0)) and presence[0] is :seated { silence = 0s }
+    expect world.state.rooms.at("safari").is_paused() != is_over
+  }
+}
+
 // Each captain of `steady` stays connected until they leave. Those of `flaky` type the same lines,
 // but are cut off far more often than they come back.
 test "who is connected makes no difference to a game, or to what its codes give" (
