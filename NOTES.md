@@ -37,8 +37,9 @@
   they typed.
 - A pause ends by itself, just as by `unpause`, once its captain has typed nothing for 5 minutes, if
   the game has another person who hasn't left, even one who is cut off or has submitted. Any line from
-  their seat starts the 5 minutes again, even a blank or refused one, unless it's too long. `resume`
-  doesn't, and being cut off doesn't end a pause. A captain can pause any number of times.
+  their seat starts the 5 minutes again, even a blank or refused one, unless it's too long. So does a
+  `resume` that gives them their seat, though it never brings back a pause that's over. A wrong code, a
+  rival's `resume` and being cut off do nothing to a pause. A captain can pause any number of times.
 - When that limit applies, the captain who pauses is next told "Your pause ends if you type nothing for
   5 minutes." Nobody else is. They aren't told if it lapses because the last other person leaves.
 - With no other person left in the game, a pause has no limit. If its captain is cut off, the game

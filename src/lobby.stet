@@ -244,6 +244,7 @@ fn Lobby.resume(edit self, edit tx: Tx, id: ClientId, room_name: Str, code: Str)
 
   @clients.at_to_edit(id).room = room_name
   @unattended.remove(room_name)
+  @hear_from(id)
   @tell_room(edit tx, room_name, "{@rooms.at(room_name).captains[seat].name} is back.\n")
   @tell(edit tx, id, @game_in(room_name).status(seat, Clock.monotonic()))
 }

@@ -37,6 +37,7 @@ pub const help = """
     pause                   stop the clock, while you step away
     unpause                 start it again, as picking or submitting also does
     If it holds up other people, a pause ends when you're silent for 5 minutes.
+    Typing anything starts them again, and so does coming back by `resume`.
   At any time:
     status                  where your game stands, and what you know
     teams                   every captain's animals
