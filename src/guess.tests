@@ -35,6 +35,25 @@ test "a pick is judged by what was available at the time" {
   expect late.of(:dawdle) > early.of(:dawdle)
 }
 
+test "a tie between lifting and tug goes to lifting" {
+  teams: List<List<Animal>> = [
+    [:elephant, :gazelle, :hare, :rhino, :hyena, :zebra],
+    [:bear, :penguin, :meerkat, :ostrich, :giraffe, :dolphin],
+  ]
+
+  spare: List<Animal> = [:capybara, :flamingo, :mouse, :otter]
+  odds = Odds(Clues {
+    seat: 1,
+    known: [:dawdle, :egg, :polo],
+    pool: (teams.flatten() + spare).sorted_by(animal => animal.name),
+    available: spare,
+    teams,
+    given: [],
+  })
+
+  expect odds.guesses() == [:lifting, :relay, :sprint]
+}
+
 test "whatever was picked, there are three guesses, in order, and none was dealt" (
   count: CaptainCount,
   seed: u64,
