@@ -1,5 +1,6 @@
 import random
 import ./draft { CaptainCount, Draft }
+import ./model
 import ./program { Program }
 
 // The captain in seat 0 has the whole zoo to pick from, and knows three events for swimmers.
@@ -54,32 +55,59 @@ test "a tie between lifting and tug goes to lifting" {
   expect odds.guesses() == [:lifting, :relay, :sprint]
 }
 
-test "whatever was picked, there are three guesses, in order, and none was dealt" (
-  count: CaptainCount,
-  seed: u64,
-) {
-  var rng = random.new(seed), picking = Draft(count, edit rng)
+// What some captain has been shown, at some point of a draft in which everyone picks at random.
+fn random_clues(count: CaptainCount, edit rng: random.Rng) -> Clues {
+  var picking = Draft(count, edit rng)
   for _ in 0..rng.between(0, 6 * count) {
     picker = picking.picker() else panic("there are turns left")
     picking.pick(picker, picking.available[rng.below(picking.available.size)])
   }
 
   seat: Seat = rng.below(count)
-  known = Program(count, edit rng).known[seat]
-  odds = Odds(Clues {
+  Clues {
     seat,
-    known,
+    known: Program(count, edit rng).known[seat],
     pool: picking.pool,
     available: picking.available,
     teams: picking.teams,
     given: picking.teams.flatten().filter(_ => rng.chance(0.3)),
-  })
+  }
+}
 
+test "whatever was picked, there are three guesses, in order, and none was dealt" (
+  count: CaptainCount,
+  seed: u64,
+) {
+  var rng = random.new(seed)
+  clues = random_clues(count, edit rng)
+  odds = Odds(clues)
   guesses = odds.guesses()
   expect Set.of(guesses).size == 3 and guesses.is_sorted_by(event => event.name)
-  expect not guesses.any(event => known.has(event))
+  expect not guesses.any(event => clues.known.has(event))
   expect Event.all.sum(event => odds.of(event)).is_near(3.0, 1e-9)
   for other in Event.all.filter(event => not guesses.has(event)) {
     expect guesses.all(event => odds.of(event) >= odds.of(other))
+  }
+}
+
+// No pick can tell apart two events that rate every animal alike. A rounding error parts them in
+// very few drafts, so this needs many.
+test "of two events that no pick can tell apart, the later is never likelier or guessed alone" {
+  set_time_limit(120s)
+  twins = Event.all.flat_map(first => Event.all.filter_map(later => {
+    are_alike = Animal.all.all(animal => model.rating(first, animal) == model.rating(later, animal))
+    if first.name < later.name and are_alike { some((first, later)) } else { none }
+  }))
+
+  expect twins.size == 4
+  var rng = random.new(1)
+  for _ in 0..10_000 {
+    clues = random_clues(rng.between(2, 4), edit rng)
+    odds = Odds(clues)
+    for (first, later) in twins {
+      if clues.known.has(first) or clues.known.has(later) { continue }
+      expect odds.of(first) == odds.of(later)
+      expect odds.guesses().has(first) or not odds.guesses().has(later)
+    }
   }
 }
