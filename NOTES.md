@@ -24,6 +24,7 @@
 14. `pause` and `unpause` change no team, wish list or lineup, and no other game's clock.
 15. If I've submitted and don't type `leave`, my `resume` line gives me my seat or my results, with only
     rule 7's exceptions.
+16. Of equally likely events, such as lifting and tug, a computer always guesses the first by name.
 
 ## Other rules that a player would notice
 - A game has six animals for each captain and four to spare, drawn at random. The seats are shuffled.
@@ -65,8 +66,8 @@
   three picks adds the most in a different one of its own events. Its last three prepare for the three
   events that it guesses at the time, from its rivals' picks.
 - After who knew what, the program shows each computer's three guesses as the draft ended, in
-  alphabetical order. None is an event that it was dealt. Of equally likely events, such as lifting
-  and tug, it guesses the first by name. A timeout that gives a best all-rounder is no clue to it.
+  alphabetical order. None is an event that it was dealt. A timeout that gives a best all-rounder is no
+  clue to it.
 - Nobody is told to wait for a computer. A list of captains that's wider than 80 columns goes on to
   another line.
 - A computer has to play anyone sensibly. A *plain* captain picks the best for each of her events, then

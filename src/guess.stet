@@ -28,6 +28,10 @@ const appeal: List<List<F64>> =
 
 const event_count = Event.all.size
 
+// The most by which rounding errors could part two equal weights, as a share of them. A weight is a
+// sum of 1,620 positive terms, and each addition is off by at most 1.2e-16 of it.
+const max_error = 1e-12
+
 // The ways to order a hand.
 const orders: List<[Size; hand_size]> = [
   [0, 1, 2],
@@ -69,8 +73,24 @@ pub fn Odds.new(clues: Clues) -> Odds {
     })
   }
 
-  // Events that want the same skills are equally likely, so a rounding error mustn't part them.
-  Odds { chances: weights.map(weight => (weight / total).round_to(12)), unknown }
+  // The digits that are rounded off are noise, which would sway a choice between equally good
+  // picks.
+  Odds { chances: level_ties(weights).map(weight => (weight / total).round_to(12)), unknown }
+}
+
+// Equally likely events, such as those that want the same skills, have their weights added up in
+// different orders. Rounding alone would part a pair that fell on either side of a digit. So this
+// raises each weight to the top of its run, in which each is within `max_error` of the next.
+fn level_ties(weights: [F64]) -> List<F64> {
+  rising = weights.sorted_by(weight => weight)
+  weights.map(weight => {
+    var top = weight
+    for next in rising {
+      if top < next <= top * (1.0 + max_error) { top = next }
+    }
+
+    top
+  })
 }
 
 // For each seat, pick and event, returns how likely that pick is from a captain who knows the

@@ -111,3 +111,14 @@ test "of two events that no pick can tell apart, the later is never likelier or 
     }
   }
 }
+
+test "weights that only a rounding error parts are leveled, whatever else is near them" (
+  seed: u64,
+) {
+  var rng = random.new(seed)
+  base = 1.0 + rng.float()
+  near = List.filled_by(6, _ => base * (1.0 + 1e-11 * rng.float()))
+  leveled = level_ties(near + near.map(weight => weight * (1.0 + 4e-13)) + [base * (1.0 + 1e-10)])
+  expect leveled[..6] == leveled[6..12]
+  expect leveled[..12].all(weight => weight < leveled[12])
+}
