@@ -806,6 +806,7 @@ fn Game.submit(edit self, seat: Seat, now: MonotonicTime) fails Refusal {
     @captains[seat].has_submitted and ((old self).has_stray_pause() or @can_go_on())
   }
 
+  claim every other, before in old @captains { other == seat or @captains[other] == before }
   claim carries_on(old @countdown, @countdown, now)
   claim if succeeds { @has_ended_only_pause_of(seat, old self) }
 

@@ -25,6 +25,12 @@ proof fn pause_keeps_secrets(one: Game, other: Game, me: Seat, seat: Seat, now: 
   claim if after_pause(one, seat, now) returns a and after_pause(other, seat, now) returns b {
     look_alike(a, b, me)
   }
+
+  if after_pause(one, seat, now) returns a and after_pause(other, seat, now) returns b {
+    prove one.awaited_seats() == other.awaited_seats()
+    prove one.has_person_besides(seat) == other.has_person_besides(seat)
+    prove a.mail[me] == b.mail[me] by { cases seat == me and one.has_person_besides(seat) }
+  }
 }
 
 fn after_restart_clock(take game: Game, seat: Seat, now: MonotonicTime) -> Game {
