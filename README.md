@@ -57,6 +57,10 @@ If you're cut off, connect again and type the `resume` line that you were given 
 The game and its clocks go on meanwhile as if you were there, even if nobody is connected. If it has
 been judged, that line shows you the results and your best lineup.
 
+Once you've submitted, you needn't wait. Until the judging, `quit` then counts as being cut off, and
+shows your `resume` line again. A `quit` before you submit gives up your seat and your results, and so
+does `leave` at any point in the game.
+
 ### Pausing
 You can `pause` on your turn in the draft, or after the draft until you submit. The lineups share one
 clock, so it stops for everyone. Nobody times out or is told to hurry meanwhile, and every other
@@ -64,19 +68,23 @@ command works as usual. `status` and `resume` say who has paused. Your pause end
 pick, submit or leave, and the clock goes on from where it stopped. No other captain can end it.
 
 While another person is still in the game, your pause also ends once you've typed nothing for five
-minutes, so that they aren't left waiting for good. Any line starts the five minutes again, except
-`resume` or one that's too long, and you can always pause again. If you're the only person, a pause
-has no limit.
+minutes, so that they aren't left waiting for good. You're told so when you pause. Any line that isn't
+too long starts the five minutes again, and so does the `resume` that gives you your seat back. That
+doesn't bring back a pause that's over, but you can always pause again. If you're the only person, a
+pause has no limit.
 
 ### Computer captains
 A computer counts toward the two to four captains, and knows only what a person in its seat would.
 It picks and submits at once. Its first three picks are the best available for its own three events,
 in any order. It guesses the other three from its rivals' picks, and each of its last three picks is
 the best available for one of those guesses. When the program is revealed, a line such as
-`Robo guessed: dawdle, egg, tug` shows what the picks gave away.
+`Robo guessed: dawdle, egg, tug` shows what the picks gave away. Of equally likely events, it guesses
+the first by name.
 
 For its lineup, it allows for rivals who put one animal in each event, for those who expect that of
-it, and for those who think further ahead, and it leaves some of the choice to chance.
+it, and for those who think further ahead, and it leaves some of the choice to chance. It knows that
+a captain who left in the draft fields nobody, but still expects a lineup from one who is only cut
+off or timing out.
 
 Computers never keep a game alive. It ends when the last of its people leaves.
 
@@ -128,7 +136,9 @@ Proved:
   Nobody then times out or is warned. The pause ends when that captain unpauses, picks, submits or
   leaves, or is found to have been silent for five minutes while another person is still in the game.
   Nothing else ends it. Unless the turn is over, the clock goes on with exactly the time that it had.
-  `pause` and `unpause` change nothing in the game but its clock and what captains are told.
+  `pause` and `unpause` change nothing in the game but its clock and what captains are told. The
+  captain who pauses is told of the five minutes exactly when another person is still in the game, and
+  nobody else is.
 
 Only tested:
 - That the lobby keeps the secrets too, and the resume codes. Two lobbies that differ in a secret are
@@ -138,6 +148,7 @@ Only tested:
   list that this player last typed.
 - That once a game is judged, each captain who hasn't left gets their own results, by `resume` if
   they were cut off.
+- That `quit` after `submit` is being cut off. Two lobbies that differ only in that have to stay equal.
 - That who is connected makes no difference to a game. Each random game is played twice, once with
   nobody cut off, and the two have to agree after every step.
 - The limit on games with nobody connected, against a model with a limit of two, and with 1,001 games
@@ -149,15 +160,18 @@ Only tested:
 - That of equally good lineups, the one that's suggested is closest to the one submitted.
 - The deal of the program, and that the animals are listed by name.
 - That the server checks each game's clock, so that a silent, slow or absent captain doesn't stop it.
-- That a pause changes no other game, that a warning isn't repeated after one, and that typing
-  starts a pause's five minutes again.
+- That a pause changes no other game, that a warning isn't repeated after one, and that its captain's
+  typing or `resume`, and nothing else, starts a pause's five minutes again.
 - That the lobby has the computers move at once, so that they never time out, and that they keep no
   game alive. The lobby's random games are played with and without computers.
 - Which animals a computer picks, what it guesses, and how well it plays. In 200 drawn games against
   a plain captain (see NOTES.md) it won 170, and guessed 2.1 events right on average. It won or shared
-  174 against three of them, and won 115 and lost 21 against a sly one (src/autoplay.tests).
-- A hundred games of four at once, on the built server (test/run.stet), and a hundred with three
-  computers each, in which no reply may take over a second.
+  174 against three of them, and won 115 and lost 21 against a sly one (src/autoplay.tests). Once
+  one person has left, it averages 143 wins and 17 losses against a plain captain, and once two have,
+  133 and 25.
+- That a tied guess goes to the first by name, in 10,000 drawn drafts.
+- A hundred games of four at once, on the built server (test/run.stet). Also a hundred with three
+  computers each and a hundred with two and a leaver, in which no reply may take over a second.
 
 Checked at run time: that a seat is in the game, that a timeout is for the seat whose turn it is,
 that the lobby has a computer for each computer's seat, and that the draft is over before the

@@ -168,11 +168,21 @@ fn Player.read_promptly(edit self, marker: Str) -> Text {
   reply
 }
 
-fn play_three_computers(port: net.Port, room: Str) {
-  var player = start_alone(port, room, 3)
+fn play_three_computers(port: net.Port, room: Str) { play_promptly(start_alone(port, room, 3)) }
+
+// Computers have the most to rehearse at this table.
+fn play_two_computers_and_a_leaver(port: net.Port, room: Str) {
+  var bob = join(port, room, "Bob")
+  ann = start_alone(port, room, 2)
+  _ = bob.read_resume_line()
+  _ = bob.ask("leave", "You've left the game.")
+  play_promptly(ann)
+}
+
+fn play_promptly(take player: Player) {
   var screen = player.read_promptly("Your turn")
   for round in 1..=6 {
-    listing = screen.cut_text("feuds with\n").1 else panic("there's no table of animals")
+    listing = screen.split_text("feuds with\n").last() else panic("there's no table of animals")
     next = if round < 6 { "Your turn" } else { "has submitted a lineup." }
     screen = player.ask("pick {listing.words().list()[0]}", next)
   }
@@ -220,6 +230,7 @@ fn main() {
 
   with_server(port, "60s", () => {
     _ = tasks.map_index(game_count, at => play_three_computers(port, "game{at}"))
+    _ = tasks.map_index(game_count, at => play_two_computers_and_a_leaver(port, "game{at}"))
   })
 
   with_server(port, "1s", () => time_out(port))
