@@ -1,7 +1,7 @@
 // These tests run the real main on a simulated network and clock, so a wait takes no time and a
 // race can be repeated.
 import tasks
-import server/scenarios { checkpoint, close, wait, send_sigterm, write_bytes }
+import server/scenarios { checkpoint, close, run_command, wait, send_sigterm, write_bytes }
 
 fn with_server(scenario: fn()) { with_options([], scenario) }
 
@@ -40,6 +40,22 @@ test "captains gather in a game, which goes when the last one does" with scenari
     expect send("bob", "leave") == "You've left the game.\n"
     expect send("bob", "games").starts_with("No game is waiting")
     expect write_bytes("bob", "quit\n", 1s).is_closed()
+  })
+}
+
+test "`games` lists 20 of the games that have room, and counts the rest" with scenarios {
+  with_server(() => {
+    _ = send("ann", "join full Ann\nbot One\nbot Two\nbot Three")
+    _ = receive("visitor")
+    var listed = "Waiting for captains:\n"
+    for number in 1..=20 {
+      _ = send("p{number}", "join g{number} P")
+      listed.add("  g{number}: P\n")
+    }
+
+    expect send("visitor", "games") == listed
+    for number in 21..=22 { _ = send("p{number}", "join g{number} P") }
+    expect send("visitor", "games") == "{listed}  and 2 more\n"
   })
 }
 
@@ -154,6 +170,55 @@ test "a game in which nobody says a word is played out by the clock" with scenar
   })
 }
 
+// Returns the animals that are available, each with its speed + strength + swimming.
+fn available_totals(who: Str) -> List<(Text, Int)> {
+  listing = send(who, "animals").split_text("feuds with\n").last() else panic("there's no table")
+  listing.lines().map(row => {
+    (row.words().list()[0].text(), row.words().filter_map(word => word.to_int()).sum())
+  })
+}
+
+test "a refused wish leaves the list alone, `wish none` empties it, and both end with the draft"
+    with scenarios {
+  with_server(() => {
+    (ann, _, _) = start_game()
+    totals = available_totals(ann)
+    (weakest, _) = totals.min_by(((_, total)) => total) else panic("there are animals")
+    (best, _) = totals.sorted_by(((name, total)) => (-total, name[..]))[0]
+    expect send(ann, "wish {weakest}") == "Your wish list: {weakest}\n"
+    expect send(ann, "wish bear yeti") == "There's no animal called yeti.\n"
+    expect send(ann, "wish") == "Your wish list: {weakest}\n"
+    expect send(ann, "wish none") == "Your wish list: nobody\n"
+    wait(120s)
+    expect receive(ann).contains("{ann} ran out of time.\n{ann} is given the {best} (")
+
+    wait(12m)
+    expect receive(ann).contains("== The program ==")
+    for line in ["wish bear", "wish none"] { expect send(ann, line) == "The draft is over.\n" }
+  })
+}
+
+test "only a turn of over ten seconds gets a warning" with scenarios {
+  with_options(["--pick-time", "10s"], () => {
+    (ann, bob, _) = start_game()
+    started_at = checkpoint().at
+    expect send(ann, "status").ends_with("You have 20 seconds to `pick ANIMAL`.\n")
+    for (time, news) in [(9s, ""), (10.5s, "Hurry! You have 10 seconds.\n"), (19s, "")] {
+      wait_until(started_at, time)
+      expect receive(ann) == news
+    }
+
+    wait_until(started_at, 20.5s)
+    news = receive(bob)
+    expect news.starts_with("{ann} ran out of time.\n")
+    expect news.ends_with("You have 10 seconds to `pick ANIMAL`.\n")
+    wait_until(started_at, 29s)
+    expect receive(bob) == ""
+    wait_until(started_at, 30.5s)
+    expect receive(bob).starts_with("{bob} ran out of time.\n")
+  })
+}
+
 // Starts a game for Ann and Bob, and returns the line that resumes Ann's seat.
 fn start_resumable_game() -> Text {
   _ = send("bob", "join safari Bob")
@@ -218,6 +283,34 @@ test "a seat can't be resumed with a wrong code, after leaving, or once all have
     reply = write_bytes("eve", "{resume}\n", 1s)
     expect reply.bytes() == wrong_code
     expect reply.is_closed()
+  })
+}
+
+test "a captain who has a seat can't resume another, and a wrong code costs them nothing"
+    with scenarios {
+  with_server(() => {
+    (ann, bob, animals) = seat_players()
+    for line in [bob.resume, "resume safari {"0".repeat(32)}"] {
+      expect send(ann.name, line) == "You're already in a game. Type `leave` first.\n"
+    }
+
+    expect receive(bob.name) == ""
+    expect send(ann.name, "pick {animals[0]}").starts_with("{ann.name} picks the ")
+    expect send(bob.name, "pick {animals[1]}").contains("{bob.name} picks the ")
+  })
+}
+
+const not_in_a_game = "You aren't in a game. Type `join GAME NAME`, as in `join safari Ann`.\n"
+
+test "after the results a captain is in no game, and `quit` doesn't lose them" with scenarios {
+  with_server(() => {
+    (ann, bob, animals) = seat_players()
+    play_turns(ann.name, bob.name, animals, 0, 12)
+    _ = send(bob.name, "submit")
+    results = send(ann.name, "submit").cut_text("== The results ==").1 else panic("it's over")
+    for line in ["status", "submit", "leave"] { expect send(ann.name, line) == not_in_a_game }
+    expect send(ann.name, "quit") == "Goodbye!\n"
+    expect send("phone", ann.resume).ends_with("== The results =={results}")
   })
 }
 
@@ -487,6 +580,16 @@ test "one person plays a whole game against a computer, and never waits" with sc
   })
 }
 
+test "a person who plays three computers and never pauses is told of no pause" with scenarios {
+  with_server(() => {
+    var news = send("ann", "join safari Ann\nbot One\nbot Two\nbot Three\nstart")
+    for _ in 0..6 { news.add(pick_any("ann")) }
+    news.add(send("ann", "submit"))
+    expect news.count("Ann picks the ") == 6 and news.contains("== The results ==")
+    expect not news.contains("pause")
+  })
+}
+
 test "a late pick counts for the next turn, which has begun once the computer has picked"
     with scenarios {
   with_server(() => {
@@ -537,8 +640,7 @@ test "before a game starts, `pause` and `unpause` are refused as `pick` is" with
   with_server(() => {
     line = each("pause", "unpause")
     _ = receive("ann")
-    expect send("ann", line)
-      == "You aren't in a game. Type `join GAME NAME`, as in `join safari Ann`.\n"
+    expect send("ann", line) == not_in_a_game
     _ = send("ann", "join safari Ann")
     expect send("ann", line).starts_with("The game hasn't started.\nCaptains: Ann\n")
     expect send("ann", "help").contains("\n  {line} ")
@@ -803,5 +905,17 @@ test "a shutdown doesn't wait for an idle client" with scenarios {
     expect since.exit_codes() == [0]
     expect checkpoint().at - since.at < 1000
     expect receive("ann") == "The zoo is closing. Goodbye!\n"
+  })
+}
+
+test "a bad or missing option is named, and the exit code is 2" with scenarios {
+  scenarios.run(main, autostart: false, () => {
+    (arguments, option) = each(
+      ("--listen 127.0.0.1:8090 --pick-time 999ms", "--pick-time"),
+      ("--listen 127.0.0.1:8090 --lineup-time 0s", "--lineup-time"),
+      ("", "--listen"),
+    )
+    result = run_command(arguments)
+    expect result.exit_code == 2 and result.stdout == "" and result.stderr.contains(option)
   })
 }
