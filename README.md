@@ -118,7 +118,7 @@ Proved:
   the submitted one and as any other legal lineup of that team.
 - **Secrecy.** A game keeps three things from a captain: the events that they weren't dealt until the
   draft ends, a rival's lineup until the judging, and a rival's wish list always. Nothing that it tells
-  them depends on those, not even a refusal or the screen for `resume` (src/secrecy.stet). The one
+  them depends on those, not even a refusal or the screen for `resume` (src/game/secrecy.stet). The one
   exception is the animal that a timeout gives, which is public like any pick. The proof says nothing
   of how long a reply takes, or of guessing the random deal. A computer's picks show something of its
   events, as anyone's do, and a pause that runs out shows when its captain last typed.
@@ -183,9 +183,12 @@ nothing in the game.
 |-|-|
 | zoo, events, program | the animals, the events, and who knows which are on |
 | draft, lineup, judge, coach | the rules: picks, entries, points and the best lineup |
-| game | one game from start to finish, and who is told what |
+| game | one game from start to finish: its state, its main claims and the way in for each move |
+| game/clock, game/pauses | its deadlines and warnings, and stopping its clock |
+| game/picks, game/lineups | its two stages, and who is told what in each |
+| game/computers, game/mail | what it shows a computer, and what it has told each captain |
+| game/secrecy, game/secrecy_lemmas | what it means that a game keeps its secrets, and the steps of the proof |
 | guess, tactics, computer | a computer's guesses, lineup and picks, from only what its seat is shown |
 | autoplay | makes the computers' moves in a game |
-| secrecy, secrecy_lemmas | what it means that a game keeps its secrets, and the steps of the proof |
 | commands, screens | what players type and read |
 | lobby, talk, timekeeper, main | the shared state, each connection, the clocks and the options |
