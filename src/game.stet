@@ -170,6 +170,7 @@ pub fn Game.play(edit self, seat: Seat, move: Move, now: MonotonicTime) fails Re
   }
 
   // A captain is told of the limit just when silence would end their pause, and nobody else is.
+  // The five minutes are written out, so that this checks `max_silence` and its notice.
   claim if succeeds and move is :pause {
     every reader, before in old @mail {
       announced = before + "{@captains[seat].name} pauses the clock.\n"

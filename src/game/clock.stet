@@ -24,7 +24,7 @@ fn Game.start_clock(edit self, allowed: Duration, now: MonotonicTime) {
   @needs_warning = allowed > warning_time
 }
 
-fn Game.time_left(self, now: MonotonicTime) -> Text {
+fn Game.time_left_text(self, now: MonotonicTime) -> Text {
   screens.seconds(max(@countdown.time_left(now), 0s))
 }
 
@@ -72,7 +72,7 @@ pub fn Game.tick(edit self, now: MonotonicTime) {
 
 fn Game.warn(edit self, now: MonotonicTime) {
   @needs_warning = false
-  @tell_some(@awaited_seats(), "Hurry! You have {@time_left(now)}.\n")
+  @tell_some(@awaited_seats(), "Hurry! You have {@time_left_text(now)}.\n")
 }
 
 fn Game.call_time(edit self) {

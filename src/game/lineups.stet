@@ -50,7 +50,7 @@ fn Game.lineup_prompt(self, seat: Seat, now: MonotonicTime) -> Text {
   }
 
   "Type `enter EVENT ANIMAL...` for each event that you want, and then `submit`.\n"
-    + "You have {@time_left(now)}, and after that your lineup counts as it stands.\n"
+    + "You have {@time_left_text(now)}, and after that your lineup counts as it stands.\n"
 }
 
 fn Game.enter(edit self, seat: Seat, event: Event, animals: [Animal]) fails Refusal {

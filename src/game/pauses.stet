@@ -1,7 +1,10 @@
 // Stopping the clock and starting it again. `tick` ends a pause whose captain has gone silent.
 part of game
 
-const max_silence = 5m  // from a captain whose pause holds up another person
+// A pause that holds up another person ends once its captain has typed nothing for this long.
+// `screens.help` mentions it too.
+const max_silence = 5m
+const silence_notice: Text = "Your pause ends if you type nothing for {max_silence / 1m} minutes.\n"
 
 // `heard_at` is when its captain last typed a line.
 data Pause { seat: Seat, time_left: Duration, heard_at: MonotonicTime }
@@ -18,9 +21,7 @@ fn Game.pause(edit self, seat: Seat, now: MonotonicTime) fails Refusal {
   if @countdown is :paused(_) { fail refusal("The clock is already paused.") }
   @countdown = :paused(Pause { seat, time_left: @countdown.time_left(now), heard_at: now })
   @tell_all("{@captains[seat].name} pauses the clock.\n")
-  if @has_person_besides(seat) {
-    @tell(seat, "Your pause ends if you type nothing for 5 minutes.\n")
-  }
+  if @has_person_besides(seat) { @tell(seat, silence_notice) }
 }
 
 fn Game.unpause(edit self, seat: Seat, now: MonotonicTime) fails Refusal {
@@ -30,7 +31,7 @@ fn Game.unpause(edit self, seat: Seat, now: MonotonicTime) fails Refusal {
 
 fn Game.restart_clock(edit self, seat: Seat, now: MonotonicTime) {
   @end_pause(seat, now)
-  @tell(seat, "You have {@time_left(now)}.\n")
+  @tell(seat, "You have {@time_left_text(now)}.\n")
 }
 
 // Does nothing unless this captain has paused the clock.

@@ -141,7 +141,7 @@ pub fn Game.animals(self) -> Text { screens.animal_table(@draft.available, @draf
 fn Game.draft_prompt(self, seat: Seat, picker: Seat, now: MonotonicTime) -> Text {
   if seat != picker { return "Waiting for {@captains[picker].name} to pick.\n" }
   round = @draft.teams[seat].size + 1
-  "Your turn, round {round} of {team_size}. You have {@time_left(now)} to `pick ANIMAL`.\n"
+  "Your turn, round {round} of {team_size}. You have {@time_left_text(now)} to `pick ANIMAL`.\n"
 }
 
 // Terms for the claims
