@@ -174,7 +174,7 @@ Only tested:
   computers each and a hundred with two and a leaver, in which no reply may take over a second.
 
 Checked at run time: that a seat is in the game, that a timeout is for the seat whose turn it is,
-that the lobby has a computer for each computer's seat, and that the draft is over before the
+and that the draft is over before the
 program is revealed or the lineups are judged. A failure is an internal error, and changes
 nothing in the game.
 

@@ -2,21 +2,25 @@
 // person's, and all that's proved of a game holds for them too.
 import ./commands { Refusal }
 import ./computer { Computer }
-import ./draft { Seat }
+import ./draft { Seat, max_captains }
 import ./game { Game, look_alike }
 import ./lineup { Lineup }
 import ./program { program_size }
 import ./zoo { Animal }
 
-// Goes on until the game is over or waits only for people. `computers` has an entry for each seat.
-pub fn move_computers(edit game: Game, computers: [Computer?], now: MonotonicTime) {
+// For each seat, the luck that a computer would play it with. The game says which seats computers
+// have, but it's never given their luck, and so can't show one computer's to another.
+pub type Luck = [Int; max_captains]
+
+// Goes on until the game is over or waits only for people.
+pub fn move_computers(edit game: Game, luck: Luck, now: MonotonicTime) {
   claim game.awaited_computer() is none
 
   // Computers never pause.
   claim game.has_no_new_pause(old game)
 
   while game.awaited_computer() is some(seat) {
-    computer = computers[seat] else panic("the game and its room agree on who is a computer")
+    computer = Computer { luck: luck[seat] }
     move_computer(edit game, seat, computer, now) catch _ { panic("no move is refused") }
   }
 }

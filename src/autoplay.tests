@@ -1,3 +1,4 @@
+import arrays
 import random
 import tasks
 import ./coach
@@ -10,29 +11,40 @@ import ./model
 import ./program { Program }
 
 // A game whose computers move after each step, as they do in the lobby. Its captains are P0 and so
-// on, and `news` is all that the person at `me` has been told.
+// on, and `news` is all that the first of its `people` has been told.
 data Match {
   game: Game,
-  computers: List<Computer?>,
+  people: List<Int>,
+  luck: Luck,
   day: Program,
-  me: Seat,
   news: Text = "",
   leavers: List<Int> = [],
 }
 
-fn Match.new(opening: Draft, day: Program, computers: [Computer?], me: Seat) -> Match {
-  names = List.filled_by(computers.size, seat => "P{seat}")
-  seats = List.filled_by(computers.size, seat => seat).filter(seat => computers[seat] is not none)
+// Computers have all of the seats but those of `people`.
+fn Match.new(opening: Draft, day: Program, people: [Int], luck: Luck) -> Match {
+  names = List.filled_by(opening.captain_count, seat => "P{seat}")
+  seats = List.filled_by(names.size, seat => seat).filter(seat => not people.has(seat))
   pace = Pace { pick_time: 60s, lineup_time: 4m }
   game = Game(names, opening, day, pace, Clock.monotonic(), seats)
-  var started = Match { game, computers: computers.list(), day, me }
+  var started = Match { game, people: people.list(), luck, day }
   started.catch_up()
   started
 }
 
+fn random_match(count: CaptainCount, people: [Int], edit rng: random.Rng) -> Match {
+  luck: Luck = arrays.filled_by(_ => rng.below(1 << 40))
+  Match(Draft(count, edit rng), Program(count, edit rng), people, luck)
+}
+
+// Returns every seat but `first`, going round the table from it.
+fn seats_after(first: Seat, count: CaptainCount) -> List<Int> {
+  List.filled_by(count - 1, at => (first + 1 + at) % count)
+}
+
 fn Match.catch_up(edit self) {
-  move_computers(edit @game, @computers, Clock.monotonic())
-  @news.add(@game.take_mail(@me))
+  move_computers(edit @game, @luck, Clock.monotonic())
+  @news.add(@game.take_mail(@people[0]))
 }
 
 fn Match.play(edit self, seat: Seat, move: Move) {
@@ -55,21 +67,13 @@ fn Match.time_out(edit self) {
 fn Match.is_drafting(self) -> Bool { @game.blank_lineups() is none }
 
 fn Match.picker(self) -> Seat {
-  (count, turn) = (@computers.size, @game.clues(@me).teams.sum(team => team.size))
+  teams = @game.clues(0).teams
+  (count, turn) = (teams.size, teams.sum(team => team.size))
   if (turn / count) % 2 == 0 { turn % count } else { count - 1 - turn % count }
 }
 
 fn Match.lines_with(self, part: Str) -> List<Text> {
   @news.lines().filter(line => line.contains(part)).map(line => line.text())
-}
-
-// One person, and computers in all of the other seats.
-fn computers_against(me: Seat, count: CaptainCount, edit rng: random.Rng) -> List<Computer?> {
-  List.filled_by(count, seat => if seat == me {
-    none
-  } else {
-    Computer { luck: rng.below(1 << 40) }
-  })
 }
 
 test "computers never keep a person waiting or time out, whatever the people do" (
@@ -79,12 +83,11 @@ test "computers never keep a person waiting or time out, whatever the people do"
   set_time_limit(120s)
   var rng = random.stream(seed, 2)
   me: Seat = rng.below(count)
-  computers =
-    computers_against(me, count, edit rng).map(seat => if rng.chance(0.7) { seat } else { none })
-  var playing = Match(Draft(count, edit rng), Program(count, edit rng), computers, me)
+  people = [Int(me)] + seats_after(me, count).filter(_ => rng.chance(0.3))
+  var playing = random_match(count, people, edit rng)
   while not playing.game.is_over() {
     seat: Seat = rng.below(count)
-    if computers[seat] is not none { continue }
+    if not people.has(seat) { continue }
     now = Clock.monotonic()
     move: Move = match rng.below(4) {
       0 => :submit
@@ -102,8 +105,8 @@ test "computers never keep a person waiting or time out, whatever the people do"
   }
 
   expect playing.news.count("== Your best lineup ==") == 1
-  for seat, computer in computers {
-    if computer is none { continue }
+  for seat in 0..count {
+    if people.has(seat) { continue }
     expect playing.news.count("P{seat} picks the ") == 6
     expect playing.news.count("P{seat} has submitted a lineup.") == 1
     expect playing.news.count("P{seat} guessed: ") == 1
@@ -136,16 +139,12 @@ test "a computer's picks, guesses and lineup don't depend on the people's secret
 ) {
   set_time_limit(120s)
   is_same_program = each(true, false)
-  var rng = random.stream(seed, 2), computers = List<Computer?>()
+  var rng = random.stream(seed, 2)
   robo: Seat = rng.below(count)
-  for seat in 0..count {
-    computers.push(if seat == robo { Computer { luck: seed } } else { none })
-  }
-
   (opening, day) = (Draft(count, edit rng), Program(count, edit rng))
   other_day = if is_same_program { day } else { with_same_hand(day, robo, edit rng) }
-  var pair =
-    [day, other_day].map(each_day => Match(opening, each_day, computers, (robo + 1) % count))
+  people = seats_after(robo, count)
+  var pair = [day, other_day].map(each_day => Match(opening, each_day, people, [Int(seed); 4]))
 
   while pair[0].is_drafting() {
     clues = pair[0].game.clues(robo)
@@ -176,6 +175,26 @@ test "a computer's picks, guesses and lineup don't depend on the people's secret
   expect pair[0].entries_of(robo) == pair[1].entries_of(robo)
 }
 
+test "a computer plays by its own seat's luck, and by no other's" {
+  robo: Seat = each(0, 1, 2)
+  lucks = List.filled_by(8, at => {
+    var luck = [at; 4]
+    luck[robo] = 99
+    luck
+  })
+
+  expect Set.of(lucks.map(luck => news_with(robo, luck))).size == 1
+  expect Set.of(List.filled_by(8, at => news_with(robo, [at; 4]))).size > 1
+}
+
+// Returns what a person is told in one game for three, in which the people only time out.
+fn news_with(robo: Seat, luck: Luck) -> Text {
+  var rng = random.new(1)
+  var playing = Match(Draft(3, edit rng), Program(3, edit rng), seats_after(robo, 3), luck)
+  while not playing.game.is_over() { playing.time_out() }
+  playing.news
+}
+
 // How well a computer plays
 
 // The people pick at random or time out, and each of `leaving` leaves at some point on the way.
@@ -200,9 +219,7 @@ test "whoever leaves in the draft, and whenever, a computer passes up no sure ga
   (count, leaver_count) = each((3, 1), (4, 1), (4, 2))
   var rng = random.stream(seed, 2)
   people = rng.sample(List.filled_by(count, seat => seat), 1 + leaver_count)
-  var computers = computers_against(people[0], count, edit rng)
-  for seat in people { computers[seat] = none }
-  var playing = Match(Draft(count, edit rng), Program(count, edit rng), computers, people[0])
+  var playing = random_match(count, people, edit rng)
   playing.draft_at_random(people[1..], edit rng)
   playing.play(people[0], :submit)
 
@@ -217,8 +234,7 @@ test "whoever leaves in the draft, and whenever, a computer passes up no sure ga
 
 test "a computer doesn't take a person who only times out for one who has left" {
   var rng = random.new(1)
-  computers = computers_against(0, 3, edit rng)
-  var playing = Match(Draft(3, edit rng), Program(3, edit rng), computers, 0)
+  var playing = random_match(3, [0], edit rng)
   while playing.is_drafting() { playing.time_out() }
   expect playing.game.leavers().is_empty()
 }
@@ -298,11 +314,10 @@ fn play_series(style: Style, count: CaptainCount, seed: Int, leaving: Size = 0) 
   var rng = random.stream(seed, 2), tally = Tally {}
   for _ in 0..200 {
     robo: Seat = rng.below(count)
-    var computers: List<Computer?> = List.filled_by(count, _ => none)
-    computers[robo] = Computer { luck: rng.below(1 << 40) }
-    var people = List.filled_by(count - 1, at => (robo + 1 + at) % count)
+    luck = [rng.below(1 << 40); 4]
+    var people = seats_after(robo, count)
     if leaving > 0 { rng.shuffle(edit people) }
-    var playing = Match(Draft(count, edit rng), Program(count, edit rng), computers, people[0])
+    var playing = Match(Draft(count, edit rng), Program(count, edit rng), people, luck)
     for seat in people.last_items(leaving) { playing.leave(seat) }
     playing.play_as(style, edit rng)
 
@@ -335,7 +350,7 @@ fn Match.play_as(edit self, style: Style, edit rng: random.Rng) {
 
   blanks = @game.blank_lineups() else panic("the draft is over")
   for seat in 0..blanks.size {
-    if @computers[seat] is not none or @leavers.has(seat) { continue }
+    if not @people.has(seat) or @leavers.has(seat) { continue }
     chosen = lineup_for(style, blanks, @leavers, seat, edit rng)
     for slot, event in chosen.events { @play(seat, :enter(event, chosen.entrants(slot))) }
     @play(seat, :submit)

@@ -1,13 +1,13 @@
 // The state that all connections share: who is connected, which game each is in, and what they have
 // yet to be sent. A change runs on a draft, so a panic leaves the state as it was.
+import arrays
 import codec
 import random
 import sha256
 import shared_state { KeyQueue, Queue, SharedState, Table, Tx, Visitor }
 import tasks
-import ./autoplay
+import ./autoplay { Luck }
 import ./commands { Command, Move, Refusal, refusal }
-import ./computer { Computer }
 import ./draft { CaptainCount, Draft, Seat, max_captains }
 import ./events { Event }
 import ./game { Game, Pace }
@@ -31,17 +31,26 @@ data Client { outbox: Outbox = Outbox {}, room: Text? = none }
 
 // A captain who has lost their connection has no `client`, and one who has left has no `code`
 // either. A computer never has them, so it keeps no room open and is kept no report.
-data Captain {
-  name: Text,
-  client: ClientId? = none,
-  code: Text? = none,
-  computer: Computer? = none,
+data Captain { name: Text, client: ClientId? = none, code: Text? = none, is_computer: Bool = false }
+
+// All of the chance in one room's game. Each is drawn separately, so that none is a clue to
+// another.
+data Seeds {
+  public: Int,  // for the order of the seats, and the animals
+  program: Int,
+  luck: Luck,
 }
+
+fn Seeds.draw() -> Seeds {
+  Seeds { public: new_seed(), program: new_seed(), luck: arrays.filled_by(_ => new_seed()) }
+}
+
+fn new_seed() -> Int { Random.below(Int.max_value()) }
 
 // A room lasts while one of its captains is connected or has a code to come back with, until its
 // game is over or too many are unattended. Once there's a game, the captains are in the order of
 // their seats.
-data Room { captains: List<Captain> = [], game: Game? = none }
+data Room { seeds: Seeds, captains: List<Captain> = [], game: Game? = none }
 
 // The results and advice that a captain was sent, or would have been, for `resume` to show them.
 data Report { room: Text, code: Text, text: Text }
@@ -169,7 +178,7 @@ fn Lobby.join(edit self, edit tx: Tx, id: ClientId, room_name: Str, name: Str) f
 
 fn Lobby.add_computer(edit self, edit tx: Tx, id: ClientId, name: Str) fails Refusal {
   room_name = @waiting_room_of(id)
-  @add_captain(edit tx, room_name, Captain { name, computer: Computer { luck: new_seed() } })
+  @add_captain(edit tx, room_name, Captain { name, is_computer: true })
 }
 
 fn Lobby.add_captain(edit self, edit tx: Tx, room_name: Str, newcomer: Captain) fails Refusal {
@@ -179,9 +188,11 @@ fn Lobby.add_captain(edit self, edit tx: Tx, room_name: Str, newcomer: Captain) 
     if room.captains.any(captain => captain.is_called(newcomer.name)) {
       fail refusal("That game already has a captain called {newcomer.name}.")
     }
+  } else {
+    @rooms.put(room_name, Room { seeds: Seeds.draw() })
   }
 
-  @rooms.get_or_insert(room_name, Room {}).captains.push(newcomer)
+  @rooms.at_to_edit(room_name).captains.push(newcomer)
   news = "{newcomer.listed_name()} joins {room_name}.\n"
   @tell_room(edit tx, room_name, news + @rooms.at(room_name).roll_call())
 }
@@ -189,7 +200,7 @@ fn Lobby.add_captain(edit self, edit tx: Tx, room_name: Str, newcomer: Captain) 
 fn Lobby.remove_computer(edit self, edit tx: Tx, id: ClientId, name: Str) fails Refusal {
   room_name = @waiting_room_of(id)
   seat = @rooms.at(room_name).captains
-      .find_where(captain => captain.is_computer() and captain.is_called(name))
+      .find_where(captain => captain.is_computer and captain.is_called(name))
     else fail refusal("There's no computer captain called {name}.")
   @remove_captain(edit tx, room_name, seat)
 }
@@ -205,11 +216,10 @@ fn Lobby.start(edit self, edit tx: Tx, id: ClientId) fails Refusal {
   edit room = @rooms.at_to_edit(room_name)
   count = CaptainCount.of(room.captains.size) else fail refusal("It takes two captains to start.")
 
-  // The program has a generator of its own, so that nothing public is a clue to it.
-  var public = random.new(new_seed()), secret = random.new(new_seed())
+  var public = random.new(room.seeds.public), secret = random.new(room.seeds.program)
   public.shuffle(edit room.captains)
   (draft, day) = (Draft(count, edit public), Program(count, edit secret))
-  computers = List.filled_by(count, seat => seat).filter(seat => room.captains[seat].is_computer())
+  computers = List.filled_by(count, seat => seat).filter(seat => room.captains[seat].is_computer)
   room.game = Game(room.names(), draft, day, @pace, Clock.monotonic(), computers)
   for seat in 0..count {
     if not computers.has(seat) { @issue_code(edit tx, room_name, seat) }
@@ -248,8 +258,6 @@ fn Lobby.resume(edit self, edit tx: Tx, id: ClientId, room_name: Str, code: Str)
   @tell_room(edit tx, room_name, "{@rooms.at(room_name).captains[seat].name} is back.\n")
   @tell(edit tx, id, @game_in(room_name).status(seat, Clock.monotonic()))
 }
-
-fn new_seed() -> Int { Random.below(Int.max_value()) }
 
 fn Lobby.play(edit self, edit tx: Tx, id: ClientId, move: Move) fails Refusal {
   room_name = @room_of(id)
@@ -330,8 +338,8 @@ pub fn Lobby.tick(edit self, edit tx: Tx, room_name: Str) {
 
 // This follows every change to a game, so that it's never left waiting for a computer.
 fn Lobby.finish_step(edit self, edit tx: Tx, room_name: Str) {
-  computers = @rooms.at(room_name).captains.map(captain => captain.computer)
-  autoplay.move_computers(edit @game_in(room_name), computers, Clock.monotonic())
+  luck = @rooms.at(room_name).seeds.luck
+  autoplay.move_computers(edit @game_in(room_name), luck, Clock.monotonic())
   @deliver_mail(edit tx, room_name)
 }
 
@@ -383,11 +391,9 @@ fn Lobby.waiting_room_of(self, id: ClientId) -> Text fails Refusal {
   room_name
 }
 
-fn Captain.is_computer(self) -> Bool { @computer is not none }
-
 fn Captain.is_called(self, name: Str) -> Bool { @name.equals_no_case_ascii(name) }
 
-fn Captain.listed_name(self) -> Text { screens.listed_name(@name, @is_computer()) }
+fn Captain.listed_name(self) -> Text { screens.listed_name(@name, @is_computer) }
 
 fn Room.clients(self) -> List<ClientId> { @captains.filter_map(captain => captain.client) }
 

@@ -148,6 +148,17 @@ test "only the latest 4,000 reports are kept, and each needs its own game and co
   expect state.find_report("jungle", "4000") is none
 }
 
+test "no seed is used twice, in one game or in the next of its name" {
+  var state = Lobby { pace: Pace { pick_time: 1s, lineup_time: 1s } }, tx = Tx.for_test()
+  var drawn = Set<Int>()
+  id = state.connect(edit tx)
+  for _ in 0..2 {
+    for line in ["leave", "join safari Ann"] { state.handle_line(edit tx, id, line) }
+    seeds = state.rooms.at("safari").seeds
+    for seed in [seeds.public, seeds.program] + seeds.luck.list() { expect drawn.add(seed) }
+  }
+}
+
 test "computers use up none of the kept results" {
   var state = Lobby { pace: Pace { pick_time: 1s, lineup_time: 1s } }, tx = Tx.for_test()
   id = state.connect(edit tx)
@@ -274,7 +285,7 @@ type Action = say(player: Int, line: Text) | cut_off(Int) | resume(Int) | tick
 // Returns how many captains are people. The test runs once with all of them, and once with fewer.
 fn each_mix(count: CaptainCount, seed: u32) -> Int { each(count, 1 + Int(seed) % (count - 1)) }
 
-fn World.new(count: CaptainCount, people: Int, public_seed: Int, secret_seed: Int) -> World {
+fn World.new(count: CaptainCount, people: Int, public_seed: Int, program_seed: Int) -> World {
   var world = World { state: Lobby { pace: Pace { pick_time: 30s, lineup_time: 2m } }, people }
   var tx = Tx.for_test()
   for _ in 0..count + 2 { world.ids.push(world.state.connect(edit tx)) }
@@ -282,13 +293,14 @@ fn World.new(count: CaptainCount, people: Int, public_seed: Int, secret_seed: In
     world.state.handle_line(edit tx, world.ids[at], "join safari P{at}")
   }
 
-  for at in people..count {
-    Random.below.answer_next(public_seed + at)
-    world.state.handle_line(edit tx, world.ids[0], "bot P{at}")
+  for at in people..count { world.state.handle_line(edit tx, world.ids[0], "bot P{at}") }
+  luck: Luck = arrays.filled_by(seat => public_seed + 1 + seat)
+  world.state.rooms.at_to_edit("safari").seeds = Seeds {
+    public: public_seed,
+    program: program_seed,
+    luck,
   }
 
-  Random.below.answer_next(public_seed)
-  Random.below.answer_next(secret_seed)
   world.state.handle_line(edit tx, world.ids[0], "start")
   for at in 0..count {
     code = world.state.rooms.at("safari").captains[world.seat_of(at)].code

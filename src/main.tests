@@ -170,7 +170,8 @@ test "a game in which nobody says a word is played out by the clock" with scenar
   })
 }
 
-// Returns the animals that are available, each with its speed + strength + swimming.
+// Returns the animals that are available, each with its speed + strength + swimming. The reply is
+// the last table, since unread news may hold older ones.
 fn available_totals(who: Str) -> List<(Text, Int)> {
   listing = send(who, "animals").split_text("feuds with\n").last() else panic("there's no table")
   listing.lines().map(row => {
@@ -540,10 +541,7 @@ fn start_in_order(order: Str) -> Text {
 }
 
 // Has a player pick the first animal that's listed, and returns the reply.
-fn pick_any(who: Str) -> Text {
-  listing = send(who, "animals").cut_text("feuds with\n").1 else panic("there's no table")
-  send(who, "pick {listing.words().list()[0]}")
-}
+fn pick_any(who: Str) -> Text { send(who, "pick {available_totals(who)[0].0}") }
 
 // Returns the items of the list on the line that begins with `label`.
 fn listed_after(screen: Str, label: Str) -> List<Text> {
