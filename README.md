@@ -182,6 +182,7 @@ nothing in the game.
 | In src/ | |
 |-|-|
 | zoo, events, program | the animals, the events, and who knows which are on |
+| captain | a captain's name, and whether they're a computer |
 | draft, lineup, judge, coach | the rules: picks, entries, points and the best lineup |
 | game | one game from start to finish: its state, its main claims and the way in for each move |
 | game/clock, game/pauses | its deadlines and warnings, and stopping its clock |

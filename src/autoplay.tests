@@ -1,6 +1,7 @@
 import arrays
 import random
 import tasks
+import ./captain { Captain }
 import ./coach
 import ./commands { Move }
 import ./draft { CaptainCount, Draft }
@@ -23,10 +24,13 @@ data Match {
 
 // Computers have all of the seats but those of `people`.
 fn Match.new(opening: Draft, day: Program, people: [Int], luck: Luck) -> Match {
-  names = List.filled_by(opening.captain_count, seat => "P{seat}")
-  seats = List.filled_by(names.size, seat => seat).filter(seat => not people.has(seat))
+  captains = List.filled_by(opening.captain_count, seat => Captain {
+    name: "P{seat}",
+    is_computer: not people.has(seat),
+  })
+
   pace = Pace { pick_time: 60s, lineup_time: 4m }
-  game = Game(names, opening, day, pace, Clock.monotonic(), seats)
+  game = Game(captains, opening, day, pace, Clock.monotonic())
   var started = Match { game, people: people.list(), luck, day }
   started.catch_up()
   started

@@ -4,6 +4,7 @@
 part game/clock, game/pauses, game/picks, game/lineups, game/computers, game/mail
 part game/secrecy, game/secrecy_lemmas
 
+import ./captain { Captain }
 import ./coach
 import ./commands { Move, Refusal, refusal }
 import ./draft { Draft, Seat, picks_in_turns, team_size }
@@ -17,11 +18,13 @@ import ./zoo { Animal }
 
 type Stage = drafting | lining_up | over
 
-data Captain { name: Text, is_computer: Bool, has_left: Bool = false, has_submitted: Bool = false }
+// What a captain has done that can't be undone.
+data Progress { has_left: Bool = false, has_submitted: Bool = false }
 
 pub type Game {
-  captains: List<Captain>,
-  mail: List<Text>,  // what each seat has been told, and has yet to be sent
+  captains: List<Captain>,   // in the order of the seats
+  progress: List<Progress>,  // for each seat
+  mail: List<Text>,          // what each seat has been told, and has yet to be sent
   draft: Draft,
   program: Program,
   pace: Pace,
@@ -32,7 +35,7 @@ pub type Game {
   lineups: List<Lineup> = [],  // for each seat, once the draft is over
 }
   claim @captains.size == @draft.captain_count and @program.known.size == @draft.captain_count
-  claim @mail.size == @captains.size
+  claim @progress.size == @captains.size and @mail.size == @captains.size
   claim @lineups.is_empty() == (@stage is :drafting)
 
   // A wish list changes only when a captain types one, and a lineup only when they enter an event.
@@ -42,13 +45,13 @@ pub type Game {
   }
 
   // Nothing but their own move or departure marks a captain as having submitted or left.
-  claim every pub method except [play, leave] { @captains == old @captains }
-  claim every method { @pace == old @pace }
+  claim every pub method except [play, leave] { @progress == old @progress }
+  claim every method { @captains == old @captains and @pace == old @pace }
 
   // A submitted lineup is never opened again.
   claim every method {
-    every seat, before in old @captains {
-      if before.has_submitted { @captains[seat].has_submitted }
+    every seat, before in old @progress {
+      if before.has_submitted { @progress[seat].has_submitted }
     }
   }
 
@@ -65,7 +68,7 @@ pub type Game {
 
   // The lineups aren't judged until everyone has submitted or left, or their time is up.
   claim every method except [tick, judge_contests] {
-    if @is_over() and not (old self).is_over() { are_all_done(@captains) }
+    if @is_over() and not (old self).is_over() { are_all_done(@progress) }
   }
 
   // However the game ends, the last thing that each captain is told is their own advice.
@@ -79,25 +82,25 @@ pub type Game {
     own.team == @draft.teams[seat] and own.events == @program.events
   }
 
-// `names` is in the order of the seats. A computer makes its moves by `play`, as a person does.
+// `captains` is in the order of the seats. A computer makes its moves by `play`, as a person does.
 pub fn Game.new(
-  names: [Text],
+  take captains: List<Captain>,
   take draft: Draft,
   take program: Program,
   pace: Pace,
   now: MonotonicTime,
-  computers: [Int] = [],
 ) -> Game {
-  require names.size == draft.captain_count, program.known.size == draft.captain_count
+  require captains.size == draft.captain_count, program.known.size == draft.captain_count
   claim result.draft.has_wishes_of(draft) and result.can_go_on()
-  claim every captain in result.captains { not (captain.has_left or captain.has_submitted) }
+  claim every own in result.progress { not (own.has_left or own.has_submitted) }
   claim result.pace == pace and result.draft.turn == draft.turn
-  claim every seat, captain in result.captains { captain.is_computer == computers.has(seat) }
+  claim result.captains == captains
   claim result.has_full_time(now)
 
   var game = Game {
-    captains: seat_captains(names, computers),
-    mail: List.filled(names.size, Text()),
+    progress: List.filled(captains.size, Progress {}),
+    mail: List.filled(captains.size, Text()),
+    captains,
     draft,
     program,
     pace,
@@ -107,13 +110,6 @@ pub fn Game.new(
   game.open_draft()
   game.continue_draft(now)
   game
-}
-
-fn seat_captains(names: [Text], computers: [Int]) -> List<Captain> {
-  List.filled_by(names.size, seat => Captain {
-    name: names[seat],
-    is_computer: computers.has(seat),
-  })
 }
 
 pub fn Game.play(edit self, seat: Seat, move: Move, now: MonotonicTime) fails Refusal {
@@ -189,8 +185,8 @@ pub fn Game.play(edit self, seat: Seat, move: Move, now: MonotonicTime) fails Re
   }
 
   // Nobody submits for another captain, and only a pick resets the clock.
-  claim every other, before in old @captains {
-    (other == seat and move is :submit) or @captains[other] == before
+  claim every other, before in old @progress {
+    (other == seat and move is :submit) or @progress[other] == before
   }
 
   claim move is :pick(_) or carries_on(old @countdown, @countdown, now)
@@ -218,8 +214,8 @@ pub fn Game.play(edit self, seat: Seat, move: Move, now: MonotonicTime) fails Re
 // lineup counts as it stands.
 pub fn Game.leave(edit self, seat: Seat, now: MonotonicTime) {
   claim never uses Draft.pick except [Draft.time_out]
-  claim @captains
-    == (old @captains).with_item_at(seat, Captain { ..(old @captains)[seat], has_left: true })
+  claim @progress
+    == (old @progress).with_item_at(seat, Progress { ..(old @progress)[seat], has_left: true })
   claim @has_fair_clock(old self, now)
   claim if (old self).can_go_on() { @has_ended_only_pause_of(seat, old self) }
   claim @has_drafted_only(old @draft, none)
@@ -237,7 +233,7 @@ pub fn Game.leave(edit self, seat: Seat, now: MonotonicTime) {
 
 fn Game.record_departure(edit self, seat: Seat, now: MonotonicTime) {
   @end_pause(seat, now)
-  @captains[seat].has_left = true
+  @progress[seat].has_left = true
   @tell_all("{@captains[seat].name} has left the game.\n")
 }
 
@@ -245,7 +241,7 @@ fn Game.record_departure(edit self, seat: Seat, now: MonotonicTime) {
 
 pub fn Game.is_over(self) -> Bool { @stage is :over }
 
-pub fn Game.has_submitted(self, seat: Seat) -> Bool { @captains[seat].has_submitted }
+pub fn Game.has_submitted(self, seat: Seat) -> Bool { @progress[seat].has_submitted }
 
 pub fn Game.status(self, seat: Seat, now: MonotonicTime) -> Text {
   screen = @stage_screen(seat, now)
@@ -268,19 +264,19 @@ fn Game.names(self) -> List<Text> { @captains.map(captain => captain.name) }
 // Returns the captains who still have to pick or to submit.
 fn Game.awaited_seats(self) -> List<Seat> {
   if @draft.picker() is some(picker) { return [picker] }
-  yet_to_submit(@captains)
+  yet_to_submit(@progress)
 }
 
-fn yet_to_submit(captains: [Captain]) -> List<Seat> {
-  claim result.is_empty() == are_all_done(captains)
-  claim every seat in result { seat < captains.size }
-  claim every seat, captain in captains {
-    (any listed in result { listed == seat }) == not (captain.has_submitted or captain.has_left)
+fn yet_to_submit(progress: [Progress]) -> List<Seat> {
+  claim result.is_empty() == are_all_done(progress)
+  claim every seat in result { seat < progress.size }
+  claim every seat, own in progress {
+    (any listed in result { listed == seat }) == not (own.has_submitted or own.has_left)
   }
 
   var seats = List<Seat>()
-  for seat, captain in captains {
-    if not (captain.has_submitted or captain.has_left) { seats.push(seat) }
+  for seat, own in progress {
+    if not (own.has_submitted or own.has_left) { seats.push(seat) }
   }
 
   seats
@@ -291,21 +287,20 @@ fn yet_to_submit(captains: [Captain]) -> List<Seat> {
 spec fn Game.can_go_on(self) -> Bool {
   if @has_stray_pause() { return false }
   match @stage {
-    :drafting => @draft.picker() is some(picker) and not @captains[picker].has_left
-    :lining_up => not are_all_done(@captains)
+    :drafting => @draft.picker() is some(picker) and not @progress[picker].has_left
+    :lining_up => not are_all_done(@progress)
     :over => true
   }
 }
 
-spec fn are_all_done(captains: [Captain]) -> Bool {
-  every captain in captains { captain.has_submitted or captain.has_left }
+spec fn are_all_done(progress: [Progress]) -> Bool {
+  every own in progress { own.has_submitted or own.has_left }
 }
 
 pub spec fn Game.waits_for(self, seat: Int) -> Bool {
   match @stage {
     :drafting => @draft.picker() == seat
-    :lining_up =>
-      @captains.get(seat) is some(captain) and not (captain.has_submitted or captain.has_left)
+    :lining_up => @progress.get(seat) is some(own) and not (own.has_submitted or own.has_left)
     :over => false
   }
 }

@@ -7,10 +7,17 @@ import ./model
 const pace = Pace { pick_time: 60s, lineup_time: 4m }
 
 // Ann knows of dawdle, sand and tug, and Bob knows of canal, freestyle and pillows.
-fn new_game() -> Game {
+fn new_game() -> Game { game_of([person("Ann"), person("Bob")]) }
+
+fn game_of(captains: [Captain]) -> Game {
   var rng = random.new(1)
-  Game(["Ann", "Bob"], Draft(2, edit rng), Program(2, edit rng), pace, Clock.monotonic())
+  (opening, day) = (Draft(captains.size, edit rng), Program(captains.size, edit rng))
+  Game(captains.list(), opening, day, pace, Clock.monotonic())
 }
+
+fn person(name: Str) -> Captain { Captain { name } }
+
+fn bot(name: Str) -> Captain { Captain { name, is_computer: true } }
 
 // Plays a line as the lobby would, and returns what that captain is told in reply.
 fn Game.say(edit self, seat: Seat, line: Str) -> Text {
@@ -293,14 +300,8 @@ test "a captain who leaves on their turn ends their pause, and the next turn has
 
 // Computers' seats, with their moves made by hand
 
-fn game_with_computers(names: [Text], computers: [Int]) -> Game {
-  var rng = random.new(1)
-  (opening, day) = (Draft(names.size, edit rng), Program(names.size, edit rng))
-  Game(names, opening, day, pace, Clock.monotonic(), computers)
-}
-
 test "the first person to pick gets the double time, and nobody is told to wait for a computer" {
-  var game = game_with_computers(["Robo", "Two", "Ann", "Bob"], [0, 1])
+  var game = game_of([bot("Robo"), bot("Two"), person("Ann"), person("Bob")])
   var news = game.take_mail(2)
   expect news.ends_with("after each round:\n  Robo (computer), Two (computer), Ann, Bob\n")
   while game.draft.picker() is some(seat) {
@@ -315,7 +316,7 @@ test "the first person to pick gets the double time, and nobody is told to wait 
 }
 
 test "a computer's guesses follow who knew what, and aren't shown before that" {
-  var game = game_with_computers(["Ann", "Robo"], [1])
+  var game = game_of([person("Ann"), bot("Robo")])
   while game.draft.picker() is some(seat) {
     expect not (game.take_mail(0) + game.status(0, Clock.monotonic())).contains("guessed")
     event = game.program.known[seat][game.draft.teams[seat].size % 3]
@@ -341,7 +342,7 @@ test "the clues say which animals came from timeouts" {
 
 test "the widest order of the draft breaks between captains" {
   name = "W".repeat(16)
-  var game = game_with_computers([name, name, name, name], [0, 1, 2])
+  var game = game_of([bot(name), bot(name), bot(name), person(name)])
   expect game.take_mail(3)
     .ends_with("  {name} (computer), {name} (computer),\n  {name} (computer), {name}\n")
 }
@@ -351,8 +352,8 @@ test "the widest order of the draft breaks between captains" {
 // The names are as long as they can be, to make the widest tables.
 fn random_game(count: CaptainCount, draft_seed: u64, program_seed: Int) -> Game {
   var public = random.new(draft_seed), secret = random.new(program_seed)
-  names = List.filled_by(count, seat => "{seat}".pad_start(16, 'W'))
-  Game(names, Draft(count, edit public), Program(count, edit secret), pace, Clock.monotonic())
+  captains = List.filled_by(count, seat => person("{seat}".pad_start(16, 'W')))
+  Game(captains, Draft(count, edit public), Program(count, edit secret), pace, Clock.monotonic())
 }
 
 // Returns any kind of move, which is often allowed and often not.
@@ -391,12 +392,12 @@ test "whatever captains do, the game ends, with each animal in at most one place
   while not game.is_over() {
     seat: Seat = rng.below(count)
     match rng.below(100) {
-      0 => if not game.captains[seat].has_left { game.leave(seat, now) }
+      0 => if not game.progress[seat].has_left { game.leave(seat, now) }
       1..=20 => {
         now += 5s
         if game.countdown is :running(_) { running_time += 5s }
       }
-      else => if not game.captains[seat].has_left {
+      else => if not game.progress[seat].has_left {
         game.attempt(seat, random_move(game, seat, edit rng), now)
       }
     }

@@ -7,6 +7,7 @@ import sha256
 import shared_state { KeyQueue, Queue, SharedState, Table, Tx, Visitor }
 import tasks
 import ./autoplay { Luck }
+import ./captain { Captain }
 import ./commands { Command, Move, Refusal, refusal }
 import ./draft { CaptainCount, Draft, Seat, max_captains }
 import ./events { Event }
@@ -29,9 +30,9 @@ pub data Outbox { text: Text = "", is_last: Bool = false }
 
 data Client { outbox: Outbox = Outbox {}, room: Text? = none }
 
-// A captain who has lost their connection has no `client`, and one who has left has no `code`
-// either. A computer never has them, so it keeps no room open and is kept no report.
-data Captain { name: Text, client: ClientId? = none, code: Text? = none, is_computer: Bool = false }
+// A captain, and how to reach them. One who is cut off has no `client`, and one who has left has no
+// `code` either. A computer never has them, so it keeps no room open and is kept no report.
+data Member { captain: Captain, client: ClientId? = none, code: Text? = none }
 
 // All of the chance in one room's game. Each is drawn separately, so that none is a clue to
 // another.
@@ -48,9 +49,9 @@ fn Seeds.draw() -> Seeds {
 fn new_seed() -> Int { Random.below(Int.max_value()) }
 
 // A room lasts while one of its captains is connected or has a code to come back with, until its
-// game is over or too many are unattended. Once there's a game, the captains are in the order of
+// game is over or too many are unattended. Once there's a game, the members are in the order of
 // their seats.
-data Room { seeds: Seeds, captains: List<Captain> = [], game: Game? = none }
+data Room { seeds: Seeds, members: List<Member> = [], game: Game? = none }
 
 // The results and advice that a captain was sent, or would have been, for `resume` to show them.
 data Report { room: Text, code: Text, text: Text }
@@ -156,7 +157,7 @@ fn Lobby.animals_for(self, id: ClientId) -> Text {
 }
 
 fn Lobby.open_games(self) -> Text {
-  open = @rooms.keys_where((_, room) => room.game is none and room.captains.size < max_captains)
+  open = @rooms.keys_where((_, room) => room.game is none and room.members.size < max_captains)
   if open.is_empty() {
     return "No game is waiting for captains. `join GAME NAME` opens one.\n"
   }
@@ -172,34 +173,36 @@ fn Lobby.open_games(self) -> Text {
 
 fn Lobby.join(edit self, edit tx: Tx, id: ClientId, room_name: Str, name: Str) fails Refusal {
   if @is_in_room(id) { fail refusal(already_in_a_game) }
-  @add_captain(edit tx, room_name, Captain { name, client: id })
+  @add_captain(edit tx, room_name, Member { captain: Captain { name }, client: id })
   @clients.at_to_edit(id).room = room_name
 }
 
 fn Lobby.add_computer(edit self, edit tx: Tx, id: ClientId, name: Str) fails Refusal {
   room_name = @waiting_room_of(id)
-  @add_captain(edit tx, room_name, Captain { name, is_computer: true })
+  @add_captain(edit tx, room_name, Member { captain: Captain { name, is_computer: true } })
 }
 
-fn Lobby.add_captain(edit self, edit tx: Tx, room_name: Str, newcomer: Captain) fails Refusal {
+fn Lobby.add_captain(edit self, edit tx: Tx, room_name: Str, newcomer: Member) fails Refusal {
   if @rooms.get(room_name) is some(room) {
     if room.game is not none { fail refusal("That game has already started.") }
-    if room.captains.size == max_captains { fail refusal("That game is full.") }
-    if room.captains.any(captain => captain.is_called(newcomer.name)) {
-      fail refusal("That game already has a captain called {newcomer.name}.")
+    if room.members.size == max_captains { fail refusal("That game is full.") }
+    name = newcomer.captain.name
+    if room.captains().any(captain => captain.is_called(name)) {
+      fail refusal("That game already has a captain called {name}.")
     }
   } else {
     @rooms.put(room_name, Room { seeds: Seeds.draw() })
   }
 
-  @rooms.at_to_edit(room_name).captains.push(newcomer)
-  news = "{newcomer.listed_name()} joins {room_name}.\n"
+  @rooms.at_to_edit(room_name).members.push(newcomer)
+  news = "{newcomer.captain.listed_name()} joins {room_name}.\n"
   @tell_room(edit tx, room_name, news + @rooms.at(room_name).roll_call())
 }
 
 fn Lobby.remove_computer(edit self, edit tx: Tx, id: ClientId, name: Str) fails Refusal {
   room_name = @waiting_room_of(id)
-  seat = @rooms.at(room_name).captains
+  seat = @rooms.at(room_name)
+      .captains()
       .find_where(captain => captain.is_computer and captain.is_called(name))
     else fail refusal("There's no computer captain called {name}.")
   @remove_captain(edit tx, room_name, seat)
@@ -207,22 +210,22 @@ fn Lobby.remove_computer(edit self, edit tx: Tx, id: ClientId, name: Str) fails 
 
 // This is only for a game that hasn't started.
 fn Lobby.remove_captain(edit self, edit tx: Tx, room_name: Str, seat: Seat) {
-  name = @rooms.at_to_edit(room_name).captains.remove(seat).name
+  name = @rooms.at_to_edit(room_name).members.remove(seat).captain.name
   @tell_room(edit tx, room_name, "{name} leaves.\n{@rooms.at(room_name).roll_call()}")
 }
 
 fn Lobby.start(edit self, edit tx: Tx, id: ClientId) fails Refusal {
   room_name = @waiting_room_of(id)
   edit room = @rooms.at_to_edit(room_name)
-  count = CaptainCount.of(room.captains.size) else fail refusal("It takes two captains to start.")
+  count = CaptainCount.of(room.members.size) else fail refusal("It takes two captains to start.")
 
   var public = random.new(room.seeds.public), secret = random.new(room.seeds.program)
-  public.shuffle(edit room.captains)
+  public.shuffle(edit room.members)
   (draft, day) = (Draft(count, edit public), Program(count, edit secret))
-  computers = List.filled_by(count, seat => seat).filter(seat => room.captains[seat].is_computer)
-  room.game = Game(room.names(), draft, day, @pace, Clock.monotonic(), computers)
-  for seat in 0..count {
-    if not computers.has(seat) { @issue_code(edit tx, room_name, seat) }
+  captains = room.captains()
+  room.game = Game(captains, draft, day, @pace, Clock.monotonic())
+  for seat, captain in captains {
+    if not captain.is_computer { @issue_code(edit tx, room_name, seat) }
   }
 
   @finish_step(edit tx, room_name)
@@ -230,9 +233,9 @@ fn Lobby.start(edit self, edit tx: Tx, id: ClientId) fails Refusal {
 
 fn Lobby.issue_code(edit self, edit tx: Tx, room_name: Str, seat: Seat) {
   code = codec.hex(Random.bytes(16))
-  edit captain = @rooms.at_to_edit(room_name).captains[seat]
-  captain.code = code
-  id = captain.client else panic("until a game starts, all of its people are connected")
+  edit member = @rooms.at_to_edit(room_name).members[seat]
+  member.code = code
+  id = member.client else panic("until a game starts, all of its people are connected")
   @tell(edit tx, id, "If you're cut off, {how_to_resume(room_name, code)}")
 }
 
@@ -247,7 +250,7 @@ fn Lobby.resume(edit self, edit tx: Tx, id: ClientId, room_name: Str, code: Str)
     else return @dismiss(edit tx, id, "That code is wrong, or the game is over. Goodbye!\n")
 
   // The server may not have noticed yet that the old connection is dead.
-  if replace(edit @rooms.at_to_edit(room_name).captains[seat].client, id) is some(previous) {
+  if replace(edit @rooms.at_to_edit(room_name).members[seat].client, id) is some(previous) {
     @clients.at_to_edit(previous).room = none
     @dismiss(edit tx, previous, "Your seat was resumed from another connection. Goodbye!\n")
   }
@@ -255,7 +258,7 @@ fn Lobby.resume(edit self, edit tx: Tx, id: ClientId, room_name: Str, code: Str)
   @clients.at_to_edit(id).room = room_name
   @unattended.remove(room_name)
   @hear_from(id)
-  @tell_room(edit tx, room_name, "{@rooms.at(room_name).captains[seat].name} is back.\n")
+  @tell_room(edit tx, room_name, "{@rooms.at(room_name).members[seat].captain.name} is back.\n")
   @tell(edit tx, id, @game_in(room_name).status(seat, Clock.monotonic()))
 }
 
@@ -274,7 +277,7 @@ fn Lobby.quit(edit self, edit tx: Tx, id: ClientId) {
     room = @rooms.at(room_name)
     seat = room.seat_of(id)
     if room.game is some(game) and game.has_submitted(seat) {
-      code = room.captains[seat].code else panic("a seated captain has a code once the game starts")
+      code = room.members[seat].code else panic("a seated captain has a code once the game starts")
       @tell(edit tx, id, "For the results, {how_to_resume(room_name, code)}")
       @depart(edit tx, id, :lost_connection)
     } else {
@@ -291,11 +294,11 @@ fn Lobby.depart(edit self, edit tx: Tx, id: ClientId, departure: Departure) {
   room_name = @clients.at_to_edit(id).room.take() else panic("the client is in a room")
   edit room = @rooms.at_to_edit(room_name)
   seat = room.seat_of(id)
-  room.captains[seat].client = none
-  if departure is :left { room.captains[seat].code = none }
+  room.members[seat].client = none
+  if departure is :left { room.members[seat].code = none }
   if room.is_deserted() { return @close_room(room_name) }
 
-  name = room.captains[seat].name
+  name = room.members[seat].captain.name
   edit game = room.game else return @remove_captain(edit tx, room_name, seat)
   match departure {
     :lost_connection => @tell_room(edit tx, room_name, "{name} was cut off, and may come back.\n")
@@ -346,16 +349,16 @@ fn Lobby.finish_step(edit self, edit tx: Tx, room_name: Str) {
 // Moves what the game has told its captains to their outboxes, and closes the room if it's over.
 fn Lobby.deliver_mail(edit self, edit tx: Tx, room_name: Str) {
   is_over = @game_in(room_name).is_over()
-  for seat, captain in copy @rooms.at(room_name).captains {
+  for seat, member in copy @rooms.at(room_name).members {
     var mail = @game_in(room_name).take_mail(seat)
     if is_over {
       mail.add("Type `join {room_name} NAME` to play again, or `quit`.\n")
 
       // Even a captain who seems to be connected may have been cut off.
-      if captain.code is some(code) { @keep_report(Report { room: room_name, code, text: mail }) }
+      if member.code is some(code) { @keep_report(Report { room: room_name, code, text: mail }) }
     }
 
-    if captain.client is some(id) and mail != "" { @tell(edit tx, id, mail) }
+    if member.client is some(id) and mail != "" { @tell(edit tx, id, mail) }
   }
 
   if is_over { @close_room(room_name) }
@@ -391,31 +394,25 @@ fn Lobby.waiting_room_of(self, id: ClientId) -> Text fails Refusal {
   room_name
 }
 
-fn Captain.is_called(self, name: Str) -> Bool { @name.equals_no_case_ascii(name) }
+fn Room.captains(self) -> List<Captain> { @members.map(member => member.captain) }
 
-fn Captain.listed_name(self) -> Text { screens.listed_name(@name, @is_computer) }
-
-fn Room.clients(self) -> List<ClientId> { @captains.filter_map(captain => captain.client) }
+fn Room.clients(self) -> List<ClientId> { @members.filter_map(member => member.client) }
 
 // True if nobody is here, and nobody can come back.
 fn Room.is_deserted(self) -> Bool {
-  @captains.all(captain => captain.client is none and captain.code is none)
+  @members.all(member => member.client is none and member.code is none)
 }
 
-fn Room.names(self) -> List<Text> { @captains.map(captain => captain.name) }
-
-fn Room.listed_names(self) -> List<Text> { @captains.map(captain => captain.listed_name()) }
+fn Room.listed_names(self) -> List<Text> { @members.map(member => member.captain.listed_name()) }
 
 fn Room.roll_call(self) -> Text { screens.roll_call(@listed_names()) }
 
 fn Room.seat_of(self, id: ClientId) -> Seat {
-  @captains.find_where(captain => captain.client == id) else panic("a client's room lists it")
+  @members.find_where(member => member.client == id) else panic("a client's room lists it")
 }
 
 fn Room.seat_with_code(self, code: Str) -> Seat? {
-  try @captains.find_where(
-    captain => captain.code is some(own) and sha256.constant_time_eq(own, code)
-  )
+  try @members.find_where(member => member.code is some(own) and sha256.constant_time_eq(own, code))
 }
 
 fn Lobby.tell_room(edit self, edit tx: Tx, room_name: Str, text: Str) {

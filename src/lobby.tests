@@ -10,7 +10,7 @@ fn random_line(state: Lobby, edit rng: random.Rng) -> Text {
     4 => "start"
     5 => if rng.chance(0.5) { "leave" } else { "quit" }
     6 | 7 => {
-      codes = state.rooms.get(room_name)?.captains.filter_map(captain => captain.code) else []
+      codes = state.rooms.get(room_name)?.members.filter_map(member => member.code) else []
       "resume {room_name} {rng.choice(codes) else "0"}"
     }
     8 | 9 => ["games", "animals", "status", "teams", "submit"][rng.below(5)]
@@ -42,8 +42,8 @@ test "clients and rooms always agree on who is where" (seed: u64) {
     for name in state.rooms.keys() {
       room = state.rooms.at(name)
       expect not room.clients().is_empty()
-        or (room.game is not none and room.captains.any(captain => captain.code is not none))
-      expect room.captains.size <= 4 and Set.of(room.names()).size == room.captains.size
+        or (room.game is not none and room.members.any(member => member.code is not none))
+      expect room.members.size <= 4 and Set.of(room.names()).size == room.members.size
       expect room.game?.awaited_computer() is none
       for id in room.clients() { seated.push((id, name)) }
     }
@@ -57,7 +57,7 @@ test "clients and rooms always agree on who is where" (seed: u64) {
   // Only those that their last person has paused are left to the limit.
   for id in ids { state.disconnect(edit tx, id) }
   kept = state.rooms.keys_where((_, room) => {
-    room.is_paused() and room.captains.count(captain => captain.code is not none) == 1
+    room.is_paused() and room.members.count(member => member.code is not none) == 1
   })
 
   _ = tasks.sleep(5m)
@@ -70,6 +70,8 @@ test "clients and rooms always agree on who is where" (seed: u64) {
   expect state.unattended.keys().sorted() == kept.sorted()
 }
 
+fn Room.names(self) -> List<Text> { @captains().map(captain => captain.name) }
+
 fn Room.is_paused(self) -> Bool {
   @game is some(game) and game.status(0, Clock.monotonic()).ends_with(" has paused the clock.\n")
 }
@@ -77,7 +79,7 @@ fn Room.is_paused(self) -> Bool {
 // Returns each captain's `status`, without the line that says who has paused.
 fn Room.statuses(self) -> List<Text> {
   game = @game else return []
-  List.filled_by(@captains.size, seat => {
+  List.filled_by(@members.size, seat => {
     screen = game.status(seat, Clock.monotonic())
     screen.lines().filter(line => not line.ends_with(" has paused the clock.")).join("\n")
   })
@@ -184,10 +186,10 @@ fn Lobby.start_for_two(edit self, room: Str) -> List<Guest> {
   ids = List.filled_by(2, _ => @connect(edit tx))
   for at, id in ids { @handle_line(edit tx, id, "join {room} P{at}") }
   @handle_line(edit tx, ids[0], "start")
-  @rooms.at(room).captains.map(captain => Guest {
+  @rooms.at(room).members.map(member => Guest {
     room,
-    code: captain.code else panic("the game has started"),
-    id: captain.client,
+    code: member.code else panic("the game has started"),
+    id: member.client,
   })
 }
 
@@ -303,7 +305,7 @@ fn World.new(count: CaptainCount, people: Int, public_seed: Int, program_seed: I
 
   world.state.handle_line(edit tx, world.ids[0], "start")
   for at in 0..count {
-    code = world.state.rooms.at("safari").captains[world.seat_of(at)].code
+    code = world.state.rooms.at("safari").members[world.seat_of(at)].code
     expect (code is none) == (at >= people)
     world.codes.push(code else "f".repeat(32))
   }
@@ -394,7 +396,7 @@ fn World.latest_picks(self, sent: [Text], teams: [List<Animal>]) -> List<Pick> {
 
   draft.picks_in_turns(drafted, teams.sum(team => team.size), drafted.sum(team => team.size))
     .map(((seat, animal)) => {
-      player = room.captains[seat].name[1..].to_int() else panic("a name is P and a number")
+      player = room.members[seat].captain.name[1..].to_int() else panic("a name is P and a number")
       Pick { player, animal, is_timeout: player < @people }
     })
 }

@@ -79,11 +79,6 @@ pub fn draft_opening(captains: [Text]) -> Text {
   "\n== The draft ==\nThe order, which reverses after each round:\n{captain_list("  ", captains)}"
 }
 
-// How a captain appears in a list of a game's captains.
-pub fn listed_name(name: Str, is_computer: Bool) -> Text {
-  if is_computer { "{name} (computer)" } else { name }
-}
-
 // A list that's too wide goes on to another line, and breaks only between captains.
 pub fn captain_list(label: Str, captains: [Text]) -> Text {
   var text = "", line = label.text()

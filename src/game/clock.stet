@@ -57,7 +57,7 @@ pub fn Game.tick(edit self, now: MonotonicTime) {
     if (old @draft).picker() is some(seat) {
       has_timed_out(old @draft, @draft, seat)
         and @has_drafted_only(old @draft, seat)
-        and (not @is_over() or are_all_done(@captains))
+        and (not @is_over() or are_all_done(@progress))
     } else {
       @is_over()
     }

@@ -14,7 +14,7 @@ pub fn Game.awaited_computer(self) -> Seat? {
     } else {
       none
     }
-    :lining_up => yet_to_submit(@captains).first_where(seat => @captains[seat].is_computer)
+    :lining_up => yet_to_submit(@progress).first_where(seat => @captains[seat].is_computer)
     :over => none
   }
 }
@@ -42,7 +42,7 @@ pub fn Game.blank_lineups(self) -> List<Lineup>? {
 }
 
 // Returns the seats of the captains who have left, which everyone has been told.
-pub fn Game.leavers(self) -> List<Seat> { @seats().filter(seat => @captains[seat].has_left) }
+pub fn Game.leavers(self) -> List<Seat> { @seats().filter(seat => @progress[seat].has_left) }
 
 // Terms for the claims
 

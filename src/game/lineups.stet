@@ -45,7 +45,7 @@ fn Game.ask_for_lineups(edit self, now: MonotonicTime) {
 }
 
 fn Game.lineup_prompt(self, seat: Seat, now: MonotonicTime) -> Text {
-  if @captains[seat].has_submitted {
+  if @progress[seat].has_submitted {
     return "Waiting for {@awaited_seats().map(other => @captains[other].name).join(", ")}.\n"
   }
 
@@ -79,10 +79,10 @@ fn Game.submit(edit self, seat: Seat, now: MonotonicTime) fails Refusal {
   claim if fails {
     identical(self, old self)
   } else {
-    @captains[seat].has_submitted and ((old self).has_stray_pause() or @can_go_on())
+    @progress[seat].has_submitted and ((old self).has_stray_pause() or @can_go_on())
   }
 
-  claim every other, before in old @captains { other == seat or @captains[other] == before }
+  claim every other, before in old @progress { other == seat or @progress[other] == before }
   claim carries_on(old @countdown, @countdown, now)
   claim if succeeds { @has_ended_only_pause_of(seat, old self) }
 
@@ -93,7 +93,7 @@ fn Game.submit(edit self, seat: Seat, now: MonotonicTime) fails Refusal {
 
 fn Game.record_submission(edit self, seat: Seat, now: MonotonicTime) {
   @end_pause(seat, now)
-  @captains[seat].has_submitted = true
+  @progress[seat].has_submitted = true
   @tell_all("{@captains[seat].name} has submitted a lineup.\n")
   if not @awaited_seats().is_empty() { @tell(seat, @lineup_prompt(seat, now)) }
 }
@@ -101,7 +101,7 @@ fn Game.record_submission(edit self, seat: Seat, now: MonotonicTime) {
 // This comes before any other check, since "isn't on the program" would give a secret away.
 fn Game.check_lineup_is_open(self, seat: Seat) fails Refusal {
   if @stage is not :lining_up { fail refusal("Lineups are chosen after the draft.") }
-  if @captains[seat].has_submitted { fail refusal("You've already submitted your lineup.") }
+  if @progress[seat].has_submitted { fail refusal("You've already submitted your lineup.") }
 }
 
 fn Game.judge_if_ready(edit self) {
@@ -136,7 +136,7 @@ fn advice_for(lineups: [Lineup], seat: Seat) -> Text {
 // Terms for the claims
 
 spec fn Game.is_lineup_open(self, seat: Seat) -> Bool {
-  @stage is :lining_up and @captains.get(seat) is some(captain) and not captain.has_submitted
+  @stage is :lining_up and @progress.get(seat) is some(own) and not own.has_submitted
 }
 
 spec fn Game.may_enter(self, seat: Seat, event: Event, animals: [Animal]) -> Bool {

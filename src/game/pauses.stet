@@ -57,7 +57,7 @@ pub fn Game.hear_from(edit self, seat: Seat, now: MonotonicTime) {
 
 fn Game.has_person_besides(self, seat: Seat) -> Bool {
   for other, captain in @captains {
-    if other != seat and not (captain.is_computer or captain.has_left) { return true }
+    if other != seat and not (captain.is_computer or @progress[other].has_left) { return true }
   }
 
   false
@@ -85,6 +85,6 @@ spec fn Game.is_held_up_in_silence(self, now: MonotonicTime) -> Bool {
     and @countdown is :paused(pause)
     and now >= pause.heard_at + 5m
     and any seat, captain in @captains {
-      seat != pause.seat and not captain.is_computer and not captain.has_left
+      seat != pause.seat and not captain.is_computer and not @progress[seat].has_left
     }
 }

@@ -2,7 +2,7 @@
 part of game
 
 fn Game.open_draft(edit self) {
-  listed = @captains.map(captain => screens.listed_name(captain.name, captain.is_computer))
+  listed = @captains.map(captain => captain.listed_name())
   @tell_all(screens.draft_opening(listed))
 
   // The first person is briefed when their turn begins.
@@ -46,11 +46,11 @@ fn Game.wishes(self, seat: Seat) -> Text {
 fn Game.continue_draft(edit self, now: MonotonicTime) {
   claim @draft.turn >= old @draft.turn and @has_full_time(now)
   claim @can_go_on() and @has_drafted_only(old @draft, none)
-  claim if (old @draft).picker() is some(seat) and @captains[seat].has_left {
+  claim if (old @draft).picker() is some(seat) and @progress[seat].has_left {
     has_timed_out(old @draft, @draft, seat)
   }
 
-  if @draft.picker() is some(picker) and @captains[picker].has_left {
+  if @draft.picker() is some(picker) and @progress[picker].has_left {
     @time_out(picker, now)
   } else {
     @move_on(now)
@@ -66,7 +66,7 @@ fn Game.time_out(edit self, seat: Seat, now: MonotonicTime) {
 
 fn Game.move_on(edit self, now: MonotonicTime) {
   claim @has_full_time(now)
-  claim @can_go_on() or (@draft.picker() is some(picker) and @captains[picker].has_left)
+  claim @can_go_on() or (@draft.picker() is some(picker) and @progress[picker].has_left)
 
   if @draft.picker() is some(picker) { return @begin_turn(picker, now) }
   @reveal_program(now)
@@ -102,7 +102,7 @@ fn Game.begin_turn(edit self, picker: Seat, now: MonotonicTime) {
 fn Game.pick_for(edit self, seat: Seat) {
   claim has_timed_out(old @draft, @draft, seat)
   claim @has_drafted_only(old @draft, seat)
-  claim if @draft.picker() is some(picker) { not @captains[picker].has_left }
+  claim if @draft.picker() is some(picker) { not @progress[picker].has_left }
   claim every reader, before in old @mail {
     @mail[reader]
       == before
@@ -114,7 +114,7 @@ fn Game.pick_for(edit self, seat: Seat) {
 
   first_turn = @draft.turn
   _ = @draft.time_out(seat)
-  while @draft.picker() is some(picker) and @captains[picker].has_left {
+  while @draft.picker() is some(picker) and @progress[picker].has_left {
     // The later picks leave the first captain's animal where it is.
     invariant has_timed_out(old @draft, @draft, seat)
 
@@ -155,8 +155,8 @@ spec fn has_timed_out(before: Draft, after: Draft, seat: Seat) -> Bool {
 
 // True if, of the captains who haven't left, `picker` has gained one animal and the rest none.
 spec fn Game.has_drafted_only(self, before: Draft, picker: Seat?) -> Bool {
-  before.captain_count == @draft.captain_count and every seat, captain in @captains {
-    captain.has_left
+  before.captain_count == @draft.captain_count and every seat, own in @progress {
+    own.has_left
       or @draft.teams[seat].size == before.teams[seat].size + if picker == seat { 1 } else { 0 }
   }
 }

@@ -9,6 +9,7 @@ part of game
 pub spec fn look_alike(one: Game, other: Game, me: Seat) -> Bool {
   me < one.captains.size
     and one.captains == other.captains
+    and one.progress == other.progress
     and one.stage == other.stage
     and one.pace == other.pace
     and one.countdown == other.countdown
@@ -78,26 +79,34 @@ fn after_take_mail(take game: Game, seat: Seat) -> Game {
 
 // The start of a game shows only the captain's own part of the program.
 pub proof fn start_keeps_secrets(
-  names: [Text],
+  captains: List<Captain>,
   opening: Draft,
   day: Program,
   other_day: Program,
   pace: Pace,
   me: Seat,
   now: MonotonicTime,
-  computers: [Int],
 ) {
-  require me < names.size, names.size == opening.captain_count, opening.turn == 0
-  require day.known.size == names.size, other_day.known.size == names.size
+  require me < captains.size, captains.size == opening.captain_count, opening.turn == 0
+  require day.known.size == captains.size, other_day.known.size == captains.size
   require day.known[me] == other_day.known[me]
-  claim if Game(names, opening, day, pace, now, computers) returns one
-      and Game(names, opening, other_day, pace, now, computers) returns other {
+  claim if Game(captains, opening, day, pace, now) returns one
+      and Game(captains, opening, other_day, pace, now) returns other {
     look_alike(one, other, me)
   }
 
-  captains = seat_captains(names, computers)
-  mail = List.filled(names.size, Text())
-  a = Game { captains, mail, draft: opening, program: day, pace, countdown: :running(now) }
+  progress = List.filled(captains.size, Progress {})
+  mail = List.filled(captains.size, Text())
+  a = Game {
+    captains,
+    progress,
+    mail,
+    draft: opening,
+    program: day,
+    pace,
+    countdown: :running(now),
+  }
+
   b = Game { ..a, program: other_day }
   open_draft_keeps_secrets(a, b, me)
   if after_open_draft(a) returns one and after_open_draft(b) returns other {

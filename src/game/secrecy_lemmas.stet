@@ -351,7 +351,7 @@ proof fn continue_draft_keeps_secrets(one: Game, other: Game, me: Seat, now: Mon
     stay_alike(a, b, me)
   }
 
-  if one.draft.picker() is some(seat) and one.captains[seat].has_left {
+  if one.draft.picker() is some(seat) and one.progress[seat].has_left {
     time_out_keeps_secrets(one, other, me, seat, now)
   } else {
     move_on_keeps_secrets(one, other, me, now)
