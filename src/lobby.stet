@@ -77,6 +77,8 @@ pub fn new(pace: Pace) -> SharedState<Lobby> {
   shared_state.new(Lobby { pace }, Lobby.visit_tables)
 }
 
+// Connections, and the lines that they send
+
 pub fn Lobby.connect(edit self, edit tx: Tx) -> ClientId {
   id = @next_id
   @next_id += 1
@@ -85,9 +87,12 @@ pub fn Lobby.connect(edit self, edit tx: Tx) -> ClientId {
   id
 }
 
-// It's safe to call this twice, as a cleanup may.
+// A seat is kept only in a game that has started. It's safe to call this twice, as a cleanup may.
 pub fn Lobby.disconnect(edit self, edit tx: Tx, id: ClientId) {
-  if @is_in_room(id) { @depart(edit tx, id, :lost_connection) }
+  if @clients.get(id)?.room is some(room_name) {
+    if @rooms.at(room_name).has_started() { @step_away(edit tx, id) } else { @leave(edit tx, id) }
+  }
+
   @clients.remove(id)
 }
 
@@ -127,9 +132,9 @@ fn Lobby.run(edit self, edit tx: Tx, id: ClientId, command: Command) fails Refus
   match command {
     :help => @tell(edit tx, id, screens.help)
     :rules => @tell(edit tx, id, screens.rules)
-    :animals => @tell(edit tx, id, @animals_for(id))
+    :animals => @tell(edit tx, id, @animals_screen(id))
     :events => @tell(edit tx, id, screens.event_table(Event.all))
-    :games => @tell(edit tx, id, @open_games())
+    :games => @tell(edit tx, id, @games_screen())
     :join(room, name) => @join(edit tx, id, room, name)
     :bot(name) => @add_computer(edit tx, id, name)
     :unbot(name) => @remove_computer(edit tx, id, name)
@@ -138,7 +143,7 @@ fn Lobby.run(edit self, edit tx: Tx, id: ClientId, command: Command) fails Refus
     :play(move) => @play(edit tx, id, move)
     :leave => {
       if not @is_in_room(id) { fail refusal(not_in_a_game) }
-      @depart(edit tx, id, :left)
+      @leave(edit tx, id)
       @tell(edit tx, id, "You've left the game.\n")
     }
     :quit => @quit(edit tx, id)
@@ -148,7 +153,7 @@ fn Lobby.run(edit self, edit tx: Tx, id: ClientId, command: Command) fails Refus
 const already_in_a_game = "You're already in a game. Type `leave` first."
 const not_in_a_game = "You aren't in a game. Type `join GAME NAME`, as in `join safari Ann`."
 
-fn Lobby.animals_for(self, id: ClientId) -> Text {
+fn Lobby.animals_screen(self, id: ClientId) -> Text {
   if @clients.at(id).room is some(name) and @rooms.at(name).game is some(game) {
     return game.animals()
   }
@@ -156,8 +161,10 @@ fn Lobby.animals_for(self, id: ClientId) -> Text {
   screens.animal_table(Animal.all, Animal.all)
 }
 
-fn Lobby.open_games(self) -> Text {
-  open = @rooms.keys_where((_, room) => room.game is none and room.members.size < max_captains)
+// Games that haven't started
+
+fn Lobby.games_screen(self) -> Text {
+  open = @rooms.keys_where((_, room) => not room.has_started() and room.members.size < max_captains)
   if open.is_empty() {
     return "No game is waiting for captains. `join GAME NAME` opens one.\n"
   }
@@ -173,18 +180,19 @@ fn Lobby.open_games(self) -> Text {
 
 fn Lobby.join(edit self, edit tx: Tx, id: ClientId, room_name: Str, name: Str) fails Refusal {
   if @is_in_room(id) { fail refusal(already_in_a_game) }
-  @add_captain(edit tx, room_name, Member { captain: Captain { name }, client: id })
+  @add_to_waiting_room(edit tx, room_name, Member { captain: Captain { name }, client: id })
   @clients.at_to_edit(id).room = room_name
 }
 
 fn Lobby.add_computer(edit self, edit tx: Tx, id: ClientId, name: Str) fails Refusal {
   room_name = @waiting_room_of(id)
-  @add_captain(edit tx, room_name, Member { captain: Captain { name, is_computer: true } })
+  @add_to_waiting_room(edit tx, room_name, Member { captain: Captain { name, is_computer: true } })
 }
 
-fn Lobby.add_captain(edit self, edit tx: Tx, room_name: Str, newcomer: Member) fails Refusal {
+fn Lobby.add_to_waiting_room(edit self, edit tx: Tx, room_name: Str, newcomer: Member)
+    fails Refusal {
   if @rooms.get(room_name) is some(room) {
-    if room.game is not none { fail refusal("That game has already started.") }
+    if room.has_started() { fail refusal("That game has already started.") }
     if room.members.size == max_captains { fail refusal("That game is full.") }
     name = newcomer.captain.name
     if room.captains().any(captain => captain.is_called(name)) {
@@ -205,11 +213,10 @@ fn Lobby.remove_computer(edit self, edit tx: Tx, id: ClientId, name: Str) fails 
       .captains()
       .find_where(captain => captain.is_computer and captain.is_called(name))
     else fail refusal("There's no computer captain called {name}.")
-  @remove_captain(edit tx, room_name, seat)
+  @remove_from_waiting_room(edit tx, room_name, seat)
 }
 
-// This is only for a game that hasn't started.
-fn Lobby.remove_captain(edit self, edit tx: Tx, room_name: Str, seat: Seat) {
+fn Lobby.remove_from_waiting_room(edit self, edit tx: Tx, room_name: Str, seat: Seat) {
   name = @rooms.at_to_edit(room_name).members.remove(seat).captain.name
   @tell_room(edit tx, room_name, "{name} leaves.\n{@rooms.at(room_name).roll_call()}")
 }
@@ -239,28 +246,7 @@ fn Lobby.issue_code(edit self, edit tx: Tx, room_name: Str, seat: Seat) {
   @tell(edit tx, id, "If you're cut off, {how_to_resume(room_name, code)}")
 }
 
-fn how_to_resume(room_name: Str, code: Str) -> Text {
-  "connect again and type:\n  resume {room_name} {code}\n"
-}
-
-fn Lobby.resume(edit self, edit tx: Tx, id: ClientId, room_name: Str, code: Str) fails Refusal {
-  if @is_in_room(id) { fail refusal(already_in_a_game) }
-  if @find_report(room_name, code) is some(text) { return @tell(edit tx, id, text) }
-  seat = @rooms.get(room_name)?.seat_with_code(code)
-    else return @dismiss(edit tx, id, "That code is wrong, or the game is over. Goodbye!\n")
-
-  // The server may not have noticed yet that the old connection is dead.
-  if replace(edit @rooms.at_to_edit(room_name).members[seat].client, id) is some(previous) {
-    @clients.at_to_edit(previous).room = none
-    @dismiss(edit tx, previous, "Your seat was resumed from another connection. Goodbye!\n")
-  }
-
-  @clients.at_to_edit(id).room = room_name
-  @unattended.remove(room_name)
-  @hear_from(id)
-  @tell_room(edit tx, room_name, "{@rooms.at(room_name).members[seat].captain.name} is back.\n")
-  @tell(edit tx, id, @game_in(room_name).status(seat, Clock.monotonic()))
-}
+// Started games
 
 fn Lobby.play(edit self, edit tx: Tx, id: ClientId, move: Move) fails Refusal {
   room_name = @room_of(id)
@@ -269,62 +255,6 @@ fn Lobby.play(edit self, edit tx: Tx, id: ClientId, move: Move) fails Refusal {
   edit game = room.game else fail refusal("The game hasn't started.\n{room.roll_call().trim_end()}")
   game.play(seat, move, Clock.monotonic())
   @finish_step(edit tx, room_name)
-}
-
-// A captain who has submitted has only the results to wait for, and can come back for them.
-fn Lobby.quit(edit self, edit tx: Tx, id: ClientId) {
-  if @clients.at(id).room is some(room_name) {
-    room = @rooms.at(room_name)
-    seat = room.seat_of(id)
-    if room.game is some(game) and game.has_submitted(seat) {
-      code = room.members[seat].code else panic("a seated captain has a code once the game starts")
-      @tell(edit tx, id, "For the results, {how_to_resume(room_name, code)}")
-      @depart(edit tx, id, :lost_connection)
-    } else {
-      @depart(edit tx, id, :left)
-    }
-  }
-
-  @dismiss(edit tx, id, "Goodbye!\n")
-}
-
-type Departure = left | lost_connection
-
-fn Lobby.depart(edit self, edit tx: Tx, id: ClientId, departure: Departure) {
-  room_name = @clients.at_to_edit(id).room.take() else panic("the client is in a room")
-  edit room = @rooms.at_to_edit(room_name)
-  seat = room.seat_of(id)
-  room.members[seat].client = none
-  if departure is :left { room.members[seat].code = none }
-  if room.is_deserted() { return @close_room(room_name) }
-
-  name = room.members[seat].captain.name
-  edit game = room.game else return @remove_captain(edit tx, room_name, seat)
-  match departure {
-    :lost_connection => @tell_room(edit tx, room_name, "{name} was cut off, and may come back.\n")
-    :left => {
-      game.leave(seat, Clock.monotonic())
-      @finish_step(edit tx, room_name)
-    }
-  }
-
-  // This comes last, since a game that the departure has just ended mustn't push another out.
-  if @rooms.get(room_name) is some(remaining) and remaining.clients().is_empty() {
-    @keep_unattended(room_name)
-  }
-}
-
-fn Lobby.keep_unattended(edit self, room_name: Str) {
-  @unattended.push_back(room_name)
-  if @unattended.size() > @max_unattended {
-    @close_room(@unattended.first() else panic("a room was just added"))
-  }
-}
-
-fn Lobby.close_room(edit self, room_name: Str) {
-  for id in @rooms.at(room_name).clients() { @clients.at_to_edit(id).room = none }
-  @rooms.remove(room_name)
-  @unattended.remove(room_name)
 }
 
 // Returns the rooms that need a `tick`.
@@ -380,6 +310,99 @@ fn Lobby.find_report(self, room_name: Str, code: Str) -> Text? {
   none
 }
 
+// Going and coming back
+
+// A captain who has submitted has only the results to wait for, and can come back for them.
+fn Lobby.quit(edit self, edit tx: Tx, id: ClientId) {
+  if @clients.at(id).room is some(room_name) {
+    room = @rooms.at(room_name)
+    seat = room.seat_of(id)
+    if room.game is some(game) and game.has_submitted(seat) {
+      code = room.members[seat].code else panic("a seated captain has a code once the game starts")
+      @tell(edit tx, id, "For the results, {how_to_resume(room_name, code)}")
+      @step_away(edit tx, id)
+    } else {
+      @leave(edit tx, id)
+    }
+  }
+
+  @dismiss(edit tx, id, "Goodbye!\n")
+}
+
+// The captain gives up their seat for good.
+fn Lobby.leave(edit self, edit tx: Tx, id: ClientId) {
+  (room_name, seat) = @detach(id)
+  edit room = @rooms.at_to_edit(room_name)
+  room.members[seat].code = none
+  if room.is_deserted() { return @close_room(room_name) }
+  if not room.has_started() { return @remove_from_waiting_room(edit tx, room_name, seat) }
+
+  @game_in(room_name).leave(seat, Clock.monotonic())
+  @finish_step(edit tx, room_name)
+
+  // This comes last, since a game that the departure has just ended mustn't push another out.
+  @apply_unattended_limit(room_name)
+}
+
+// The captain of a started game goes without a connection, but keeps their seat and their code.
+fn Lobby.step_away(edit self, edit tx: Tx, id: ClientId) {
+  (room_name, seat) = @detach(id)
+  name = @rooms.at(room_name).members[seat].captain.name
+  @tell_room(edit tx, room_name, "{name} was cut off, and may come back.\n")
+  @apply_unattended_limit(room_name)
+}
+
+// Parts a client from its seat, and returns where that was.
+fn Lobby.detach(edit self, id: ClientId) -> (Text, Seat) {
+  room_name = @clients.at_to_edit(id).room.take() else panic("the client is in a room")
+  edit room = @rooms.at_to_edit(room_name)
+  seat = room.seat_of(id)
+  room.members[seat].client = none
+  (room_name, seat)
+}
+
+// A room that has just lost its last connection joins the unattended ones. If that makes too many,
+// the one that has been so for longest is closed.
+fn Lobby.apply_unattended_limit(edit self, room_name: Str) {
+  room = @rooms.get(room_name) else return
+  if not room.clients().is_empty() { return }
+  @unattended.push_back(room_name)
+  if @unattended.size() > @max_unattended {
+    @close_room(@unattended.first() else panic("a room was just added"))
+  }
+}
+
+fn Lobby.close_room(edit self, room_name: Str) {
+  for id in @rooms.at(room_name).clients() { @clients.at_to_edit(id).room = none }
+  @rooms.remove(room_name)
+  @unattended.remove(room_name)
+}
+
+fn how_to_resume(room_name: Str, code: Str) -> Text {
+  "connect again and type:\n  resume {room_name} {code}\n"
+}
+
+fn Lobby.resume(edit self, edit tx: Tx, id: ClientId, room_name: Str, code: Str) fails Refusal {
+  if @is_in_room(id) { fail refusal(already_in_a_game) }
+  if @find_report(room_name, code) is some(text) { return @tell(edit tx, id, text) }
+  seat = @rooms.get(room_name)?.seat_with_code(code)
+    else return @dismiss(edit tx, id, "That code is wrong, or the game is over. Goodbye!\n")
+
+  // The server may not have noticed yet that the old connection is dead.
+  if replace(edit @rooms.at_to_edit(room_name).members[seat].client, id) is some(previous) {
+    @clients.at_to_edit(previous).room = none
+    @dismiss(edit tx, previous, "Your seat was resumed from another connection. Goodbye!\n")
+  }
+
+  @clients.at_to_edit(id).room = room_name
+  @unattended.remove(room_name)
+  @hear_from(id)
+  @tell_room(edit tx, room_name, "{@rooms.at(room_name).members[seat].captain.name} is back.\n")
+  @tell(edit tx, id, @game_in(room_name).status(seat, Clock.monotonic()))
+}
+
+// Looking things up
+
 fn Lobby.game_in(edit self, room_name: Str) -> edit Game {
   @rooms.at_to_edit(room_name).game else panic("the game has started")
 }
@@ -390,11 +413,13 @@ fn Lobby.room_of(self, id: ClientId) -> Text fails Refusal {
 
 fn Lobby.waiting_room_of(self, id: ClientId) -> Text fails Refusal {
   room_name = @room_of(id)
-  if @rooms.at(room_name).game is not none { fail refusal("The game has already started.") }
+  if @rooms.at(room_name).has_started() { fail refusal("The game has already started.") }
   room_name
 }
 
 fn Room.captains(self) -> List<Captain> { @members.map(member => member.captain) }
+
+fn Room.has_started(self) -> Bool { @game is not none }
 
 fn Room.clients(self) -> List<ClientId> { @members.filter_map(member => member.client) }
 
@@ -414,6 +439,8 @@ fn Room.seat_of(self, id: ClientId) -> Seat {
 fn Room.seat_with_code(self, code: Str) -> Seat? {
   try @members.find_where(member => member.code is some(own) and sha256.constant_time_eq(own, code))
 }
+
+// Output
 
 fn Lobby.tell_room(edit self, edit tx: Tx, room_name: Str, text: Str) {
   for id in @rooms.at(room_name).clients() { @tell(edit tx, id, text) }
