@@ -1,6 +1,8 @@
-// Finds the lineup that would have earned the most against what the rivals really fielded.
+// Finds a team's best lineup, given what each squad is worth in each event. For the advice after a
+// game, that's the points that it would have earned against what the rivals really fielded. A
+// computer that's choosing its lineup brings its own estimates (tactics.stet).
 //
-// An event's points depend only on who enters it. So this goes through the program one event at a
+// An event's worth depends only on who enters it. So this goes through the program one event at a
 // time, and keeps the best plan so far for each of the 64 subsets of the team.
 import ./events { Event }
 import ./judge
@@ -9,7 +11,7 @@ import ./program { program_size }
 
 pub const squad_count = Int(whole_team) + 1
 
-// The squads for the first few events. `changes` counts how they differ from the submitted ones.
+// The squads for the first few events. `changes` counts how they differ from the current lineup's.
 data Plan { squads: List<Squad>, points: Int, changes: Int }
 
 // Of the best lineups, this returns one that's closest to `submitted`, so that the advice is short.
@@ -42,17 +44,18 @@ pub fn best_lineup(submitted: Lineup, rivals: [Lineup]) -> Lineup {
 }
 
 // Returns the lineup with the highest total in `worth`, which rates each squad in each event.
-pub fn lineup_worth_most(own: Lineup, worth: [List<Int>]) -> Lineup {
-  claim result.team == own.team and result.events == own.events
+pub fn lineup_worth_most(current: Lineup, worth: [List<Int>]) -> Lineup {
+  claim result.team == current.team and result.events == current.events
 
-  own.with_squads(best_squads(own, worth))
+  current.with_squads(best_squads(current, worth))
 }
 
-fn best_squads(submitted: Lineup, worth: [List<Int>]) -> List<Squad> {
+// Of the plans that are worth the most, this takes one that differs least from `current`.
+fn best_squads(current: Lineup, worth: [List<Int>]) -> List<Squad> {
   require worth.size == program_size, worth.all(row => row.size == squad_count)
-  claim fits(result, program_size, whole_team, submitted.events)
+  claim fits(result, program_size, whole_team, current.events)
   claim every other: List<Squad> {
-    if fits(other, program_size, whole_team, submitted.events) {
+    if fits(other, program_size, whole_team, current.events) {
       value(other, worth) <= value(result, worth)
     }
   }
@@ -60,32 +63,32 @@ fn best_squads(submitted: Lineup, worth: [List<Int>]) -> List<Squad> {
   var plans = List.filled(squad_count, Plan { squads: [], points: 0, changes: 0 })
   for slot in 0..program_size {
     // Each subset of the team has its best plan for the events before this one.
-    invariant are_best(plans, slot, submitted.events, worth)
+    invariant are_best(plans, slot, current.events, worth)
 
-    plans = extend_all(plans, slot, submitted, worth)
+    plans = extend_all(plans, slot, current, worth)
   }
 
   plans[whole_team].squads
 }
 
-fn extend_all(plans: [Plan], slot: Slot, submitted: Lineup, worth: [List<Int>]) -> List<Plan> {
+fn extend_all(plans: [Plan], slot: Slot, current: Lineup, worth: [List<Int>]) -> List<Plan> {
   require worth.size == program_size, worth[slot].size == squad_count
-  proved require are_best(plans, slot, submitted.events, worth)
-  claim are_best(result, slot + 1, submitted.events, worth)
+  proved require are_best(plans, slot, current.events, worth)
+  claim are_best(result, slot + 1, current.events, worth)
 
-  List.filled_by(squad_count, free => extend(plans, u8(free), slot, submitted, worth))
+  List.filled_by(squad_count, free => extend(plans, u8(free), slot, current, worth))
 }
 
 // Returns the best plan for the animals in `free` up to and including `slot`, given the best plans
 // for the events before it.
-fn extend(plans: [Plan], free: Squad, slot: Slot, submitted: Lineup, worth: [List<Int>]) -> Plan {
+fn extend(plans: [Plan], free: Squad, slot: Slot, current: Lineup, worth: [List<Int>]) -> Plan {
   require worth.size == program_size, worth[slot].size == squad_count
-  proved require are_best(plans, slot, submitted.events, worth)
-  claim is_best(result, slot + 1, free, submitted.events, worth)
+  proved require are_best(plans, slot, current.events, worth)
+  claim is_best(result, slot + 1, free, current.events, worth)
 
-  places = submitted.events[slot].places
+  places = current.events[slot].places
   var best: Squad = 0, points = plans[free].points + worth[slot][0]
-  var changes = plans[free].changes + squad_size(submitted.squads[slot])
+  var changes = plans[free].changes + squad_size(current.squads[slot])
   for candidate in 1..squad_count {
     invariant points == plans[free & ~best].points + worth[slot][best]
     invariant every tried: Squad {
@@ -98,7 +101,7 @@ fn extend(plans: [Plan], free: Squad, slot: Slot, submitted: Lineup, worth: [Lis
     if not can_enter(squad, free, places) { continue }
     rest = plans[free & ~squad]
     new_points = rest.points + worth[slot][squad]
-    new_changes = rest.changes + squad_size(squad ^ submitted.squads[slot])
+    new_changes = rest.changes + squad_size(squad ^ current.squads[slot])
     if new_points > points or (new_points == points and new_changes < changes) {
       best = squad
       points = new_points
@@ -107,11 +110,11 @@ fn extend(plans: [Plan], free: Squad, slot: Slot, submitted: Lineup, worth: [Lis
   }
 
   // Any other plan is a squad for this event, after a plan that's no better than the one we kept.
-  proof adding_fits(plans[free & ~best].squads, best, free, submitted.events)
+  proof adding_fits(plans[free & ~best].squads, best, free, current.events)
   prove every other: List<Squad> {
-    if fits(other, slot + 1, free, submitted.events) { value(other, worth) <= points }
+    if fits(other, slot + 1, free, current.events) { value(other, worth) <= points }
   } by {
-    removing_fits(other, slot, free, submitted.events)
+    removing_fits(other, slot, free, current.events)
   }
 
   Plan { squads: plans[free & ~best].squads + [best], points, changes }
