@@ -26,10 +26,18 @@ const late_trust = 0.3
 const appeal: List<List<F64>> =
   Event.all.map(event => Animal.all.map(animal => F64(4).powi(event.rating(animal))))
 
+// The triathlon adds up speed, strength and swimming, just as a timeout does to find the best
+// all-rounder. So its ratings and its appeal stand for an all-rounder's, whether or not it's on.
+const all_round_event = Event.triathlon
+
 const event_count = Event.all.size
 
-// The most by which rounding errors could part two equal weights, as a share of them. A weight is a
-// sum of 1,620 positive terms, and each addition is off by at most 1.2e-16 of it.
+// The most by which rounding errors could part two equal weights, as a share of them. An event's
+// weight has a term for each deal that it's in. The other 10 unknown events make 45 pairs to go
+// with it, those three have 6 orders, and so does the captain's own hand. That makes
+// 45 * 6 * 6 = 1,620 positive terms, and each addition is off by at most 1.2e-16 of the sum. So a
+// weight is off by at most 2e-13, and two differ by at most 4e-13. The rest is room for the far
+// smaller errors in the terms themselves.
 const max_error = 1e-12
 
 // The ways to order a hand.
@@ -73,14 +81,18 @@ pub fn Odds.new(clues: Clues) -> Odds {
     })
   }
 
-  // The digits that are rounded off are noise, which would sway a choice between equally good
-  // picks.
-  Odds { chances: level_ties(weights).map(weight => (weight / total).round_to(12)), unknown }
+  Odds { chances: level_ties(weights).map(weight => without_noise(weight / total)), unknown }
 }
 
+// This is for picks, as `level_ties` is for guesses. Leveled odds are equal, but their last digits
+// still come from the order of the additions. A computer ranks animals by sums of odds, and between
+// two that are equally good, those digits would decide.
+fn without_noise(chance: F64) -> F64 { chance.round_to(12) }
+
 // Equally likely events, such as those that want the same skills, have their weights added up in
-// different orders. Rounding alone would part a pair that fell on either side of a digit. So this
-// raises each weight to the top of its run, in which each is within `max_error` of the next.
+// different orders, and have to come out exactly equal for a guess to go to the first by name.
+// `without_noise` alone would part a pair that fell on either side of a digit. So this raises each
+// weight to the top of its run, in which each is within `max_error` of the next.
 fn level_ties(weights: [F64]) -> List<F64> {
   rising = weights.sorted_by(weight => weight)
   weights.map(weight => {
@@ -99,7 +111,7 @@ fn explain_picks(clues: Clues) -> List<List<List<F64>>> {
   var explained = List.filled(clues.teams.size, List<List<F64>>()), available = copy clues.pool
   for (seat, animal) in picks_in_turns(clues.teams, 0, clues.teams.sum(team => team.size)) {
     // A timeout says nothing unless it shows a wish.
-    is_default = clues.given.has(animal) and best_for(:triathlon, available).has(animal)
+    is_default = clues.given.has(animal) and best_for(all_round_event, available).has(animal)
     if seat != clues.seat and not is_default {
       trust = if explained[seat].size < hand_size { early_trust } else { late_trust }
       explained[seat].push(explain_pick(animal, available, trust))
@@ -115,7 +127,7 @@ fn explain_pick(animal: Animal, available: [Animal], trust: F64) -> List<F64> {
   on_purpose = appeal.map(row => row[Int(animal)] / available.sum(other => row[Int(other)]))
 
   // Any other pick is as likely to be for a good all-rounder as to be a whim or a bluff.
-  otherwise = (on_purpose[Int(Event.triathlon)] + 1.0 / F64(available.size)) / 2.0
+  otherwise = (on_purpose[Int(all_round_event)] + 1.0 / F64(available.size)) / 2.0
   on_purpose.map(chance => trust * chance + (1.0 - trust) * otherwise)
 }
 
