@@ -193,3 +193,4 @@ nothing in the game.
 | autoplay | makes the computers' moves in a game |
 | commands, screens | what players type and read |
 | lobby, talk, timekeeper, main | the shared state, each connection, the clocks and the options |
+| helpers.tests | what the tests of several modules share |

@@ -7,6 +7,7 @@ import ./commands { Move }
 import ./draft { CaptainCount, Draft }
 import ./events { Event }
 import ./game { Pace }
+import ./helpers { program_from, seed_with_same_hand }
 import ./judge
 import ./model
 import ./program { Program }
@@ -119,14 +120,6 @@ test "computers never keep a person waiting or time out, whatever the people do"
   }
 }
 
-// Returns another program, of which the captain at `seat` knows the same events.
-fn with_same_hand(day: Program, seat: Seat, edit rng: random.Rng) -> Program {
-  loop {
-    other = Program(day.known.size, edit rng)
-    if other.known[seat] == day.known[seat] and other.events != day.events { return other }
-  }
-}
-
 // Returns the rows of the results that are about one captain, without the event and the points.
 fn Match.entries_of(self, seat: Seat) -> List<Text> {
   results = @news.cut_text("== The results ==").1 else panic("the game is over")
@@ -145,8 +138,13 @@ test "a computer's picks, guesses and lineup don't depend on the people's secret
   is_same_program = each(true, false)
   var rng = random.stream(seed, 2)
   robo: Seat = rng.below(count)
-  (opening, day) = (Draft(count, edit rng), Program(count, edit rng))
-  other_day = if is_same_program { day } else { with_same_hand(day, robo, edit rng) }
+  (opening, day) = (Draft(count, edit rng), program_from(count, seed))
+  other_day = if is_same_program {
+    day
+  } else {
+    program_from(count, seed_with_same_hand(count, seed, robo))
+  }
+
   people = seats_after(robo, count)
   var pair = [day, other_day].map(each_day => Match(opening, each_day, people, [Int(seed); 4]))
 

@@ -1,4 +1,5 @@
 import ./draft { CaptainCount, Draft }
+import ./helpers { clues_from, clues_in }
 import ./model
 import ./program { Program }
 
@@ -21,15 +22,7 @@ test "three picks are the best for its own three events, and three for what it g
       continue
     }
 
-    clues = Clues {
-      seat,
-      known,
-      pool: picking.pool,
-      available: picking.available,
-      teams: picking.teams,
-      given: [],
-    }
-
+    clues = clues_in(picking, seat, known)
     animal = Computer { luck: seed }.choose_pick(clues)
     if suited.size < 3 {
       suited.push(known.filter(event => adds_most(event, animal, clues.available)))
@@ -48,16 +41,8 @@ test "three picks are the best for its own three events, and three for what it g
 test "its last three picks cover each event that a rival gave away" {
   var teams: List<List<Animal>> = [[:dolphin, :cheetah, :meerkat], [:sloth, :penguin, :lion]]
   for _ in 0..3 {
-    animal = Computer { luck: 0 }.choose_pick(Clues {
-      seat: 0,
-      known: [:freestyle, :sand, :sprint],
-      pool: Animal.all.list(),
-      available: Animal.all.filter(other => not teams.flatten().has(other)),
-      teams,
-      given: teams[1][3..].list(),
-    })
-
-    teams[0].push(animal)
+    clues = clues_from(teams, 0, [:freestyle, :sand, :sprint], given: teams[1][3..])
+    teams[0].push(Computer { luck: 0 }.choose_pick(clues))
     available = Animal.all.filter(other => not teams.flatten().has(other))
     teams[1].push(best_for(:triathlon, available)[0])
   }

@@ -2,6 +2,7 @@ import random
 import tasks
 import ./commands
 import ./draft { CaptainCount }
+import ./helpers { pause_limit, program_from, seed_with_same_hand }
 import ./model
 
 const pace = Pace { pick_time: 60s, lineup_time: 4m }
@@ -191,8 +192,6 @@ test "when the time for lineups is up, each counts as it stands" {
 
 // Pauses
 
-const pause_limit = "Your pause ends if you type nothing for 5 minutes.\n"
-
 // Lets time pass, with a tick each second, and returns what Ann is told meanwhile.
 fn Game.wait(edit self, duration: Duration) -> Text {
   _ = @take_mail(0)
@@ -351,9 +350,15 @@ test "the widest order of the draft breaks between captains" {
 
 // The names are as long as they can be, to make the widest tables.
 fn random_game(count: CaptainCount, draft_seed: u64, program_seed: Int) -> Game {
-  var public = random.new(draft_seed), secret = random.new(program_seed)
+  var public = random.new(draft_seed)
   captains = List.filled_by(count, seat => person("{seat}".pad_start(16, 'W')))
-  Game(captains, Draft(count, edit public), Program(count, edit secret), pace, Clock.monotonic())
+  Game(
+    captains,
+    Draft(count, edit public),
+    program_from(count, program_seed),
+    pace,
+    Clock.monotonic(),
+  )
 }
 
 // Returns any kind of move, which is often allowed and often not.
@@ -509,7 +514,7 @@ test "a captain learns nothing of the others' events or wishes during the draft"
 ) {
   var rng = random.stream(seed, 1), one = random_game(count, seed, 0)
   me: Seat = rng.below(count)
-  var other = random_game(count, seed, seed_with_same_hand(one.program, me))
+  var other = random_game(count, seed, seed_with_same_hand(count, 0, me))
   now = Clock.monotonic()
   while one.stage is :drafting {
     expect one.take_mail(me) == other.take_mail(me)
@@ -517,17 +522,6 @@ test "a captain learns nothing of the others' events or wishes during the draft"
     move = random_move(one, seat, edit rng)
     one.attempt(seat, move, now)
     if seat == me or move is not :wish(_) { other.attempt(seat, move, now) }
-  }
-}
-
-// Returns the seed of another program, of which the captain at `seat` knows the same events.
-fn seed_with_same_hand(day: Program, seat: Seat) -> Int {
-  var seed = 0
-  loop {
-    seed += 1
-    var rng = random.new(seed)
-    other = Program(day.known.size, edit rng)
-    if other.known[seat] == day.known[seat] and other.events != day.events { return seed }
   }
 }
 

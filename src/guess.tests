@@ -1,18 +1,12 @@
 import random
 import ./draft { CaptainCount, Draft }
+import ./helpers { clues_from, clues_in }
 import ./model
 import ./program { Program }
 
 // The captain in seat 0 has the whole zoo to pick from, and knows three events for swimmers.
 fn clues_for(teams: [List<Animal>], given: [Animal] = []) -> Clues {
-  Clues {
-    seat: 0,
-    known: [:canal, :freestyle, :polo],
-    pool: Animal.all.list(),
-    available: Animal.all.filter(animal => not teams.flatten().has(animal)),
-    teams: teams.list(),
-    given: given.list(),
-  }
+  clues_from(teams, 0, [:canal, :freestyle, :polo], given)
 }
 
 const swimmers: List<Animal> = [:dolphin, :seal, :crocodile]
@@ -43,15 +37,8 @@ test "a tie between lifting and tug goes to lifting" {
   ]
 
   spare: List<Animal> = [:capybara, :flamingo, :mouse, :otter]
-  odds = Odds(Clues {
-    seat: 1,
-    known: [:dawdle, :egg, :polo],
-    pool: (teams.flatten() + spare).sorted_by(animal => animal.name),
-    available: spare,
-    teams,
-    given: [],
-  })
-
+  pool = (teams.flatten() + spare).sorted_by(animal => animal.name)
+  odds = Odds(clues_from(teams, 1, [:dawdle, :egg, :polo], pool: pool))
   expect odds.guesses() == [:lifting, :relay, :sprint]
 }
 
@@ -64,14 +51,8 @@ fn random_clues(count: CaptainCount, edit rng: random.Rng) -> Clues {
   }
 
   seat: Seat = rng.below(count)
-  Clues {
-    seat,
-    known: Program(count, edit rng).known[seat],
-    pool: picking.pool,
-    available: picking.available,
-    teams: picking.teams,
-    given: picking.teams.flatten().filter(_ => rng.chance(0.3)),
-  }
+  known = Program(count, edit rng).known[seat]
+  clues_in(picking, seat, known, given: picking.teams.flatten().filter(_ => rng.chance(0.3)))
 }
 
 test "whatever was picked, there are three guesses, in order, and none was dealt" (

@@ -1,4 +1,5 @@
 import clock { FakeRandom }
+import ./helpers { seed_with_same_hand }
 
 // Five players come, go and type at random, in two rooms.
 
@@ -713,18 +714,6 @@ test "nothing that a captain or an outsider is sent depends on a secret" (
   }
 
   expect not other.is_playing()
-}
-
-// Returns the seed of another program, of which the captain at `seat` knows the same events.
-fn seed_with_same_hand(count: CaptainCount, first_seed: Int, seat: Seat) -> Int {
-  var seed = first_seed, first = random.new(first_seed)
-  day = Program(count, edit first)
-  loop {
-    seed += 1
-    var rng = random.new(seed)
-    other = Program(count, edit rng)
-    if other.known[seat] == day.known[seat] and other.events != day.events { return seed }
-  }
 }
 
 // Where a rival of P0 types a secret, they type another one instead, or nothing.

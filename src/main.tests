@@ -2,6 +2,7 @@
 // race can be repeated.
 import tasks
 import server/scenarios { checkpoint, close, run_command, wait, send_sigterm, write_bytes }
+import ./helpers { pause_limit }
 
 fn with_server(scenario: fn()) { with_options([], scenario) }
 
@@ -698,8 +699,6 @@ test "of two captains who pause at once, one does, and only that one can unpause
     expect send(pauser, "unpause").starts_with("{pauser}'s pause is over.\n")
   })
 }
-
-const pause_limit = "Your pause ends if you type nothing for 5 minutes.\n"
 
 test "only the captain who pauses is told of the five minutes" with scenarios {
   with_server(() => {
