@@ -73,31 +73,35 @@ test "of six players who join at once, four get in" with scenarios {
 data Player { name: Text, resume: Text }
 
 // Starts a game for two. Returns the players in the order of their seats, and the animals.
-fn seat_players(room: Str = "safari") -> (Player, Player, List<Text>) {
-  (ann, bob) = ("{room}Ann", "{room}Bob")
-  _ = send(ann, "join {room} {ann}")
-  _ = send(bob, "join {room} {bob}")
-  opening = send(ann, "start")
-  starter = Player { name: ann, resume: resume_line(opening) }
-  guest = Player { name: bob, resume: resume_line(receive(bob)) }
-  animals = send(ann, "animals").lines()[1..].map(row => row.words().list()[0].text())
+fn start_game(room: Str = "safari") -> (Player, Player, List<Text>) {
+  (one, two) = ("{room}One", "{room}Two")
+  for name in [one, two] { _ = send(name, "join {room} {name}") }
+  (opening, other_opening) = (send(one, "start"), receive(two))
+  starter = Player { name: one, resume: resume_line(opening) }
+  guest = Player { name: two, resume: resume_line(other_opening) }
+  expect not other_opening.contains(starter.resume) and not opening.contains(guest.resume)
+  animals = available_totals(one).map(((animal, _)) => animal)
   if opening.contains("Your turn") { (starter, guest, animals) } else { (guest, starter, animals) }
+}
+
+// The same, for a test that runs once with Ann in each seat. Returns Ann and then Bob.
+fn start_in_each_seat() -> (Player, Player) {
+  (first, second, _) = start_game()
+  each((first, second), (second, first))
 }
 
 fn resume_line(opening: Str) -> Text {
   opening.lines().first_where(line => line.starts_with("  resume ")) else panic("there's no code")
 }
 
-// The same, with just the players' names.
-fn start_game(room: Str = "safari") -> (Text, Text, List<Text>) {
-  (first, second, animals) = seat_players(room)
-  (first.name, second.name, animals)
-}
+// Lets all twelve turns of a draft for two time out, which takes 120 seconds for the first and 60
+// for each of the others. Returns with three of the lineups' four minutes left.
+fn time_out_the_draft() { wait(120s + 11 * 60s + 1m) }
 
 // Has each turn's captain pick the animal at that turn's position.
-fn play_turns(first: Str, second: Str, animals: [Text], from: Size, to: Size) {
+fn play_turns(first: Player, second: Player, animals: [Text], from: Size, to: Size) {
   for turn in from..to {
-    _ = send(if turn % 4 is 0 | 3 { first } else { second }, "pick {animals[turn]}")
+    _ = send(if turn % 4 is 0 | 3 { first.name } else { second.name }, "pick {animals[turn]}")
   }
 }
 
@@ -111,7 +115,7 @@ test "a game needs two captains to start, and then takes no more" with scenarios
 
     (first, _, animals) = start_game()
     expect animals.size == 16
-    expect send(first, "start") == "The game has already started.\n"
+    expect send(first.name, "start") == "The game has already started.\n"
     expect send("cat", "join safari Cat") == "That game has already started.\n"
     expect send("cat", "games").starts_with("No game is waiting")
   })
@@ -120,20 +124,23 @@ test "a game needs two captains to start, and then takes no more" with scenarios
 test "captains pick in turn, and see each other's picks" with scenarios {
   with_server(() => {
     (first, second, animals) = start_game()
-    expect send(second, "pick {animals[0]}") == "It's {first}'s turn.\n"
-    expect send(first, "pick {animals[0]}").ends_with("Waiting for {second} to pick.\n")
-    expect receive(second).starts_with("{first} picks the {animals[0]} (speed ")
-    expect send(second, "pick {animals[0]}").starts_with("The {animals[0]} isn't available.")
-    expect send(second, "pick {animals[1]}").contains("Your turn, round 2 of 6")
+    expect send(second.name, "pick {animals[0]}") == "It's {first.name}'s turn.\n"
+    expect send(first.name, "pick {animals[0]}").ends_with("Waiting for {second.name} to pick.\n")
+    expect receive(second.name).starts_with("{first.name} picks the {animals[0]} (speed ")
+    expect send(second.name, "pick {animals[0]}").starts_with("The {animals[0]} isn't available.")
+    expect send(second.name, "pick {animals[1]}").contains("Your turn, round 2 of 6")
   })
 }
 
 test "two captains who ask for one animal at once don't both get it" with scenarios {
   with_server(() => {
     (first, second, animals) = start_game()
-    _ = simulate(only: [], () => tasks.map([first, second], who => send(who, "pick {animals[0]}")))
-    expect send(second, "teams").contains("{second}'s team: nobody\n")
-    expect send(second, "teams").count("  {animals[0]} ") == 1
+    _ = simulate(
+      only: [],
+      () => tasks.map([first.name, second.name], who => send(who, "pick {animals[0]}")),
+    )
+    expect send(second.name, "teams").contains("{second.name}'s team: nobody\n")
+    expect send(second.name, "teams").count("  {animals[0]} ") == 1
   })
 }
 
@@ -141,33 +148,34 @@ test "captains who submit at once get the results once, and can then play again"
   with_server(() => {
     (first, second, animals) = start_game()
     play_turns(first, second, animals, 0, 12)
-    expect receive(second).contains("== The program ==")
+    expect receive(second.name).contains("== The program ==")
 
-    replies = simulate(only: [], () => tasks.map([first, second], who => send(who, "submit")))
-    for at, who in [first, second] {
+    replies =
+      simulate(only: [], () => tasks.map([first.name, second.name], who => send(who, "submit")))
+    for at, who in [first.name, second.name] {
       news = replies[at] + receive(who)
       expect news.count("== The results ==") == 1 and news.count("== Your best lineup ==") == 1
     }
 
-    expect send(first, "join safari Ann").starts_with("Ann joins safari.\nCaptains: Ann\n")
+    expect send(first.name, "join safari Ann").starts_with("Ann joins safari.\nCaptains: Ann\n")
   })
 }
 
 test "a game in which nobody says a word is played out by the clock" with scenarios {
   with_server(() => {
     (first, second, animals) = start_game()
-    _ = send(first, "wish {animals[15]} {animals[0]}")
-    _ = send(second, "wish {animals[15]} {animals[7]}")
+    _ = send(first.name, "wish {animals[15]} {animals[0]}")
+    _ = send(second.name, "wish {animals[15]} {animals[7]}")
     wait(110s)
-    expect not receive(second).contains("ran out of time")
+    expect not receive(second.name).contains("ran out of time")
     wait(72s)
-    news = receive(second)
-    expect news.contains("{first} is given the {animals[15]} (")
-    expect news.contains("{second} is given the {animals[7]} (")
+    news = receive(second.name)
+    expect news.contains("{first.name} is given the {animals[15]} (")
+    expect news.contains("{second.name} is given the {animals[7]} (")
 
     wait(7m)
     wait(8m)
-    expect receive(second).contains("A tie: {first}, {second}.")
+    expect receive(second.name).contains("A tie: {first.name}, {second.name}.")
   })
 }
 
@@ -184,19 +192,20 @@ test "a refused wish leaves the list alone, `wish none` empties it, and both end
     with scenarios {
   with_server(() => {
     (ann, _, _) = start_game()
-    totals = available_totals(ann)
+    totals = available_totals(ann.name)
     (weakest, _) = totals.min_by(((_, total)) => total) else panic("there are animals")
     (best, _) = totals.sorted_by(((name, total)) => (-total, name[..]))[0]
-    expect send(ann, "wish {weakest}") == "Your wish list: {weakest}\n"
-    expect send(ann, "wish bear yeti") == "There's no animal called yeti.\n"
-    expect send(ann, "wish") == "Your wish list: {weakest}\n"
-    expect send(ann, "wish none") == "Your wish list: nobody\n"
+    expect send(ann.name, "wish {weakest}") == "Your wish list: {weakest}\n"
+    expect send(ann.name, "wish bear yeti") == "There's no animal called yeti.\n"
+    expect send(ann.name, "wish") == "Your wish list: {weakest}\n"
+    expect send(ann.name, "wish none") == "Your wish list: nobody\n"
     wait(120s)
-    expect receive(ann).contains("{ann} ran out of time.\n{ann} is given the {best} (")
+    expect receive(ann.name)
+      .contains("{ann.name} ran out of time.\n{ann.name} is given the {best} (")
 
-    wait(12m)
-    expect receive(ann).contains("== The program ==")
-    for line in ["wish bear", "wish none"] { expect send(ann, line) == "The draft is over.\n" }
+    wait(12m)  // The other 11 turns time out too.
+    expect receive(ann.name).contains("== The program ==")
+    for line in ["wish bear", "wish none"] { expect send(ann.name, line) == "The draft is over.\n" }
   })
 }
 
@@ -204,81 +213,74 @@ test "only a turn of over ten seconds gets a warning" with scenarios {
   with_options(["--pick-time", "10s"], () => {
     (ann, bob, _) = start_game()
     started_at = checkpoint().at
-    expect send(ann, "status").ends_with("You have 20 seconds to `pick ANIMAL`.\n")
+    expect send(ann.name, "status").ends_with("You have 20 seconds to `pick ANIMAL`.\n")
     for (time, news) in [(9s, ""), (10.5s, "Hurry! You have 10 seconds.\n"), (19s, "")] {
       wait_until(started_at, time)
-      expect receive(ann) == news
+      expect receive(ann.name) == news
     }
 
     wait_until(started_at, 20.5s)
-    news = receive(bob)
-    expect news.starts_with("{ann} ran out of time.\n")
+    news = receive(bob.name)
+    expect news.starts_with("{ann.name} ran out of time.\n")
     expect news.ends_with("You have 10 seconds to `pick ANIMAL`.\n")
     wait_until(started_at, 29s)
-    expect receive(bob) == ""
+    expect receive(bob.name) == ""
     wait_until(started_at, 30.5s)
-    expect receive(bob).starts_with("{bob} ran out of time.\n")
+    expect receive(bob.name).starts_with("{bob.name} ran out of time.\n")
   })
-}
-
-// Starts a game for Ann and Bob, and returns the line that resumes Ann's seat.
-fn start_resumable_game() -> Text {
-  _ = send("bob", "join safari Bob")
-  _ = send("ann", "join safari Ann")
-  line = resume_line(send("ann", "start"))
-  expect not receive("bob").contains(line)
-  line
 }
 
 test "a captain who is cut off keeps their seat, and the clock keeps running" with scenarios {
   with_server(() => {
-    resume = start_resumable_game()
-    close("ann")
-    expect receive("bob") == "Ann was cut off, and may come back.\n"
+    (ann, bob) = start_in_each_seat()
+    close(ann.name)
+    expect receive(bob.name) == "{ann.name} was cut off, and may come back.\n"
     wait(185s)
-    expect receive("bob").contains("Ann ran out of time.")
-    news = send("ann", resume)
-    expect news.contains("Ann is back.\n") and news.contains("Your team: ")
+    expect receive(bob.name).contains("{ann.name} ran out of time.")
+    news = send(ann.name, ann.resume)
+    expect news.contains("{ann.name} is back.\n") and news.contains("Your team: ")
     expect not news.contains("Your team: nobody")
   })
 }
 
 test "a captain who is cut off at the judging gets the results by resuming" with scenarios {
   with_server(() => {
-    resume = start_resumable_game()
-    wait(14m)
-    expect send("ann", "submit").ends_with("Waiting for Bob.\n")
-    close("ann")
-    expect receive("bob").ends_with("Ann was cut off, and may come back.\n")
-    expect send("bob", "submit").contains("== The results ==")
+    (ann, bob) = start_in_each_seat()
+    time_out_the_draft()
+    expect send(ann.name, "submit").ends_with("Waiting for {bob.name}.\n")
+    close(ann.name)
+    expect receive(bob.name).ends_with("{ann.name} was cut off, and may come back.\n")
+    expect send(bob.name, "submit").contains("== The results ==")
 
-    news = send("ann", resume)
+    news = send(ann.name, ann.resume)
     expect news.contains("== The results ==") and news.contains("== Your best lineup ==")
-    expect send("ann", "join safari Ann").starts_with("Ann joins safari.\n")
+    expect send(ann.name, "join safari Ann").starts_with("Ann joins safari.\n")
   })
 }
 
 test "of the connections that resume one seat at once, only one keeps it" with scenarios {
   with_server(() => {
-    resume = start_resumable_game()
-    _ = simulate(only: [], () => tasks.map(["phone", "laptop"], who => send(who, resume)))
-    replies = ["ann", "phone", "laptop"].map(who => send(who, "status"))
+    (ann, bob) = start_in_each_seat()
+    _ = simulate(only: [], () => tasks.map(["phone", "laptop"], who => send(who, ann.resume)))
+    replies = [ann.name, "phone", "laptop"].map(who => send(who, "status"))
     expect replies.count(reply => reply.contains("Your team:")) == 1
     expect replies[0].contains("Your seat was resumed from another connection.")
-    expect not receive("bob").contains("cut off")
+    expect not receive(bob.name).contains("cut off")
   })
 }
 
+const wrong_resume = "resume safari {"0".repeat(32)}"
 const wrong_code = "That code is wrong, or the game is over. Goodbye!\n"
 
 test "a seat can't be resumed with a wrong code, after leaving, or once all have left"
     with scenarios {
   with_server(() => {
-    var resume = start_resumable_game()
+    (ann, bob) = start_in_each_seat()
+    var resume = copy ann.resume
     match each(0..3) {
-      0 => resume = "resume safari {"0".repeat(32)}"
-      1 => _ = send("ann", "leave")
-      else => for who in ["ann", "bob"] { _ = send(who, "leave") }
+      0 => resume = wrong_resume
+      1 => _ = send(ann.name, "leave")
+      else => for player in [ann, bob] { _ = send(player.name, "leave") }
     }
 
     _ = receive("eve")
@@ -291,8 +293,8 @@ test "a seat can't be resumed with a wrong code, after leaving, or once all have
 test "a captain who has a seat can't resume another, and a wrong code costs them nothing"
     with scenarios {
   with_server(() => {
-    (ann, bob, animals) = seat_players()
-    for line in [bob.resume, "resume safari {"0".repeat(32)}"] {
+    (ann, bob, animals) = start_game()
+    for line in [bob.resume, wrong_resume] {
       expect send(ann.name, line) == "You're already in a game. Type `leave` first.\n"
     }
 
@@ -306,8 +308,8 @@ const not_in_a_game = "You aren't in a game. Type `join GAME NAME`, as in `join 
 
 test "after the results a captain is in no game, and `quit` doesn't lose them" with scenarios {
   with_server(() => {
-    (ann, bob, animals) = seat_players()
-    play_turns(ann.name, bob.name, animals, 0, 12)
+    (ann, bob, animals) = start_game()
+    play_turns(ann, bob, animals, 0, 12)
     _ = send(bob.name, "submit")
     results = send(ann.name, "submit").cut_text("== The results ==").1 else panic("it's over")
     for line in ["status", "submit", "leave"] { expect send(ann.name, line) == not_in_a_game }
@@ -324,7 +326,7 @@ fn cut_off(players: [Player]) {
 
 test "captains who are all cut off come back to their game, and play it out" with scenarios {
   with_server(() => {
-    (ann, bob, animals) = seat_players()
+    (ann, bob, animals) = start_game()
     _ = send(ann.name, "pick {animals[0]}")
     cut_off([ann, bob])
     wait(20s)
@@ -333,7 +335,7 @@ test "captains who are all cut off come back to their game, and play it out" wit
     expect news.ends_with("Your turn, round 1 of 6. You have 40 seconds to `pick ANIMAL`.\n")
     expect send(ann.name, ann.resume).contains("Your team: {animals[0]}\n")
 
-    play_turns(ann.name, bob.name, animals, 1, 12)
+    play_turns(ann, bob, animals, 1, 12)
     _ = send(ann.name, "submit")
     expect send(bob.name, "submit").contains("== The results ==")
     expect receive(ann.name).contains("== The results ==")
@@ -342,7 +344,7 @@ test "captains who are all cut off come back to their game, and play it out" wit
 
 test "captains who resume just as their old connections close both get their seats" with scenarios {
   with_server(() => {
-    (ann, bob, animals) = seat_players()
+    (ann, bob, animals) = start_game()
     _ = simulate(only: [], () => tasks.map([ann, bob], player => {
       close(player.name)
       send("{player.name}Phone", player.resume)
@@ -355,8 +357,8 @@ test "captains who resume just as their old connections close both get their sea
 
 test "a captain who is cut off gets the results when the last one connected leaves" with scenarios {
   with_server(() => {
-    (ann, bob, animals) = seat_players()
-    play_turns(ann.name, bob.name, animals, 0, 12)
+    (ann, bob, animals) = start_game()
+    play_turns(ann, bob, animals, 0, 12)
     program = receive(bob.name).cut_text("== The program ==\n").1 else panic("the draft is over")
     _ = send(ann.name, "enter {program.lines()[1].words().list()[0]} {animals[0]}")
     _ = send(ann.name, "submit")
@@ -373,21 +375,23 @@ test "a captain who is cut off gets the results when the last one connected leav
 test "a captain who submits and quits can come back to their seat, and for the results"
     with scenarios {
   with_server(() => {
-    resume = start_resumable_game()
-    wait(14m)
-    _ = send("ann", "submit")
+    (ann, bob) = start_in_each_seat()
+    time_out_the_draft()
+    _ = send(ann.name, "submit")
     for is_first in [true, false] {
-      _ = receive("bob")
-      reply = write_bytes("ann", "quit\n", 1s)
-      expect reply.bytes() == "For the results, connect again and type:\n{resume}\nGoodbye!\n"
+      _ = receive(bob.name)
+      reply = write_bytes(ann.name, "quit\n", 1s)
+      expect reply.bytes() == "For the results, connect again and type:\n{ann.resume}\nGoodbye!\n"
       expect reply.is_closed()
-      expect receive("bob") == "Ann was cut off, and may come back.\n"
-      close("ann")
-      if is_first { expect send("ann", resume).ends_with("Waiting for Bob.\n") }
+      expect receive(bob.name) == "{ann.name} was cut off, and may come back.\n"
+      close(ann.name)
+      if is_first {
+        expect send(ann.name, ann.resume).ends_with("Waiting for {bob.name}.\n")
+      }
     }
 
-    _ = send("bob", each("submit", "leave", "quit"))
-    news = send("ann", resume)
+    _ = send(bob.name, each("submit", "leave", "quit"))
+    news = send(ann.name, ann.resume)
     expect news.contains("== The results ==") and news.contains("== Your best lineup ==")
   })
 }
@@ -395,24 +399,24 @@ test "a captain who submits and quits can come back to their seat, and for the r
 test "a captain who quits without submitting, or submits and leaves, can't come back"
     with scenarios {
   with_server(() => {
-    resume = start_resumable_game()
-    wait(14m)
+    (ann, bob) = start_in_each_seat()
+    time_out_the_draft()
     (first_line, last_line, reply) =
       each(("status", "quit", "Goodbye!\n"), ("submit", "leave", "You've left the game.\n"))
-    _ = send("ann", first_line)
-    _ = receive("bob")
-    expect send("ann", last_line) == reply
-    expect receive("bob") == "Ann has left the game.\n"
-    expect send("phone", resume).ends_with(wrong_code)
-    _ = send("bob", "submit")
-    expect send("laptop", resume).ends_with(wrong_code)
+    _ = send(ann.name, first_line)
+    _ = receive(bob.name)
+    expect send(ann.name, last_line) == reply
+    expect receive(bob.name) == "{ann.name} has left the game.\n"
+    expect send("phone", ann.resume).ends_with(wrong_code)
+    _ = send(bob.name, "submit")
+    expect send("laptop", ann.resume).ends_with(wrong_code)
   })
 }
 
 test "two captains who both submit and quit at once can both get the results" with scenarios {
   with_server(() => {
-    (ann, bob, animals) = seat_players()
-    play_turns(ann.name, bob.name, animals, 0, 12)
+    (ann, bob, animals) = start_game()
+    play_turns(ann, bob, animals, 0, 12)
     replies =
       simulate(only: [], () => tasks.map([ann, bob], player => send(player.name, "submit\nquit")))
     for at, player in [ann, bob] {
@@ -425,8 +429,8 @@ test "two captains who both submit and quit at once can both get the results" wi
 test "with nobody connected, a timeout follows the wish list and the game is judged"
     with scenarios {
   with_options(["--pick-time", "2s", "--lineup-time", "2s"], () => {
-    (ann, bob, animals) = seat_players()
-    play_turns(ann.name, bob.name, animals, 0, 11)
+    (ann, bob, animals) = start_game()
+    play_turns(ann, bob, animals, 0, 11)
     listing = send(ann.name, "animals")
     available = listing.lines().last_items(5).map(row => row.words().list())
     weakest = available.min_by(row => row.filter_map(word => word.to_int()).sum())
@@ -446,7 +450,7 @@ test "with nobody connected, a timeout follows the wish list and the game is jud
 
 test "a game keeps its name, and goes on, when the last captain connected quits" with scenarios {
   with_server(() => {
-    (ann, bob, animals) = seat_players()
+    (ann, bob, animals) = start_game()
     _ = send(ann.name, "pick {animals[0]}")
     cut_off([ann])
     _ = send(bob.name, "quit")
@@ -460,7 +464,7 @@ test "a game keeps its name, and goes on, when the last captain connected quits"
 
 test "a game that all of its captains have left frees its name at once" with scenarios {
   with_server(() => {
-    (ann, bob, _) = seat_players()
+    (ann, bob, _) = start_game()
     for player in [ann, bob] { _ = send(player.name, each("leave", "quit")) }
     expect send("cat", "join safari Cat").contains("Cat joins safari.\nCaptains: Cat\n")
     expect send("eve", bob.resume).ends_with(wrong_code)
@@ -470,9 +474,9 @@ test "a game that all of its captains have left frees its name at once" with sce
 test "nobody waits for a captain who has left" with scenarios {
   with_server(() => {
     (first, second, _) = start_game()
-    _ = send(first, "leave")
-    news = receive(second)
-    expect news.starts_with("{first} has left the game.\n{first} is given the ")
+    _ = send(first.name, "leave")
+    news = receive(second.name)
+    expect news.starts_with("{first.name} has left the game.\n{first.name} is given the ")
     expect news.contains("Your turn, round 1 of 6")
   })
 }
@@ -648,8 +652,8 @@ test "before a game starts, `pause` and `unpause` are refused as `pick` is" with
 
 test "`resume` shows a pause, and the clock goes on when its captain leaves" with scenarios {
   with_server(() => {
-    (ann, bob, animals) = seat_players()
-    play_turns(ann.name, bob.name, animals, 0, 12)
+    (ann, bob, animals) = start_game()
+    play_turns(ann, bob, animals, 0, 12)
     wait(40s)
     _ = send(ann.name, "pause")
     wait(10s)
@@ -669,15 +673,15 @@ test "`resume` shows a pause, and the clock goes on when its captain leaves" wit
 test "a person can pause each turn against a computer, and other games go on" with scenarios {
   with_server(() => {
     (cat, _, _) = start_game("jungle")
-    since = checkpoint()
+    started_at = checkpoint().at
     _ = start_in_order("Ann, Robo (computer)")
-    wait(90s - (checkpoint().at - since.at) * 1ms)
+    wait_until(started_at, 90s)
     expect send("ann", "pause") == "Ann pauses the clock.\n"
-    expect send(cat, "status").ends_with("You have 30 seconds to `pick ANIMAL`.\n")
+    expect send(cat.name, "status").ends_with("You have 30 seconds to `pick ANIMAL`.\n")
     wait(29s)
-    expect receive(cat) == "Hurry! You have 10 seconds.\n"
+    expect receive(cat.name) == "Hurry! You have 10 seconds.\n"
     wait(1s)
-    expect receive(cat).starts_with("{cat} ran out of time.\n")
+    expect receive(cat.name).starts_with("{cat.name} ran out of time.\n")
 
     news = pick_any("ann")
     expect news.starts_with("Ann's pause is over.\nAnn picks the ")
@@ -690,11 +694,16 @@ test "of two captains who pause at once, one does, and only that one can unpause
   with_server(() => {
     (first, second, animals) = start_game()
     play_turns(first, second, animals, 0, 12)
-    _ = receive(second)
-    players = [first, second]
+    _ = receive(second.name)
+    players = [first.name, second.name]
     replies = simulate(only: [], () => tasks.map(players, who => send(who, "pause")))
     expect replies.count(reply => reply.contains("The clock is already paused.\n")) == 1
-    (pauser, other) = if replies[0].contains("already") { (second, first) } else { (first, second) }
+    (pauser, other) = if replies[0].contains("already") {
+      (second.name, first.name)
+    } else {
+      (first.name, second.name)
+    }
+
     expect send(other, "unpause") == "You haven't paused the clock.\n"
     expect send(pauser, "unpause").starts_with("{pauser}'s pause is over.\n")
   })
@@ -703,18 +712,18 @@ test "of two captains who pause at once, one does, and only that one can unpause
 test "only the captain who pauses is told of the five minutes" with scenarios {
   with_server(() => {
     (ann, bob, _) = start_game()
-    expect send(bob, "pause") == "The game isn't waiting for you.\n"
-    expect send(ann, "pause") == "{ann} pauses the clock.\n{pause_limit}"
-    expect receive(bob) == "{ann} pauses the clock.\n"
-    expect send(ann, "pause") == "The clock is already paused.\n"
+    expect send(bob.name, "pause") == "The game isn't waiting for you.\n"
+    expect send(ann.name, "pause") == "{ann.name} pauses the clock.\n{pause_limit}"
+    expect receive(bob.name) == "{ann.name} pauses the clock.\n"
+    expect send(ann.name, "pause") == "The clock is already paused.\n"
   })
 }
 
 test "a pause has its five minutes if the rival is cut off or has submitted, but not if he left"
     with scenarios {
   with_server(() => {
-    (ann, bob, animals) = seat_players()
-    play_turns(ann.name, bob.name, animals, 0, 12)
+    (ann, bob, animals) = start_game()
+    play_turns(ann, bob, animals, 0, 12)
     line = each("", "submit", "leave")
     if line == "" { cut_off([bob]) } else { _ = send(bob.name, line) }
     _ = receive(ann.name)
@@ -727,24 +736,24 @@ test "a captain who pauses, and goes silent or is cut off, doesn't stop the game
   with_server(() => {
     (first, second, _) = start_game()
     wait(20s)
-    _ = send(first, "pause")
-    if each(true, false) { close(first) }
+    _ = send(first.name, "pause")
+    if each(true, false) { close(first.name) }
     wait(299s)
-    expect send(second, "status").ends_with("{first} has paused the clock.\n")
+    expect send(second.name, "status").ends_with("{first.name} has paused the clock.\n")
     wait(2s)
-    expect receive(second) == "{first}'s pause is over.\n"
+    expect receive(second.name) == "{first.name}'s pause is over.\n"
     wait(97s)
-    expect receive(second) == ""
+    expect receive(second.name) == ""
     wait(2s)
-    expect receive(second).starts_with("{first} ran out of time.\n")
+    expect receive(second.name).starts_with("{first.name} ran out of time.\n")
   })
 }
 
 test "a silent captain's pause doesn't keep the results from one who submitted and was cut off"
     with scenarios {
   with_server(() => {
-    (ann, bob, animals) = seat_players()
-    play_turns(ann.name, bob.name, animals, 0, 12)
+    (ann, bob, animals) = start_game()
+    play_turns(ann, bob, animals, 0, 12)
     _ = send(ann.name, "pause")
     _ = send(bob.name, "submit")
     cut_off([bob])
@@ -757,13 +766,13 @@ test "a pause lasts while its captain keeps typing, whatever they type" with sce
   with_server(() => {
     (first, _, _) = start_game()
     for line in ["pause", "status", "help", "pick yeti", ""] {
-      _ = send(first, line)
+      _ = send(first.name, line)
       wait(299s)
-      expect receive(first) == ""
+      expect receive(first.name) == ""
     }
 
     wait(2s)
-    expect receive(first) == "{first}'s pause is over.\nYou have 120 seconds.\n"
+    expect receive(first.name) == "{first.name}'s pause is over.\nYou have 120 seconds.\n"
   })
 }
 
@@ -772,7 +781,7 @@ fn wait_until(start: Int, duration: Duration) { wait(duration - (checkpoint().at
 
 test "a captain's `resume` starts their pause's five minutes again" with scenarios {
   with_server(() => {
-    (bob, ann, _) = seat_players()
+    (bob, ann, _) = start_game()
     wait(20s)
     paused_at = checkpoint().at
     _ = send(bob.name, "pause")
@@ -790,12 +799,12 @@ test "a captain's `resume` starts their pause's five minutes again" with scenari
 
 test "a rival's `resume`, a wrong code and a late `resume` do nothing to a pause" with scenarios {
   with_server(() => {
-    (bob, ann, _) = seat_players()
+    (bob, ann, _) = start_game()
     paused_at = checkpoint().at
     _ = send(bob.name, "pause")
     wait_until(paused_at, 290s)
     expect send("phone", ann.resume).ends_with("{bob.name} has paused the clock.\n")
-    expect send("eve", "resume safari {"0".repeat(32)}").ends_with(wrong_code)
+    expect send("eve", wrong_resume).ends_with(wrong_code)
     wait_until(paused_at, 299.5s)
     expect receive("phone") == ""
     wait_until(paused_at, 300.5s)
@@ -813,7 +822,7 @@ test "a pause that holds up no other person has no limit" with scenarios {
     resume = if each(true, false) {
       resume_line(start_in_order("Ann, Robo (computer)"))
     } else {
-      (first, second, _) = seat_players()
+      (first, second, _) = start_game()
       _ = send(second.name, "leave")
       first.resume
     }
@@ -844,8 +853,8 @@ test "whatever bytes one captain sends, the other's game goes on" (lines: List<L
     with scenarios {
   with_server(() => {
     (first, second, _) = start_game()
-    for line in lines.first_items(5) { _ = write_bytes(first, concat([line, "\n"]), 200ms) }
-    expect send(second, "status").contains("Your team:")
+    for line in lines.first_items(5) { _ = write_bytes(first.name, concat([line, "\n"]), 200ms) }
+    expect send(second.name, "status").contains("Your team:")
   })
 }
 
@@ -863,9 +872,9 @@ test "a captain who is partway through a line that's too long is told of their t
     with scenarios {
   with_server(() => {
     (first, second, animals) = start_game()
-    _ = write_bytes(second, "x".repeat(2000), 200ms)
-    _ = send(first, "pick {animals[0]}")
-    expect receive(second).contains("Your turn, round 1 of 6")
+    _ = write_bytes(second.name, "x".repeat(2000), 200ms)
+    _ = send(first.name, "pick {animals[0]}")
+    expect receive(second.name).contains("Your turn, round 1 of 6")
   })
 }
 
