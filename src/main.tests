@@ -4,6 +4,12 @@ import tasks
 import server/scenarios { checkpoint, close, run_command, wait, send_sigterm, write_bytes }
 import ./helpers { pause_limit }
 
+const not_in_a_game = "You aren't in a game. Type `join GAME NAME`, as in `join safari Ann`.\n"
+const wrong_resume = "resume safari {"0".repeat(32)}"
+const wrong_code = "That code is wrong, or the game is over. Goodbye!\n"
+
+// Helpers: the server, and connections to it
+
 fn with_server(scenario: fn()) { with_options([], scenario) }
 
 fn with_options(options: [Str], scenario: fn()) {
@@ -16,6 +22,86 @@ fn send(connection: Str, line: Str) -> Text {
 }
 
 fn receive(connection: Str) -> Text { write_bytes(connection, "", 200ms).bytes().utf8_lossy() }
+
+// Returns at `duration` after `start`, which is the time of a checkpoint.
+fn wait_until(start: Int, duration: Duration) { wait(duration - (checkpoint().at - start) * 1ms) }
+
+// Helpers: starting and playing games
+
+// `name` is also the name of their connection, and `resume` is the line that they were given.
+data Player { name: Text, resume: Text }
+
+// Starts a game for two. Returns the players in the order of their seats, and the animals.
+fn start_game(room: Str = "safari") -> (Player, Player, List<Text>) {
+  (one, two) = ("{room}One", "{room}Two")
+  for name in [one, two] { _ = send(name, "join {room} {name}") }
+  (opening, other_opening) = (send(one, "start"), receive(two))
+  starter = Player { name: one, resume: resume_line(opening) }
+  guest = Player { name: two, resume: resume_line(other_opening) }
+  expect not other_opening.contains(starter.resume) and not opening.contains(guest.resume)
+  animals = available_totals(one).map(((animal, _)) => animal)
+  if opening.contains("Your turn") { (starter, guest, animals) } else { (guest, starter, animals) }
+}
+
+// The same, for a test that runs once with Ann in each seat. Returns Ann and then Bob.
+fn start_in_each_seat() -> (Player, Player) {
+  (first, second, _) = start_game()
+  each((first, second), (second, first))
+}
+
+// Ann starts games with Robo until the seats are in this order. Returns what she's told.
+fn start_in_order(order: Str) -> Text {
+  for _ in 0..30 {
+    for line in ["leave", "join safari Ann", "bot Robo"] { _ = send("ann", line) }
+    opening = send("ann", "start")
+    if opening.contains("after each round:\n  {order}\n") { return opening }
+  }
+
+  panic("the seats were never in that order")
+}
+
+// Has each turn's captain pick the animal at that turn's position.
+fn play_turns(first: Player, second: Player, animals: [Text], from: Size, to: Size) {
+  for turn in from..to {
+    _ = send(if turn % 4 is 0 | 3 { first.name } else { second.name }, "pick {animals[turn]}")
+  }
+}
+
+// Has a player pick the first animal that's listed, and returns the reply.
+fn pick_any(who: Str) -> Text { send(who, "pick {available_totals(who)[0].0}") }
+
+// Lets all twelve turns of a draft for two time out, which takes 120 seconds for the first and 60
+// for each of the others. Returns with three of the lineups' four minutes left.
+fn time_out_the_draft() { wait(120s + 11 * 60s + 1m) }
+
+// Drops the players' connections, and lets the server notice.
+fn cut_off(players: [Player]) {
+  for player in players { close(player.name) }
+  wait(100ms)
+}
+
+// Helpers: reading screens
+
+fn resume_line(opening: Str) -> Text {
+  opening.lines().first_where(line => line.starts_with("  resume ")) else panic("there's no code")
+}
+
+// Returns the animals that are available, each with its speed + strength + swimming. The reply is
+// the last table, since unread news may hold older ones.
+fn available_totals(who: Str) -> List<(Text, Int)> {
+  listing = send(who, "animals").split_text("feuds with\n").last() else panic("there's no table")
+  listing.lines().map(row => {
+    (row.words().list()[0].text(), row.words().filter_map(word => word.to_int()).sum())
+  })
+}
+
+// Returns the items of the list on the line that begins with `label`.
+fn listed_after(screen: Str, label: Str) -> List<Text> {
+  rest = screen.cut_text("\n{label}").1 else panic("there's no {label}")
+  rest.cut('\n').0.replace(",", "").words().map(word => word.text())
+}
+
+// Before a game starts
 
 test "a visitor is welcomed, and can look at the animals and events" with scenarios {
   with_server(() => {
@@ -69,42 +155,6 @@ test "of six players who join at once, four get in" with scenarios {
   })
 }
 
-// `name` is also the name of their connection, and `resume` is the line that they were given.
-data Player { name: Text, resume: Text }
-
-// Starts a game for two. Returns the players in the order of their seats, and the animals.
-fn start_game(room: Str = "safari") -> (Player, Player, List<Text>) {
-  (one, two) = ("{room}One", "{room}Two")
-  for name in [one, two] { _ = send(name, "join {room} {name}") }
-  (opening, other_opening) = (send(one, "start"), receive(two))
-  starter = Player { name: one, resume: resume_line(opening) }
-  guest = Player { name: two, resume: resume_line(other_opening) }
-  expect not other_opening.contains(starter.resume) and not opening.contains(guest.resume)
-  animals = available_totals(one).map(((animal, _)) => animal)
-  if opening.contains("Your turn") { (starter, guest, animals) } else { (guest, starter, animals) }
-}
-
-// The same, for a test that runs once with Ann in each seat. Returns Ann and then Bob.
-fn start_in_each_seat() -> (Player, Player) {
-  (first, second, _) = start_game()
-  each((first, second), (second, first))
-}
-
-fn resume_line(opening: Str) -> Text {
-  opening.lines().first_where(line => line.starts_with("  resume ")) else panic("there's no code")
-}
-
-// Lets all twelve turns of a draft for two time out, which takes 120 seconds for the first and 60
-// for each of the others. Returns with three of the lineups' four minutes left.
-fn time_out_the_draft() { wait(120s + 11 * 60s + 1m) }
-
-// Has each turn's captain pick the animal at that turn's position.
-fn play_turns(first: Player, second: Player, animals: [Text], from: Size, to: Size) {
-  for turn in from..to {
-    _ = send(if turn % 4 is 0 | 3 { first.name } else { second.name }, "pick {animals[turn]}")
-  }
-}
-
 test "a game needs two captains to start, and then takes no more" with scenarios {
   with_server(() => {
     expect send("cat", "start").contains("You aren't in a game.")
@@ -120,6 +170,8 @@ test "a game needs two captains to start, and then takes no more" with scenarios
     expect send("cat", "games").starts_with("No game is waiting")
   })
 }
+
+// The draft, the lineups and their clocks
 
 test "captains pick in turn, and see each other's picks" with scenarios {
   with_server(() => {
@@ -179,15 +231,6 @@ test "a game in which nobody says a word is played out by the clock" with scenar
   })
 }
 
-// Returns the animals that are available, each with its speed + strength + swimming. The reply is
-// the last table, since unread news may hold older ones.
-fn available_totals(who: Str) -> List<(Text, Int)> {
-  listing = send(who, "animals").split_text("feuds with\n").last() else panic("there's no table")
-  listing.lines().map(row => {
-    (row.words().list()[0].text(), row.words().filter_map(word => word.to_int()).sum())
-  })
-}
-
 test "a refused wish leaves the list alone, `wish none` empties it, and both end with the draft"
     with scenarios {
   with_server(() => {
@@ -230,6 +273,8 @@ test "only a turn of over ten seconds gets a warning" with scenarios {
   })
 }
 
+// Being cut off, and `resume`
+
 test "a captain who is cut off keeps their seat, and the clock keeps running" with scenarios {
   with_server(() => {
     (ann, bob) = start_in_each_seat()
@@ -269,9 +314,6 @@ test "of the connections that resume one seat at once, only one keeps it" with s
   })
 }
 
-const wrong_resume = "resume safari {"0".repeat(32)}"
-const wrong_code = "That code is wrong, or the game is over. Goodbye!\n"
-
 test "a seat can't be resumed with a wrong code, after leaving, or once all have left"
     with scenarios {
   with_server(() => {
@@ -302,26 +344,6 @@ test "a captain who has a seat can't resume another, and a wrong code costs them
     expect send(ann.name, "pick {animals[0]}").starts_with("{ann.name} picks the ")
     expect send(bob.name, "pick {animals[1]}").contains("{bob.name} picks the ")
   })
-}
-
-const not_in_a_game = "You aren't in a game. Type `join GAME NAME`, as in `join safari Ann`.\n"
-
-test "after the results a captain is in no game, and `quit` doesn't lose them" with scenarios {
-  with_server(() => {
-    (ann, bob, animals) = start_game()
-    play_turns(ann, bob, animals, 0, 12)
-    _ = send(bob.name, "submit")
-    results = send(ann.name, "submit").cut_text("== The results ==").1 else panic("it's over")
-    for line in ["status", "submit", "leave"] { expect send(ann.name, line) == not_in_a_game }
-    expect send(ann.name, "quit") == "Goodbye!\n"
-    expect send("phone", ann.resume).ends_with("== The results =={results}")
-  })
-}
-
-// Drops the players' connections, and lets the server notice.
-fn cut_off(players: [Player]) {
-  for player in players { close(player.name) }
-  wait(100ms)
 }
 
 test "captains who are all cut off come back to their game, and play it out" with scenarios {
@@ -355,22 +377,29 @@ test "captains who resume just as their old connections close both get their sea
   })
 }
 
-test "a captain who is cut off gets the results when the last one connected leaves" with scenarios {
-  with_server(() => {
+test "with nobody connected, a timeout follows the wish list and the game is judged"
+    with scenarios {
+  with_options(["--pick-time", "2s", "--lineup-time", "2s"], () => {
     (ann, bob, animals) = start_game()
-    play_turns(ann, bob, animals, 0, 12)
-    program = receive(bob.name).cut_text("== The program ==\n").1 else panic("the draft is over")
-    _ = send(ann.name, "enter {program.lines()[1].words().list()[0]} {animals[0]}")
-    _ = send(ann.name, "submit")
-    cut_off([ann])
-    _ = send(bob.name, "leave")
+    play_turns(ann, bob, animals, 0, 11)
+    listing = send(ann.name, "animals")
+    available = listing.lines().last_items(5).map(row => row.words().list())
+    weakest = available.min_by(row => row.filter_map(word => word.to_int()).sum())
+      else panic("five animals are left")
+    _ = send(ann.name, "wish {weakest[0]}")
+    cut_off([ann, bob])
+    wait(6s)
 
-    news = send(ann.name, ann.resume)
-    expect news.contains("Final points:\n  {ann.name}  2\n  {bob.name}  0\n")
-    expect news.contains("this would have earned 12, to your 2.")
-    expect send(bob.name, bob.resume) == wrong_code
+    for player in [ann, bob] {
+      news = send(player.name, player.resume)
+      expect news.contains("A tie: {ann.name}, {bob.name}.")
+      expect news.contains("this would have earned 12, to your 0.")
+      expect news.contains(" {weakest[0]} ") == (player == ann)
+    }
   })
 }
+
+// `quit` and `leave`
 
 test "a captain who submits and quits can come back to their seat, and for the results"
     with scenarios {
@@ -426,25 +455,32 @@ test "two captains who both submit and quit at once can both get the results" wi
   })
 }
 
-test "with nobody connected, a timeout follows the wish list and the game is judged"
-    with scenarios {
-  with_options(["--pick-time", "2s", "--lineup-time", "2s"], () => {
+test "after the results a captain is in no game, and `quit` doesn't lose them" with scenarios {
+  with_server(() => {
     (ann, bob, animals) = start_game()
-    play_turns(ann, bob, animals, 0, 11)
-    listing = send(ann.name, "animals")
-    available = listing.lines().last_items(5).map(row => row.words().list())
-    weakest = available.min_by(row => row.filter_map(word => word.to_int()).sum())
-      else panic("five animals are left")
-    _ = send(ann.name, "wish {weakest[0]}")
-    cut_off([ann, bob])
-    wait(6s)
+    play_turns(ann, bob, animals, 0, 12)
+    _ = send(bob.name, "submit")
+    results = send(ann.name, "submit").cut_text("== The results ==").1 else panic("it's over")
+    for line in ["status", "submit", "leave"] { expect send(ann.name, line) == not_in_a_game }
+    expect send(ann.name, "quit") == "Goodbye!\n"
+    expect send("phone", ann.resume).ends_with("== The results =={results}")
+  })
+}
 
-    for player in [ann, bob] {
-      news = send(player.name, player.resume)
-      expect news.contains("A tie: {ann.name}, {bob.name}.")
-      expect news.contains("this would have earned 12, to your 0.")
-      expect news.contains(" {weakest[0]} ") == (player == ann)
-    }
+test "a captain who is cut off gets the results when the last one connected leaves" with scenarios {
+  with_server(() => {
+    (ann, bob, animals) = start_game()
+    play_turns(ann, bob, animals, 0, 12)
+    program = receive(bob.name).cut_text("== The program ==\n").1 else panic("the draft is over")
+    _ = send(ann.name, "enter {program.lines()[1].words().list()[0]} {animals[0]}")
+    _ = send(ann.name, "submit")
+    cut_off([ann])
+    _ = send(bob.name, "leave")
+
+    news = send(ann.name, ann.resume)
+    expect news.contains("Final points:\n  {ann.name}  2\n  {bob.name}  0\n")
+    expect news.contains("this would have earned 12, to your 2.")
+    expect send(bob.name, bob.resume) == wrong_code
   })
 }
 
@@ -480,6 +516,8 @@ test "nobody waits for a captain who has left" with scenarios {
     expect news.contains("Your turn, round 1 of 6")
   })
 }
+
+// Computer captains
 
 test "computers are added and removed until the start, under the rules for joining" with scenarios {
   with_server(() => {
@@ -532,26 +570,6 @@ test "of the people and computers that ask for the last seat at once, one gets i
     replies = simulate(only: [], () => tasks.map(lines, ((who, line)) => send(who, line)))
     expect replies.count(reply => reply.contains("That game is full.\n")) == 2
   })
-}
-
-// Ann starts games with Robo until the seats are in this order. Returns what she's told.
-fn start_in_order(order: Str) -> Text {
-  for _ in 0..30 {
-    for line in ["leave", "join safari Ann", "bot Robo"] { _ = send("ann", line) }
-    opening = send("ann", "start")
-    if opening.contains("after each round:\n  {order}\n") { return opening }
-  }
-
-  panic("the seats were never in that order")
-}
-
-// Has a player pick the first animal that's listed, and returns the reply.
-fn pick_any(who: Str) -> Text { send(who, "pick {available_totals(who)[0].0}") }
-
-// Returns the items of the list on the line that begins with `label`.
-fn listed_after(screen: Str, label: Str) -> List<Text> {
-  rest = screen.cut_text("\n{label}").1 else panic("there's no {label}")
-  rest.cut('\n').0.replace(",", "").words().map(word => word.text())
 }
 
 test "one person plays a whole game against a computer, and never waits" with scenarios {
@@ -638,6 +656,8 @@ test "a person who is cut off from a computer comes back to their turn, or to th
     expect send("ann", resume).contains("Robo wins!")
   })
 }
+
+// Pauses
 
 test "before a game starts, `pause` and `unpause` are refused as `pick` is" with scenarios {
   with_server(() => {
@@ -776,9 +796,6 @@ test "a pause lasts while its captain keeps typing, whatever they type" with sce
   })
 }
 
-// Returns at `duration` after `start`, which is the time of a checkpoint.
-fn wait_until(start: Int, duration: Duration) { wait(duration - (checkpoint().at - start) * 1ms) }
-
 test "a captain's `resume` starts their pause's five minutes again" with scenarios {
   with_server(() => {
     (bob, ann, _) = start_game()
@@ -835,6 +852,8 @@ test "a pause that holds up no other person has no limit" with scenarios {
     expect send("phone", "unpause").ends_with("'s pause is over.\nYou have 120 seconds.\n")
   })
 }
+
+// Slow, quiet and unruly connections
 
 test "a captain who stops reading is sent away, and doesn't hold up the others" with scenarios {
   with_server(() => {
@@ -903,16 +922,7 @@ test "a quiet visitor is sent away, but a quiet captain isn't" with scenarios {
   })
 }
 
-test "a shutdown doesn't wait for an idle client" with scenarios {
-  with_server(() => {
-    _ = send("ann", "animals")
-    since = checkpoint()
-    send_sigterm()
-    expect since.exit_codes() == [0]
-    expect checkpoint().at - since.at < 1000
-    expect receive("ann") == "The zoo is closing. Goodbye!\n"
-  })
-}
+// Starting and stopping the server
 
 test "a bad or missing option is named, and the exit code is 2" with scenarios {
   scenarios.run(main, autostart: false, () => {
@@ -923,5 +933,16 @@ test "a bad or missing option is named, and the exit code is 2" with scenarios {
     )
     result = run_command(arguments)
     expect result.exit_code == 2 and result.stdout == "" and result.stderr.contains(option)
+  })
+}
+
+test "a shutdown doesn't wait for an idle client" with scenarios {
+  with_server(() => {
+    _ = send("ann", "animals")
+    since = checkpoint()
+    send_sigterm()
+    expect since.exit_codes() == [0]
+    expect checkpoint().at - since.at < 1000
+    expect receive("ann") == "The zoo is closing. Goodbye!\n"
   })
 }
