@@ -1,35 +1,81 @@
 import clock { FakeRandom }
 import ./helpers { seed_with_same_hand }
 
-// Five players come, go and type at random, in two rooms.
+// Random lines
 
-// Returns a line that a player might type, and that often suits the state that they're in.
-fn random_line(state: Lobby, edit rng: random.Rng) -> Text {
-  room_name = if rng.chance(0.8) { "safari" } else { "jungle" }
-  match rng.below(25) {
-    0..=3 => "join {room_name} P{rng.below(6)}"
-    4 => "start"
-    5 => if rng.chance(0.5) { "leave" } else { "quit" }
-    6 | 7 => {
-      codes = state.rooms.get(room_name)?.members.filter_map(member => member.code) else []
-      "resume {room_name} {rng.choice(codes) else "0"}"
-    }
-    8 | 9 => ["games", "animals", "status", "teams", "submit"][rng.below(5)]
-    10 => "bot P{rng.below(6)}"
-    11 => "unbot P{rng.below(6)}"
-    12 | 13 => "pause"
-    14 => "unpause"
-    else => "pick {Animal.all[rng.below(30)].name}"
+// Every kind of line, with its share of all that are typed. `in_lobby` is for the tests in which
+// games keep forming and breaking up, and `in_game` for those that play one game to its end.
+table LineKind | in_lobby: Int | in_game: Int {
+  join         | 40            | 6
+  bot          | 10            | 2
+  unbot        | 10            | 1
+  start        | 10            | 4
+  resume       | 20            | 4
+  go           | 10            | 1
+  look         | 24            | 30
+  pick         | 100           | 30
+  wish         | 3             | 20
+  wish_none    | 1             | 4
+  entry        | 4             | 40
+  submit       | 4             | 6
+  pause        | 20            | 3
+  unpause      | 10            | 7
+  nonsense     | 4             | 15
+}
+
+// What a random player's lines are made from, so that many of them are accepted.
+data Context { room: Text, codes: List<Text> = [], team: List<Animal> = [] }
+
+fn random_line(share: fn(LineKind) -> Int, context: Context, edit rng: random.Rng) -> Text {
+  kinds = LineKind.all.flat_map(kind => List.filled(share(kind), kind))
+  match kinds[rng.below(kinds.size)] {
+    :join => "join {context.room} P{rng.below(6)}"
+    :bot => "bot P{rng.below(6)}"
+    :unbot => "unbot P{rng.below(6)}"
+    :start => "start"
+    :resume => "resume {context.room} {rng.choice(context.codes) else "0"}"
+    :go => one_of(["leave", "quit"], edit rng)
+    :look =>
+      one_of(["animals", "events", "games", "help", "rules", "status", "teams", "wish"], edit rng)
+    :pick => "pick {Animal.all[rng.below(30)].name}"
+    :wish => random_wish(edit rng)
+    :wish_none => "wish none"
+    :entry => random_entry(context.team, edit rng)
+    :submit => "submit"
+    :pause => "pause"
+    :unpause => "unpause"
+    :nonsense => one_of(["pick yeti", "wish lion yeti", "enter chess lion", "dance"], edit rng)
   }
+}
+
+fn one_of(lines: [Str], edit rng: random.Rng) -> Text { lines[rng.below(lines.size)] }
+
+fn random_wish(edit rng: random.Rng) -> Text {
+  "wish {screens.names(rng.sample(Animal.all, rng.between(1, 6)))}"
+}
+
+fn random_entry(team: [Animal], edit rng: random.Rng) -> Text {
+  event = Event.all[rng.below(14)].name
+  animals = rng.sample(team + [Animal.lion], min(rng.below(4), team.size + 1))
+  if animals.is_empty() { "clear {event}" } else { "enter {event} {screens.names(animals)}" }
+}
+
+// Five players come, go and type at random, in two rooms
+
+// Anyone may try any code of the room that they name.
+fn random_lobby_line(state: Lobby, edit rng: random.Rng) -> Text {
+  room = if rng.chance(0.8) { "safari" } else { "jungle" }
+  codes = state.rooms.get(room)?.members.filter_map(member => member.code) else []
+  random_line(kind => kind.in_lobby, Context { room, codes }, edit rng)
 }
 
 test "clients and rooms always agree on who is where" (seed: u64) {
   var state = Lobby { pace: Pace { pick_time: 1s, lineup_time: 5s } }, tx = Tx.for_test()
   var rng = random.new(seed)
   var ids = List.filled_by(5, _ => state.connect(edit tx))
-  for _ in 0..400 {
+  for _ in 0..440 {
     at = rng.below(5)
-    state.handle_line(edit tx, ids[at], random_line(state, edit rng))
+    state.handle_line(edit tx, ids[at], random_lobby_line(state, edit rng))
     if state.take_outbox(ids[at]).is_last or rng.chance(0.03) {
       state.disconnect(edit tx, ids[at])
       state.disconnect(edit tx, ids[at])
@@ -123,14 +169,14 @@ test "nothing that a client types after its goodbye has any effect" (seed: u64) 
   var state = Lobby { pace: Pace { pick_time: 1s, lineup_time: 5s } }, tx = Tx.for_test()
   var rng = random.new(seed)
   var ids = List.filled_by(5, _ => state.connect(edit tx))
-  for _ in 0..200 {
+  for _ in 0..220 {
     at = rng.below(5)
     if rng.chance(0.02) {
       state.tell(edit tx, ids[at], "x".repeat(max_outbox_size + 1))
     }
 
     (was_dismissed, before) = (state.clients.at(ids[at]).outbox.is_last, state.snapshot())
-    state.handle_line(edit tx, ids[at], random_line(state, edit rng))
+    state.handle_line(edit tx, ids[at], random_lobby_line(state, edit rng))
     if was_dismissed {
       expect state.snapshot() == before
       state.disconnect(edit tx, ids[at])
@@ -283,7 +329,7 @@ type World {
   submitters: List<Int> = [],  // the players who were told that their `submit` counted
 }
 
-type Action = say(player: Int, line: Text) | cut_off(Int) | resume(Int) | tick
+type Action = say(player: Int, line: Text) | cut_off(Int) | resume(Int) | tick | nothing
 
 // Returns how many captains are people. The test runs once with all of them, and once with fewer.
 fn each_mix(count: CaptainCount, seed: u32) -> Int { each(count, 1 + Int(seed) % (count - 1)) }
@@ -334,6 +380,7 @@ fn World.act(edit self, action: Action) -> List<Text> {
         @state.disconnect(edit tx, previous)
       }
       :tick => for name in @state.due_rooms(Clock.monotonic()) { @state.tick(edit tx, name) }
+      :nothing => {}
     }
   }
 
@@ -379,22 +426,12 @@ fn picks_in(sent: [Text]) -> List<Pick> {
 }
 
 // Returns the last action's picks, given the teams from before it. If nobody was connected to be
-// told of them, they were timeouts or a computer's, and are read from the game's own screen of the
-// teams.
+// told of them, they were timeouts or a computer's, and are read from the game's own teams.
 fn World.latest_picks(self, sent: [Text], teams: [List<Animal>]) -> List<Pick> {
   room = @state.rooms.get("safari") else return picks_in(sent)
   if not room.clients().is_empty() { return picks_in(sent) }
 
-  var game = copy (room.game else panic("the game has started")), drafted = List<List<Animal>>()
-  game.play(0, :teams, Clock.monotonic())
-  screen = game.take_mail(0)
-  for line in screen.lines() {
-    if line.contains("'s team:") { drafted.push([]) }
-    if Animal.from_name(line.trim().cut(' ').0) is some(animal) {
-      drafted[drafted.size - 1].push(animal)
-    }
-  }
-
+  drafted = room.game?.clues(0).teams else panic("the game has started")
   draft.picks_in_turns(drafted, teams.sum(team => team.size), drafted.sum(team => team.size))
     .map(((seat, animal)) => {
       player = room.members[seat].captain.name[1..].to_int() else panic("a name is P and a number")
@@ -402,38 +439,20 @@ fn World.latest_picks(self, sent: [Text], teams: [List<Animal>]) -> List<Pick> {
     })
 }
 
-const other_lines: List<Text> = [
-  "animals", "events", "games", "help", "rules", "status", "teams", "wish", "wish none", "start",
-  "join safari Eve", "resume safari 0", "pick yeti", "wish lion yeti", "enter chess lion", "dance",
-]
-
-// `teams` has each player's animals so far, so that many entries are accepted.
+// `teams` has each player's animals so far. Only the outsiders go to another room, so that all that
+// the captains are sent is about safari.
 fn random_action(teams: [List<Animal>], edit rng: random.Rng) -> Action {
   (player, captain) = (rng.below(teams.size), rng.below(teams.size - 2))
-  match rng.below(210) {
-    0 => :say(player, if rng.chance(0.5) { "leave" } else { "quit" })
-    1..=2 => :cut_off(captain)
-    3..=16 => :resume(captain)
-    17..=18 => :say(teams.size - 1 - rng.below(2), "join jungle V{rng.below(3)}")
-    19..=24 => :say(player, "submit")
-    25..=49 => :tick
-    50..=69 => :say(player, random_wish(edit rng))
-    70..=109 => :say(player, random_entry(teams[player], edit rng))
-    110..=139 => :say(player, "pick {Animal.all[rng.below(30)].name}")
-    140..=142 => :say(player, "pause")
-    143..=149 => :say(player, "unpause")
-    else => :say(player, other_lines[rng.below(other_lines.size)])
+  match rng.below(214) {
+    0..=1 => :cut_off(captain)
+    2..=15 => :resume(captain)
+    16..=40 => :tick
+    else => {
+      room = if player >= teams.size - 2 and rng.chance(0.8) { "jungle" } else { "safari" }
+      context = Context { room, team: teams[player] }
+      :say(player, random_line(kind => kind.in_game, context, edit rng))
+    }
   }
-}
-
-fn random_wish(edit rng: random.Rng) -> Text {
-  "wish {screens.names(rng.sample(Animal.all, rng.between(1, 6)))}"
-}
-
-fn random_entry(team: [Animal], edit rng: random.Rng) -> Text {
-  event = Event.all[rng.below(14)].name
-  animals = rng.sample(team + [Animal.lion], min(rng.below(4), team.size + 1))
-  if animals.is_empty() { "clear {event}" } else { "enter {event} {screens.names(animals)}" }
 }
 
 type Presence = seated | cut_off | gone
@@ -645,8 +664,7 @@ test "who is connected makes no difference to a game, or to what its codes give"
     steady.track_presence(edit presence, action)
     if action is :tick { _ = tasks.sleep(31s) }
 
-    // An outsider's blank line does nothing, where a captain's would break their silence.
-    sent = steady.act(if action is :cut_off(_) { :say(count, "") } else { action })
+    sent = steady.act(if action is :cut_off(_) { :nothing } else { action })
     flaky_sent = flaky.act(action)
     for pick in picks_in(sent) { teams[pick.player].push(pick.animal) }
 
