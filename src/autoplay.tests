@@ -1,4 +1,3 @@
-import arrays
 import random
 import tasks
 import ./captain { Captain }
@@ -38,7 +37,8 @@ fn Match.new(opening: Draft, day: Program, people: [Int], luck: Luck) -> Match {
 }
 
 fn random_match(count: CaptainCount, people: [Int], edit rng: random.Rng) -> Match {
-  luck: Luck = arrays.filled_by(_ => rng.below(1 << 40))
+  var luck: Luck = [0; 4]
+  for edit seed in luck { seed = rng.below(1 << 40) }
   Match(Draft(count, edit rng), Program(count, edit rng), people, luck)
 }
 

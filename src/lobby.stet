@@ -1,6 +1,5 @@
 // The state that all connections share: who is connected, which game each is in, and what they have
 // yet to be sent. A change runs on a draft, so a panic leaves the state as it was.
-import arrays
 import codec
 import random
 import sha256
@@ -43,7 +42,9 @@ data Seeds {
 }
 
 fn Seeds.draw() -> Seeds {
-  Seeds { public: new_seed(), program: new_seed(), luck: arrays.filled_by(_ => new_seed()) }
+  var luck: Luck = [0; max_captains]
+  for edit seed in luck { seed = new_seed() }
+  Seeds { public: new_seed(), program: new_seed(), luck }
 }
 
 fn new_seed() -> Int { Random.below(Int.max_value()) }

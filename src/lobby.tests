@@ -343,7 +343,7 @@ fn World.new(count: CaptainCount, people: Int, public_seed: Int, program_seed: I
   }
 
   for at in people..count { world.state.handle_line(edit tx, world.ids[0], "bot P{at}") }
-  luck: Luck = arrays.filled_by(seat => public_seed + 1 + seat)
+  luck = [public_seed + 1, public_seed + 2, public_seed + 3, public_seed + 4]
   world.state.rooms.at_to_edit("safari").seeds = Seeds {
     public: public_seed,
     program: program_seed,
