@@ -133,9 +133,10 @@ already begun, you get the timeout's animal and then the one that you typed. Tha
 order reverses, or when only computers pick in between.
 
 ### The lineups and the points
-Each animal enters at most one event, and an event takes one, two or three from each captain. Your
-mark in an event is what your entrants add up to. Two of them that feud lower it, except in the
-Pillow Fight, where they raise it. If you don't submit in time, your lineup counts as it stands.
+Each animal enters at most one event, so entering it in a second takes it out of the first. An event
+has one, two or three places for each captain. Your mark in it is what your entrants add up to. Two of
+them that feud lower it, except in the Pillow Fight, where they raise it. If you don't submit in time,
+your lineup counts as it stands.
 
 In each event you get 2 points for each rival whose mark you beat or who entered nobody, and 1 for
 each tie. If you enter nobody, you get nothing. The most points win. After the results, you're shown
